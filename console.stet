@@ -1,0 +1,125 @@
+// A small deterministic console.
+//
+// Each frame calls the cartridge's program from its first instruction, with cleared registers. Only
+// the 256 bytes of memory last from one frame to the next. So a machine is cheap to copy, and two
+// machines that are equal behave alike for ever.
+
+pub module
+
+pub const frames_per_second = 60
+
+// A frame is cut off after this many instructions, so no game can make one slow.
+pub const instructions_per_frame = 2048
+
+pub const max_call_depth = 16
+pub const register_count = 16
+
+// The buttons that are down in one frame. From the lowest bit, they're up, down, left, right, A, B,
+// select and start.
+pub type Pad = u8
+
+pub type Register = u8 where it < register_count
+
+// An operand is a register plus a number. A plain number uses this extra register, which is always
+// 0, so the processor never has to ask which kind of operand it has.
+pub const zero_register: u8 = register_count
+pub data Operand { register: u8 = zero_register, offset: u8 = 0 } where register <= zero_register
+
+pub type Operation =
+  | set
+  | add
+  | sub
+  | mask
+  | merge
+  | flip
+  | shl
+  | shr
+  | load
+  | store
+  | rom
+  | pad
+  | tone
+  | jump
+  | jeq
+  | jne
+  | jlt
+  | jge
+  | call
+  | ret
+
+// An operation ignores the fields that it has no use for.
+pub data Instruction {
+  operation: Operation,
+  register: Register = 0,
+  operand: Operand = Operand {},
+  target: u32 = 0,
+}
+
+// A game. Nothing in it changes, so every copy of a machine can use the same one.
+pub data Cartridge { code: List<Instruction>, pages: List<[u8; 256]> = [] }
+
+// Why a frame ended early. Its changes to memory stay, and the next frame starts as usual.
+pub type Fault = out_of_time | calls_too_deep | no_such_page
+
+// What a frame gives out, apart from its picture. The note is a MIDI number, and lasts one frame.
+pub data Output { note: u8? = none, fault: Fault? = none }
+
+// `Machine {}` has just been switched on.
+pub data Machine { memory: [u8; 256] = [0; 256] }
+
+pub fn Machine.run_frame(edit self, cartridge: Cartridge, pad: Pad) -> Output {
+  var registers = [u8(0); register_count + 1], returns = [0; max_call_depth]
+  var depth = 0, next = 0, note: u8? = none
+  code = cartridge.code[..]
+
+  for _ in 0..instructions_per_frame {
+    instruction = code.get(next) else return Output { note }
+    next += 1
+    value = registers[instruction.operand.register] +% instruction.operand.offset
+    edit register = registers[instruction.register]
+
+    match instruction.operation {
+      :set => register = value
+      :add => register = register +% value
+      :sub => register = register -% value
+      :mask => register &= value
+      :merge => register |= value
+      :flip => register ^= value
+      :shl => register = if value < 8 { register <<% value } else { 0 }
+      :shr => register = if value < 8 { register >> value } else { 0 }
+      :load => register = @memory[value]
+      :store => @memory[value] = register
+      :rom => {
+        page = cartridge.pages.get(register) else return Output { note, fault: :no_such_page }
+        register = page[value]
+      }
+      :pad => register = pad
+      :tone => note = if value == 0 { none } else { value }
+      :jump => next = instruction.target
+      :jeq => if register == value { next = instruction.target }
+      :jne => if register != value { next = instruction.target }
+      :jlt => if register < value { next = instruction.target }
+      :jge => if register >= value { next = instruction.target }
+      :call => {
+        if depth == max_call_depth { return Output { note, fault: :calls_too_deep } }
+        returns[depth] = next
+        depth += 1
+        next = instruction.target
+      }
+      :ret => {
+        if depth == 0 { return Output { note } }
+        depth -= 1
+        next = returns[depth]
+      }
+    }
+  }
+
+  Output { note, fault: if next < code.size { :out_of_time } else { none } }
+}
+
+// Switches a machine on, and plays a recording, which has one pad for each frame.
+pub fn replay(cartridge: Cartridge, recording: [Pad]) -> Machine {
+  var machine = Machine {}
+  for pad in recording { _ = machine.run_frame(cartridge, pad) }
+  machine
+}
