@@ -6,6 +6,8 @@
 
 pub module
 
+import ./screen { Picture, Tiles }
+
 pub const frames_per_second = 60
 
 // A frame is cut off after this many instructions, so no game can make one slow.
@@ -56,7 +58,11 @@ pub data Instruction {
 }
 
 // A game. Nothing in it changes, so every copy of a machine can use the same one.
-pub data Cartridge { code: List<Instruction>, pages: List<[u8; 256]> = [] }
+pub data Cartridge {
+  code: List<Instruction>,
+  pages: List<[u8; 256]> = [],
+  tiles: Tiles = screen.blank_tiles,
+}
 
 // Why a frame ended early. Its changes to memory stay, and the next frame starts as usual.
 pub type Fault = out_of_time | calls_too_deep | no_such_page
@@ -115,6 +121,10 @@ pub fn Machine.run_frame(edit self, cartridge: Cartridge, pad: Pad) -> Output {
   }
 
   Output { note, fault: if next < code.size { :out_of_time } else { none } }
+}
+
+pub fn Machine.picture(self, cartridge: Cartridge) -> Picture {
+  screen.draw(@memory, cartridge.tiles)
 }
 
 // Switches a machine on, and plays a recording, which has one pad for each frame.

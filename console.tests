@@ -89,3 +89,10 @@ test "a frame may run 2048 instructions and no more" {
   expect first_frame(List.filled(2049, op(:add))).1.fault == :out_of_time
   expect first_frame([op(:jump)]).1.fault == :out_of_time
 }
+
+test "a program draws by storing a tile's number" {
+  var cartridge = Cartridge { code: [op(:set, 0, 7), op(:store, 0, 1)] }
+  cartridge.tiles[7] = [12; 16]
+  picture = replay(cartridge, [0]).picture(cartridge)
+  expect picture.at(3, 0) == 0 and picture.at(4, 0) == 12
+}
