@@ -1,0 +1,76 @@
+import ./console { Machine }
+
+const every_feature = """
+  define total 200   ; A comment.
+  define sum r1
+  tile '#' 0123 4567 89ab cdef
+  page unused
+  page numbers
+  bytes 3 "AB"
+  bytes '+'
+
+  again:
+    set r2 numbers
+    rom r2 r0
+    call gather
+    add r0 1
+    jlt r0 4 again
+    store sum r0+total+1
+    pad r3
+    tone r3+60
+    ret
+  gather:
+    add sum r2
+    ret
+  """
+
+test "a program that uses each feature runs" {
+  cartridge = assemble(every_feature)
+  var machine = Machine {}
+  expect machine.run_frame(cartridge, 2) == console.Output { note: 62 }
+  expect machine.memory[205] == 3 + 65 + 66 + 43
+  expect cartridge.tiles[35] == [0, 1, 2, 3, 4, 5, 6, 7, 8, 9, 10, 11, 12, 13, 14, 15]
+}
+
+fn complaint(source: Str) -> Text {
+  _ = assemble(source) catch e { return "{e}" }
+  "none"
+}
+
+test complaint {
+  ""                           => "none"
+  "\r\nhop r0"                 => "line 2: hop isn't defined"
+  "ret\njump away\nret"        => "line 2: away isn't defined"
+  "set r16 1"                  => "line 1: r16 isn't defined"
+  "set r0 256"                 => "line 1: expected a name, or a number from 0 to 255"
+  "set r0 -1"                  => "line 1: expected a name, or a number from 0 to 255"
+  "set r0 1+"                  => "line 1: expected a name, or a number from 0 to 255"
+  "set r0 200+56"              => "line 1: expected a sum of at most 255"
+  "set r0 r1+r2"               => "line 1: expected at most one register in a sum"
+  "set 1 1"                    => "line 1: expected a register"
+  "set r0+1 1"                 => "line 1: expected a register"
+  "jeq r0 1"                   => "line 1: expected jeq REGISTER VALUE LABEL"
+  "ret 1"                      => "line 1: expected ret"
+  "a: ret"                     => "line 1: expected nothing after a label"
+  "a:\na:"                     => "line 2: a is already defined"
+  "define r0 1"                => "line 1: r0 is already defined"
+  "define a"                   => "line 1: expected define NAME VALUE"
+  "define 1 2"                 => "line 1: expected a name that starts with a letter and has no +"
+  "page"                       => "line 1: expected page NAME"
+  "bytes 1"                    => "line 1: expected a page before any bytes"
+  "page a\nbytes r0"           => "line 2: expected a number"
+  "page a\nbytes \"a b\""      => "line 2: expected a string with no spaces or semicolons"
+  "tile 1 0000 0000 0000"      => "line 1: expected tile NUMBER, and four rows of four hex digits"
+  "tile 1 0000 0000 0000 000g" => "line 1: expected tile NUMBER, and four rows of four hex digits"
+}
+
+test "a tile is drawn only once" {
+  expect complaint("tile 1 0000 0000 0000 0000\n".repeat(2)) == "line 2: tile 1 is already defined"
+}
+
+test "a cartridge holds 256 pages of 256 bytes" {
+  full = List.filled_by(256, number => "page p{number}\nbytes {"7 ".repeat(256)}\n").join("")
+  expect assemble(full).pages == List.filled(256, [u8(7); 256])
+  expect complaint("{full}bytes 1") == "line 513: a page holds 256 bytes"
+  expect complaint("{full}page more") == "line 513: a cartridge holds 256 pages"
+}
