@@ -1,0 +1,55 @@
+import random
+import ./console { Cartridge, Instruction, Machine, Operand, Operation }
+
+// Makes a program that works on only a few bytes and registers, and often masks them. Its buttons
+// then have effects that overlap, last a while and wear off.
+pub fn random_cartridge(seed: u64) -> Cartridge {
+  var rng = random.new(seed), code = List<Instruction>()
+  code.push(Instruction { operation: :pad })
+  for _ in 0..rng.below(8) + 1 {
+    register = u8(rng.below(2))
+    address = Operand { offset: u8(rng.below(3)) }
+    if rng.below(2) == 0 {
+      code.push(Instruction { operation: :load, register, operand: address })
+    }
+
+    operation = [Operation.shr, :mask, :merge, :add, :tone, :jlt, :jeq][rng.below(7)]
+    operand = match rng.below(3) {
+      0 => Operand { register: 1 - register }
+      1 => Operand { offset: 1 }
+      else => Operand { offset: u8(rng.below(256)) }
+    }
+
+    code.push(Instruction {
+      operation,
+      register,
+      operand,
+      target: u32(code.size + 1 + rng.below(4)),
+    })
+
+    if rng.below(3) > 0 {
+      code.push(Instruction { operation: :store, register, operand: address })
+    }
+  }
+
+  var cartridge = Cartridge { code }
+  for number in 0..256 { cartridge.tiles[number] = [u8(number % 16); 16] }
+  cartridge
+}
+
+// The plain version of a trial. The pads are written out so as not to rely on the table of actions.
+pub fn plain_outcomes(
+  cartridge: Cartridge,
+  start: Machine,
+  hold: Int,
+  lookahead: Int,
+) -> List<Machine> {
+  [u8(0), 1, 2, 4, 8, 16, 32, 64, 128].map(pad => {
+    var machine = start
+    for frame in 0..lookahead {
+      _ = machine.run_frame(cartridge, if frame < hold { pad } else { 0 })
+    }
+
+    machine
+  })
+}
