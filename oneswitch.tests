@@ -1,0 +1,147 @@
+import random
+import ./assembler
+import ./helpers { plain_outcomes, random_cartridge }
+import ./minecart
+
+fn Adapter.next_menu(edit self) -> Menu {
+  for _ in 0..10_000 {
+    if @tick(false).menu is some(menu) { return menu }
+  }
+
+  panic("no menu opened")
+}
+
+fn Adapter.pick(edit self, action: Action) {
+  for _ in 0..100 {
+    if @next_menu().choice().action == action {
+      expect @tick(true).menu is none
+      return
+    }
+  }
+
+  panic("{action} wasn't offered")
+}
+
+const quick = Settings { dwell: 2, debounce: 1 }
+
+test "the sample game runs to its first fork, and offers the three ways" {
+  var adapter = Adapter.new(minecart.cartridge())
+  menu = adapter.next_menu()
+  expect menu.choices.map(choice => choice.action) == [:wait, :up, :down]
+  expect menu.choices[0].merged == [:left, :right, :a, :b, :select, :start]
+  expect adapter.recording == List.filled(41, u8(0))
+
+  // Three cells up from the fork, there's the red of the cart.
+  expect adapter.preview(menu.choices[1]).at(28, 9) == 8
+}
+
+test "with a short lookahead, the whistle is a choice too" {
+  var adapter = Adapter.new(minecart.cartridge(), Settings { lookahead: 5 })
+  expect adapter.next_menu().choices.map(choice => choice.action) == [:wait, :a]
+}
+
+test "the sample game is won in 26 presses, and its recording wins on the bare console" {
+  var adapter = Adapter.new(minecart.cartridge(), quick)
+  routes = [
+    "up wait wait wait",
+    "wait wait wait wait wait wait wait wait up left",
+    "up wait left up wait up wait up wait wait right wait",
+  ]
+
+  for word in routes.join(" ").words() {
+    adapter.pick(Action.from_name(word) else panic("{word} isn't an action"))
+  }
+
+  // All that's left is whether to play again.
+  expect adapter.next_menu().choices.map(choice => choice.action) == [:wait, :a]
+  bare = console.replay(minecart.cartridge(), adapter.recording)
+  expect bare == adapter.machine and bare.memory[177] == 3
+
+  adapter.pick(:a)
+  _ = adapter.next_menu()
+  expect adapter.machine.memory[177] == 0
+}
+
+// Adds up the pads, so every button matters in every frame.
+const restless = "pad r0\nload r1 0\nadd r1 r0\nstore r1 0\ntone 60"
+
+test "a menu waits in silence for as long as it takes" {
+  var adapter = Adapter.new(assembler.assemble(restless), quick)
+  for _ in 0..5000 {
+    frame = adapter.tick(false)
+    expect frame.menu is not none and frame.note is none
+  }
+
+  expect adapter.machine == Machine {} and adapter.recording.is_empty()
+}
+
+test "a switch that's held or bounces picks once" {
+  is_bouncing = each(false, true)
+  var adapter = Adapter.new(assembler.assemble(restless))
+  _ = adapter.next_menu()
+  for frame in 0..600 { _ = adapter.tick(not is_bouncing or frame % 45 == 0) }
+  expect adapter.recording.size == 2
+}
+
+test "a press from before a menu opened picks nothing" {
+  var adapter = Adapter.new(minecart.cartridge())
+  for frame in 0..200 { _ = adapter.tick(frame >= 41) }
+  expect adapter.recording.size == 41
+}
+
+test "a game that waits for a fresh press gets the same button twice running" {
+  counting = "pad r0\nload r1 0\nstore r0 0\njne r1 0 end\nload r1 1\nadd r1 r0\nstore r1 1\nend:"
+  var adapter = Adapter.new(assembler.assemble(counting), quick)
+  adapter.pick(:down)
+  adapter.pick(:down)
+  expect adapter.recording == [2, 0, 2] and adapter.machine.memory[1] == 4
+}
+
+test "a fault is reported from the real game, and not from a trial" {
+  source = "pad r0\nstore r0 r0\nagain:\njeq r0 1 again"
+  var adapter = Adapter.new(assembler.assemble(source), quick)
+  for _ in 0..3 { expect adapter.tick(false).fault is none }
+  expect adapter.tick(true).fault == :out_of_time
+}
+
+type Few = Int where 1 <= it <= 4
+
+// The model runs a bare console beside the adapter, and works out each frame from whole trials.
+test "each frame is what the rules say" (seed: u64, hold: Few, rest: Few, more: Few, dwell: Few) {
+  cartridge = random_cartridge(seed)
+  release = rest - 1
+  lookahead = hold + release + more - 1
+  var adapter = Adapter.new(cartridge, Settings { hold, release, lookahead, dwell, debounce: 2 })
+  var bare = Machine {}, recording = List<Pad>(), rng = random.new(seed)
+  var queued = List<Pad>(), shown: Pad? = none, paused_for = 0, last_down = -9
+
+  for now in 0..80 {
+    is_down = rng.below(4) == 0
+    if is_down and now - last_down > 2 and shown is some(pad) {
+      queued = List.filled(hold, pad) + List.filled(release, u8(0))
+    }
+
+    if is_down { last_down = now }
+    outcomes = plain_outcomes(cartridge, bare, hold, lookahead)
+    firsts = [0, 1, 2, 3, 4, 5, 6, 7, 8].filter(at => not outcomes[..at].has(outcomes[at]))
+    frame = adapter.tick(is_down)
+
+    if queued.is_empty() and firsts.size > 1 {
+      menu = frame.menu else panic("a real choice was skipped")
+      expect menu.choices.map(choice => Int(choice.action)) == firsts
+      expect menu.highlighted == paused_for / dwell % firsts.size
+      expect frame.note is none and frame.fault is none
+      shown = u8((1 << firsts[menu.highlighted]) >> 1)
+      paused_for += 1
+    } else {
+      pad = if queued.is_empty() { u8(0) } else { queued.remove(0) }
+      output = bare.run_frame(cartridge, pad)
+      recording.push(pad)
+      expect frame.menu is none and frame.note == output.note and frame.fault == output.fault
+      (shown, paused_for) = (none, 0)
+    }
+
+    expect frame.picture == bare.picture(cartridge)
+    expect adapter.machine == bare and adapter.recording == recording
+  }
+}
