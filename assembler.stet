@@ -11,6 +11,7 @@ pub type Problem =
   | defined_twice(Text)
   | page_is_full
   | too_many_pages
+  | too_much_code
 
 // The first line is line 1.
 pub data Error { line: Int, problem: Problem }
@@ -23,6 +24,7 @@ Error is Shown {
       :defined_twice(name) => "{name} is already defined"
       :page_is_full => "a page holds 256 bytes"
       :too_many_pages => "a cartridge holds 256 pages"
+      :too_much_code => "a cartridge holds {console.max_code_size} instructions"
     }
 
     "line {@line}: {reason}"
@@ -57,7 +59,7 @@ pub fn assemble(source: Str) -> Cartridge fails Error {
   for jump in assembler.jumps {
     target = assembler.labels.get(jump.label)
       else fail Error { line: jump.line, problem: :unknown_word(jump.label) }
-    assembler.cartridge.code[jump.from].target = u32(target)
+    assembler.cartridge.code[jump.from].target = u16(target)
   }
 
   assembler.cartridge
@@ -157,6 +159,7 @@ fn Assembler.add_instruction(edit self, line: Int, operation: Operation, words: 
     @jumps.push(Jump { line, from: @cartridge.code.size, label: words[words.size - 1] })
   }
 
+  if @cartridge.code.size == console.max_code_size { fail :too_much_code }
   @cartridge.code.push(instruction)
 }
 

@@ -74,3 +74,9 @@ test "a cartridge holds 256 pages of 256 bytes" {
   expect complaint("{full}bytes 1") == "line 513: a page holds 256 bytes"
   expect complaint("{full}page more") == "line 513: a cartridge holds 256 pages"
 }
+
+test "a cartridge holds 65535 instructions, and a jump reaches its end" {
+  full = "jump end\n{"ret\n".repeat(65534)}end:\n"
+  expect assemble(full).code[0].target == 65535
+  expect complaint("{full}ret") == "line 65537: a cartridge holds 65535 instructions"
+}

@@ -54,15 +54,16 @@ pub data Instruction {
   operation: Operation,
   register: Register = 0,
   operand: Operand = Operand {},
-  target: u32 = 0,
+  target: u16 = 0,
 }
 
+// A much longer program could jump out of the host's caches at every step, and make a frame slow.
+pub const max_code_size = 0xffff
+
+pub type Code = List<Instruction> where it.size <= max_code_size
+
 // A game. Nothing in it changes, so every copy of a machine can use the same one.
-pub data Cartridge {
-  code: List<Instruction>,
-  pages: List<[u8; 256]> = [],
-  tiles: Tiles = screen.blank_tiles,
-}
+pub data Cartridge { code: Code, pages: List<[u8; 256]> = [], tiles: Tiles = screen.blank_tiles }
 
 // Why a frame ended early. Its changes to memory stay, and the next frame starts as usual.
 pub type Fault = out_of_time | calls_too_deep | no_such_page

@@ -1,8 +1,8 @@
-fn op(operation: Operation, register: Register = 0, value: u8 = 0, target: u32 = 0) -> Instruction {
+fn op(operation: Operation, register: Register = 0, value: u8 = 0, target: u16 = 0) -> Instruction {
   Instruction { operation, register, operand: Operand { offset: value }, target }
 }
 
-fn first_frame(code: List<Instruction>, pages: List<[u8; 256]> = []) -> (Machine, Output) {
+fn first_frame(code: Code, pages: List<[u8; 256]> = []) -> (Machine, Output) {
   var machine = Machine {}
   output = machine.run_frame(Cartridge { code, pages }, 0)
   (machine, output)

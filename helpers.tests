@@ -24,7 +24,7 @@ pub fn random_cartridge(seed: u64) -> Cartridge {
       operation,
       register,
       operand,
-      target: u32(code.size + 1 + rng.below(4)),
+      target: u16(code.size + 1 + rng.below(4)),
     })
 
     if rng.below(3) > 0 {

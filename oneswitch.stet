@@ -23,7 +23,7 @@ pub data Settings {
   // sees two actions as two presses. No menu opens in that time, even if the action is to wait.
   hold: TrialFrames = 1,
   release: Size = 1,
-  // How far each action is tried, from its start. It's at most 60.
+  // How far each action is tried, from its start. It's at most 30.
   lookahead: TrialFrames = 24,
   // How long each choice is highlighted.
   dwell: Frames = 120,

@@ -43,15 +43,15 @@ const fading = "pad r0\nload r1 0\nshr r1 1\nmerge r1 r0\nstore r1 0"
 const third_frame = "load r0 0\nadd r0 1\nstore r0 0\njne r0 3 end\npad r1\nstore r1 1\nend:"
 
 test offered {
-  "", 1, 60                    => ""
+  "", 1, 30                    => ""
   "pad r0\ntone r0", 1, 1      => ""
   "pad r0\nstore r0 255", 1, 1 => "wait up down left right a b select start"
   "pad r0\nstore r0 255", 1, 2 => ""
   fading, 1, 7                 => "wait select start"
   fading, 1, 8                 => "wait start"
   fading, 1, 9                 => ""
-  third_frame, 2, 60           => ""
-  third_frame, 3, 60           => "wait up down left right a b select start"
+  third_frame, 2, 30           => ""
+  third_frame, 3, 30           => "wait up down left right a b select start"
 }
 
 test "two buttons that do the same thing are one choice" {
