@@ -40,11 +40,11 @@ test "with a short lookahead, the whistle is a choice too" {
   expect adapter.next_menu().choices.map(choice => choice.action) == [:wait, :a]
 }
 
-test "the sample game is won in 26 presses, and its recording wins on the bare console" {
+test "the sample game is won in 24 presses, and its recording wins on the bare console" {
   var adapter = Adapter.new(minecart.cartridge(), quick)
   routes = [
     "up wait wait wait",
-    "wait wait wait wait wait wait wait wait up left",
+    "up left wait wait wait right wait wait",
     "up wait left up wait up wait up wait wait right wait",
   ]
 

@@ -93,7 +93,7 @@ bytes "#*...#.o....##*#"
 bytes "#.##.#.####.##.#"
 bytes "#........*.....#"
 bytes "################"
-bytes 130 1 36
+bytes 130 3 36
 
 page third_level
 bytes "................"
