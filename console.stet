@@ -75,6 +75,10 @@ pub data Output { note: u8? = none, fault: Fault? = none }
 pub data Machine { memory: [u8; 256] = [0; 256] }
 
 pub fn Machine.run_frame(edit self, cartridge: Cartridge, pad: Pad) -> Output {
+  claim never panics
+  claim never allocates
+  claim terminates
+
   var registers = [u8(0); register_count + 1], returns = [0; max_call_depth]
   var depth = 0, next = 0, note: u8? = none
   code = cartridge.code[..]
@@ -130,7 +134,26 @@ pub fn Machine.picture(self, cartridge: Cartridge) -> Picture {
 
 // Switches a machine on, and plays a recording, which has one pad for each frame.
 pub fn replay(cartridge: Cartridge, recording: [Pad]) -> Machine {
+  claim result == replayed(cartridge, recording)
+
   var machine = Machine {}
-  for pad in recording { _ = machine.run_frame(cartridge, pad) }
+  for at, pad in recording {
+    invariant machine == replayed(cartridge, recording[..at])
+
+    _ = machine.run_frame(cartridge, pad)
+  }
+
   machine
+}
+
+// Runs a frame on a copy, and returns the copy and what the frame gave out.
+pub fn Machine.after_frame(self, cartridge: Cartridge, pad: Pad) -> (Machine, Output) {
+  var next = self
+  output = next.run_frame(cartridge, pad)
+  (next, output)
+}
+
+pub spec fn replayed(cartridge: Cartridge, recording: [Pad]) -> Machine {
+  last = recording.last() else return Machine {}
+  replayed(cartridge, recording[..recording.size - 1]).after_frame(cartridge, last).0
 }

@@ -6,7 +6,7 @@
 
 pub module
 
-import ./console { Cartridge, Fault, Machine, Pad }
+import ./console { Cartridge, Fault, Machine, Output, Pad }
 import ./scanning { Switch }
 import ./screen { Picture }
 import ./trials
@@ -49,6 +49,8 @@ pub type Adapter {
   phase: Phase = :watching,
   switch: Switch = Switch.new(),
 }
+  // The recording replays exactly on the bare console.
+  claim @machine == console.replayed(@cartridge, @recording)
 
 pub fn Adapter.new(take cartridge: Cartridge, settings: Settings = Settings {}) -> Adapter {
   Adapter { cartridge, settings }
@@ -57,6 +59,22 @@ pub fn Adapter.new(take cartridge: Cartridge, settings: Settings = Settings {}) 
 // Call this once for each frame of the display, with whether the switch is down. A press picks the
 // choice that the previous frame highlighted, and does nothing if that frame had no menu.
 pub fn Adapter.tick(edit self, is_switch_down: Bool) -> Frame {
+  // A paused game doesn't change, whatever was tried, and makes no sound.
+  claim if result.menu is not none {
+    @machine == old @machine and @recording == old @recording and result.note is none
+  }
+
+  // Otherwise the game runs for one frame, and all that's heard is what the bare console gives out.
+  claim if result.menu is none {
+    @recording.last() is some(pad)
+      and @recording == old @recording + [pad]
+      and (old @machine).after_frame(@cartridge, pad)
+        == (@machine, Output { note: result.note, fault: result.fault })
+  }
+
+  claim result.picture == @machine.picture(@cartridge)
+  claim @cartridge == old @cartridge and @settings == old @settings
+
   is_press = @switch.update(is_switch_down, @settings.debounce)
   match @phase {
     :watching => @look_ahead()
