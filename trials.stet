@@ -32,6 +32,49 @@ pub data Choice {
   outcome: Machine,
 }
 
+// Where a machine is after some frames, if a pad is held for the first `hold` of them.
+pub spec fn outcome(
+  cartridge: Cartridge,
+  start: Machine,
+  pad: Pad,
+  hold: Int,
+  frames: Int,
+) -> Machine {
+  if frames <= 0 { return start }
+  before = outcome(cartridge, start, pad, hold, frames - 1)
+  before.after_frame(cartridge, if frames <= hold { pad } else { 0 }).0
+}
+
+pub spec fn is_all_the_same(cartridge: Cartridge, start: Machine, hold: Int, frames: Int) -> Bool {
+  every action: Action {
+    outcome(cartridge, start, action.pad, hold, frames)
+      == outcome(cartridge, start, 0, hold, frames)
+  }
+}
+
+// There's something to choose, each choice leads where it says, none is repeated and none is
+// missing.
+pub spec fn is_fair_offer(
+  choices: [Choice],
+  cartridge: Cartridge,
+  start: Machine,
+  hold: Int,
+  frames: Int,
+) -> Bool {
+  choices.size >= 2
+    and (every choice in choices {
+      choice.outcome == outcome(cartridge, start, choice.action.pad, hold, frames)
+    })
+    and (every j in 0..choices.size {
+      every i in 0..j { choices[i].outcome != choices[j].outcome }
+    })
+    and every action: Action {
+      any choice in choices {
+        choice.outcome == outcome(cartridge, start, action.pad, hold, frames)
+      }
+    }
+}
+
 // The trials run side by side, so that one can stop as soon as it meets another: with no buttons
 // down, equal machines stay equal. Each action has a leader, which is the first action that it has
 // met, or else itself. Only a leader's copy is kept up to date.
@@ -49,16 +92,41 @@ pub fn find_choices(
 ) -> List<Choice> {
   require hold <= lookahead
 
+  claim if result.is_empty() {
+    is_all_the_same(cartridge, machine, hold, lookahead)
+  } else {
+    is_fair_offer(result, cartridge, machine, hold, lookahead)
+  }
+
   var trials = Trials { copies: [machine; action_count], leaders: [0, 1, 2, 3, 4, 5, 6, 7, 8] }
   for slot in 0..action_count {
-    for _ in 0..hold {
-      _ = trials.copies[slot].run_frame(cartridge, Action.all[slot].pad)
+    invariant every each in 0..action_count { trials.leaders[each] == each }
+    invariant every each in 0..action_count {
+      trials.copies[each]
+        == if each < slot {
+          outcome(cartridge, machine, Action.all[each].pad, hold, hold)
+        } else {
+          machine
+        }
     }
+
+    press(edit trials.copies[slot], cartridge, Action.all[slot].pad, hold)
   }
 
   trials.merge()
-  for _ in hold..lookahead {
-    if trials.have_all_met() { return [] }
+  for frame in hold..lookahead {
+    invariant trials.is_tidy() and trials.is_merged()
+    invariant every slot in 0..action_count {
+      trials.copies[trials.leaders[slot]]
+        == outcome(cartridge, machine, Action.all[slot].pad, hold, frame)
+    }
+
+    if trials.have_all_met() {
+      prove is_all_the_same(cartridge, machine, hold, frame)
+      proof stays_the_same(cartridge, machine, hold, frame, lookahead)
+      return []
+    }
+
     trials.coast(cartridge)
     trials.merge()
   }
@@ -66,17 +134,61 @@ pub fn find_choices(
   if trials.have_all_met() { [] } else { trials.choices() }
 }
 
+fn press(edit machine: Machine, cartridge: Cartridge, pad: Pad, hold: TrialFrames) {
+  claim machine == outcome(cartridge, old machine, pad, hold, hold)
+
+  for frame in 0..hold {
+    invariant machine == outcome(cartridge, old machine, pad, hold, frame)
+
+    _ = machine.run_frame(cartridge, pad)
+  }
+}
+
 fn Trials.have_all_met(self) -> Bool { @leaders.all(leader => leader == 0) }
 
 // Runs each leader for a frame with no button down.
 fn Trials.coast(edit self, cartridge: Cartridge) {
+  claim @leaders == old @leaders
+  claim every slot in 0..action_count {
+    if @leaders[slot] == slot {
+      @copies[slot] == (old @copies)[slot].after_frame(cartridge, 0).0
+    }
+  }
+
   for slot in 0..action_count {
+    invariant every each in 0..action_count {
+      @copies[each]
+        == if each < slot and @leaders[each] == each {
+          (old @copies)[each].after_frame(cartridge, 0).0
+        } else {
+          (old @copies)[each]
+        }
+    }
+
     if @leaders[slot] == slot { _ = @copies[slot].run_frame(cartridge, 0) }
   }
 }
 
 fn Trials.merge(edit self) {
+  proved require @is_tidy()
+
+  claim @copies == old @copies and @is_tidy() and @is_merged()
+  claim every slot in 0..action_count { @copies[@leaders[slot]] == @copies[(old @leaders)[slot]] }
+
   for slot in 1..action_count {
+    invariant every each in slot..action_count { @leaders[each] == (old @leaders)[each] }
+    invariant every each in 0..slot {
+      @leaders[each] <= each
+        and @leaders[@leaders[each]] == @leaders[each]
+        and @copies[@leaders[each]] == @copies[(old @leaders)[each]]
+    }
+
+    invariant every j in 0..slot {
+      every i in 0..j {
+        if @leaders[i] == i and @leaders[j] == j { @copies[i] != @copies[j] }
+      }
+    }
+
     leader = @leaders[slot]
 
     // A leader comes before its followers, so this one has already been merged if it can be.
@@ -93,12 +205,70 @@ fn Trials.first_match(self, slot: Slot) -> Slot {
 }
 
 fn Trials.choices(self) -> List<Choice> {
+  proved require @is_merged()
+
+  claim every choice in result {
+    @leaders[Int(choice.action)] == Int(choice.action)
+      and choice.outcome == @copies[Int(choice.action)]
+  }
+
+  claim every j in 0..result.size {
+    every i in 0..j { result[i].outcome != result[j].outcome }
+  }
+
+  claim every slot in 0..action_count {
+    if @leaders[slot] == slot {
+      any choice in result { Int(choice.action) == slot }
+    }
+  }
+
   var choices = List<Choice>()
   for slot in 0..action_count {
+    invariant every choice in choices {
+      Int(choice.action) < slot
+        and @leaders[Int(choice.action)] == Int(choice.action)
+        and choice.outcome == @copies[Int(choice.action)]
+    }
+
+    invariant every j in 0..choices.size {
+      every i in 0..j { choices[i].outcome != choices[j].outcome }
+    }
+
+    invariant every each in 0..slot {
+      if @leaders[each] == each {
+        any choice in choices { Int(choice.action) == each }
+      }
+    }
+
     if @leaders[slot] != slot { continue }
     merged = Action.all.filter(other => Int(other) != slot and @leaders[Int(other)] == slot)
     choices.push(Choice { action: Action.all[slot], merged, outcome: @copies[slot] })
   }
 
   choices
+}
+
+// A leader comes no later than its followers, and follows nobody itself.
+spec fn Trials.is_tidy(self) -> Bool {
+  every slot in 0..action_count {
+    @leaders[slot] <= slot and @leaders[@leaders[slot]] == @leaders[slot]
+  }
+}
+
+// No two leaders are in the same state.
+spec fn Trials.is_merged(self) -> Bool {
+  every j in 0..action_count {
+    every i in 0..j {
+      if @leaders[i] == i and @leaders[j] == j { @copies[i] != @copies[j] }
+    }
+  }
+}
+
+// Trials that have all met after the buttons were let go never part again.
+proof fn stays_the_same(cartridge: Cartridge, start: Machine, hold: Int, met: Int, frames: Int) {
+  require 0 <= hold <= met <= frames, is_all_the_same(cartridge, start, hold, met)
+
+  claim is_all_the_same(cartridge, start, hold, frames)
+
+  if frames > met { stays_the_same(cartridge, start, hold, met, frames - 1) }
 }
