@@ -6,6 +6,8 @@
 
 pub module
 
+must only panic explicitly
+
 import ./console { Cartridge, Fault, Machine, Output, Pad }
 import ./scanning { Switch }
 import ./screen { Picture }
@@ -52,6 +54,14 @@ pub type Adapter {
   // The recording replays exactly on the bare console.
   claim @machine == console.replayed(@cartridge, @recording)
 
+  // An open menu has each thing that the player could make happen from here, once.
+  claim if @phase is :asking(menu) {
+    trials.is_fair_offer(menu.choices, @cartridge, @machine, @settings.hold, @settings.lookahead)
+  }
+
+  // An action never keeps the player from being asked for longer than the settings say.
+  claim if @phase is :acting(acting) { acting.played < @settings.hold + @settings.release }
+
 pub fn Adapter.new(take cartridge: Cartridge, settings: Settings = Settings {}) -> Adapter {
   Adapter { cartridge, settings }
 }
@@ -70,6 +80,32 @@ pub fn Adapter.tick(edit self, is_switch_down: Bool) -> Frame {
       and @recording == old @recording + [pad]
       and (old @machine).after_frame(@cartridge, pad)
         == (@machine, Output { note: result.note, fault: result.fault })
+  }
+
+  // Outside an action that the player picked, the game goes on exactly when there's nothing to
+  // choose.
+  claim if old @phase is :watching {
+    (result.menu is none)
+      == trials.is_all_the_same(@cartridge, old @machine, @settings.hold, @settings.lookahead)
+  }
+
+  claim if old @phase is :watching and result.menu is none {
+    @phase is :watching and @recording.last() == 0
+  }
+
+  claim if old @phase is :acting(before) and @phase is :acting(after) {
+    after.played == before.played + 1
+  }
+
+  // The menu that's shown is the one that the next tick answers. Only a press closes it, and that
+  // plays the highlighted choice.
+  claim result.menu == if @phase is :asking(menu) { some(menu) } else { none }
+  claim if old @phase is :asking(menu) {
+    if is_switch_down and (old @switch).is_rested() {
+      result.menu is none and @recording.last() == menu.choice().action.pad
+    } else {
+      result.menu is some(next) and next.choices == menu.choices
+    }
   }
 
   claim result.picture == @machine.picture(@cartridge)
@@ -94,11 +130,17 @@ pub fn Adapter.preview(self, choice: Choice) -> Picture { choice.outcome.picture
 // Even when nothing matters for the whole lookahead, this only goes on by one frame, since a button
 // that does nothing now may do something in the next.
 fn Adapter.look_ahead(edit self) -> Frame {
+  proved require @phase is :watching
+
   choices = trials.find_choices(@cartridge, @machine, @settings.hold, @settings.lookahead)
   if choices.is_empty() { @play(Action.wait.pad) } else { @ask(Menu.new(choices, @settings.dwell)) }
 }
 
 fn Adapter.ask(edit self, take menu: Menu) -> Frame {
+  proved require trials.is_fair_offer(
+    menu.choices, @cartridge, @machine, @settings.hold, @settings.lookahead,
+  )
+
   @phase = :asking(menu)
   Frame { picture: @machine.picture(@cartridge), menu }
 }
@@ -111,6 +153,8 @@ fn Adapter.act(edit self, action: Action, played: Size) -> Frame {
 
 // This is the only place where the real game runs, and the only source of sound.
 fn Adapter.play(edit self, pad: Pad) -> Frame {
+  proved require @phase is not :asking(_)
+
   output = @machine.run_frame(@cartridge, pad)
   @recording.push(pad)
   Frame { picture: @machine.picture(@cartridge), note: output.note, fault: output.fault }

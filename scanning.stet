@@ -35,9 +35,11 @@ pub type Switch { rest_needed: Int = 0 } where rest_needed >= 0
 
 pub fn Switch.new() -> Switch { Switch {} }
 
+pub fn Switch.is_rested(self) -> Bool { @rest_needed == 0 }
+
 // Takes the switch's position in this frame, and returns whether that's a new press.
 pub fn Switch.update(edit self, is_down: Bool, debounce: Frames) -> Bool {
-  is_press = is_down and @rest_needed == 0
+  is_press = is_down and @is_rested()
   if is_down { @rest_needed = debounce } else if @rest_needed > 0 { @rest_needed -= 1 }
   is_press
 }
