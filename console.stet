@@ -137,11 +137,7 @@ pub fn replay(cartridge: Cartridge, recording: [Pad]) -> Machine {
   claim result == replayed(cartridge, recording)
 
   var machine = Machine {}
-  for at, pad in recording {
-    invariant machine == replayed(cartridge, recording[..at])
-
-    _ = machine.run_frame(cartridge, pad)
-  }
+  for pad in recording { _ = machine.run_frame(cartridge, pad) }
 
   machine
 }

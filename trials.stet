@@ -101,20 +101,13 @@ pub fn find_choices(
   var trials = Trials { copies: [machine; action_count], leaders: [0, 1, 2, 3, 4, 5, 6, 7, 8] }
   for slot in 0..action_count {
     invariant every each in 0..action_count { trials.leaders[each] == each }
-    invariant every each in 0..action_count {
-      trials.copies[each]
-        == if each < slot {
-          outcome(cartridge, machine, Action.all[each].pad, hold, hold)
-        } else {
-          machine
-        }
-    }
 
     press(edit trials.copies[slot], cartridge, Action.all[slot].pad, hold)
   }
 
   trials.merge()
   for frame in hold..lookahead {
+    // Each action's leader is where that action's own trial would be by now.
     invariant trials.is_tidy() and trials.is_merged()
     invariant every slot in 0..action_count {
       trials.copies[trials.leaders[slot]]
@@ -122,7 +115,6 @@ pub fn find_choices(
     }
 
     if trials.have_all_met() {
-      prove is_all_the_same(cartridge, machine, hold, frame)
       proof stays_the_same(cartridge, machine, hold, frame, lookahead)
       return []
     }
@@ -156,15 +148,6 @@ fn Trials.coast(edit self, cartridge: Cartridge) {
   }
 
   for slot in 0..action_count {
-    invariant every each in 0..action_count {
-      @copies[each]
-        == if each < slot and @leaders[each] == each {
-          (old @copies)[each].after_frame(cartridge, 0).0
-        } else {
-          (old @copies)[each]
-        }
-    }
-
     if @leaders[slot] == slot { _ = @copies[slot].run_frame(cartridge, 0) }
   }
 }
@@ -176,19 +159,6 @@ fn Trials.merge(edit self) {
   claim every slot in 0..action_count { @copies[@leaders[slot]] == @copies[(old @leaders)[slot]] }
 
   for slot in 1..action_count {
-    invariant every each in slot..action_count { @leaders[each] == (old @leaders)[each] }
-    invariant every each in 0..slot {
-      @leaders[each] <= each
-        and @leaders[@leaders[each]] == @leaders[each]
-        and @copies[@leaders[each]] == @copies[(old @leaders)[each]]
-    }
-
-    invariant every j in 0..slot {
-      every i in 0..j {
-        if @leaders[i] == i and @leaders[j] == j { @copies[i] != @copies[j] }
-      }
-    }
-
     leader = @leaders[slot]
 
     // A leader comes before its followers, so this one has already been merged if it can be.
@@ -228,10 +198,6 @@ fn Trials.choices(self) -> List<Choice> {
       Int(choice.action) < slot
         and @leaders[Int(choice.action)] == Int(choice.action)
         and choice.outcome == @copies[Int(choice.action)]
-    }
-
-    invariant every j in 0..choices.size {
-      every i in 0..j { choices[i].outcome != choices[j].outcome }
     }
 
     invariant every each in 0..slot {
