@@ -1,3 +1,112 @@
 # oneswitch
 
-An adapter that lets someone with sore hands play a toy console with one switch. It tries each button on copies of the machine, and pauses only at real choices.
+An adapter that lets someone with sore hands play a toy console with one switch.
+
+Before each frame, it tries every button on copies of the machine, a short way ahead. If they all lead to the same state, the game goes on by itself. Otherwise it pauses, and highlights each different choice in turn until the switch is pressed. There's no hurry, since a menu never times out. The game needn't know about any of this, and what comes out is an ordinary recording, with one byte of buttons for each frame.
+
+## Play the sample game
+
+    stet build demo/main.stet -o tmp/demo && tmp/demo
+
+Minecart has three mines, and can be won in 24 presses. Gather every gem before the lamp's oil runs out. The space bar is the switch, and q quits. At a fork, a faint cart shows where the highlighted choice leads. The demo needs a color terminal of 64 by 24, and shows a ♪ in place of sound.
+
+## Use it
+
+Add the package with `stet add DIR local/oneswitch`, where DIR is this folder. Call `tick` 60 times a second with the switch's position, and show the frame that it returns. Here a stand-in player picks "up" at the first fork:
+
+```stet
+import local/oneswitch { Adapter }
+import local/oneswitch/console
+import local/oneswitch/minecart
+
+fn main() {
+  var adapter = Adapter.new(minecart.cartridge()), is_switch_down = false
+  for _ in 0..180 {
+    frame = adapter.tick(is_switch_down)
+
+    // A real host draws frame.picture and frame.menu here, and sounds frame.note.
+    is_switch_down = frame.menu is some(menu) and menu.choice().action is :up
+    if frame.menu is some(menu) and is_switch_down {
+      Console.print("{menu.choices.map(choice => choice.action)}")  // [wait, up, down]
+    }
+  }
+
+  bare = console.replay(adapter.cartridge, adapter.recording)
+  Console.print("{bare == adapter.machine}")  // true
+}
+```
+
+An *action* is one of the eight buttons, or waiting. Each choice in a menu has the `action` that it plays and those that were `merged` with it, and `adapter.preview(choice)` draws where it leads. A picture's pixels are places in `screen.palette`, and a note is a MIDI number.
+
+`Adapter.new` also takes `Settings`, which are all in frames:
+
+| Setting | Default | Meaning |
+|-|-|-|
+| `hold` | 1 | How long an action holds its button. Raise it for a game that moves while a button is down, to get more from each press. |
+| `release` | 1 | How long the action then lets go, so that a game sees the next one as a new press. No menu opens until the action is over. |
+| `lookahead` | 24 | How far each action is tried, from `hold + release` up to 30. An effect that has worn off by then isn't offered. |
+| `dwell` | 120 | How long each choice is highlighted. |
+| `debounce` | 45 | How long the switch has to be up before another press counts. |
+
+## Write a game
+
+The console's whole state is 256 bytes of memory. Bytes 0 to 159 are a map of 16 by 10 tiles, each 4 pixels square. Bytes 160 to 171 are four sprites, each a tile (0 hides it), an x and a y. The rest are yours. Each frame runs the program from the top, with the byte registers r0 to r15 cleared.
+
+`assembler.assemble(text)` makes a cartridge, or says which line is wrong. In this one, left and right move a dot:
+
+```asm
+define sprite 160
+tile 1 0aa0 aaaa aaaa 0aa0   ; Four rows of colors.
+  set r0 1
+  store r0 sprite
+  load r1 sprite+1
+  pad r0
+  jne r0 4 not_left
+  sub r1 4
+not_left:
+  jne r0 8 not_right
+  add r1 4
+not_right:
+  store r1 sprite+1
+```
+
+R is a register. V is a number, a name, a sum such as `r1+sprite+2`, or a character such as `'#'`. Arithmetic wraps at 256.
+
+| Line | What it does |
+|-|-|
+| `set`, `add`, `sub`, `shl` or `shr R V` | Sets R to V, or adds, subtracts or shifts by V |
+| `mask`, `merge` or `flip R V` | Bitwise and, or and exclusive or |
+| `load R V`, `store R V` | Reads or writes memory at V |
+| `rom R V` | Sets R to byte V of the page that R names |
+| `pad R` | Reads the buttons: up 1, down 2, left 4, right 8, A 16, B 32, select 64 and start 128 |
+| `tone V` | Sounds a note for this frame, or none for 0 |
+| `LABEL:`, `jump LABEL` | Marks a place, and goes to it |
+| `jeq`, `jne`, `jlt` or `jge R V LABEL` | Jumps if R is equal to, not equal to, less than or at least V |
+| `call LABEL`, `ret` | Calls and returns. The outermost `ret`, or the program's end, ends the frame |
+| `define NAME V` | Names a value or a register, for the lines below |
+| `page NAME`, then `bytes 1 'x' "text"` | Starts a read-only page of 256 bytes, and adds to it. A string can't hold a space or a `;` |
+| `tile V ROW ROW ROW ROW` | Draws a tile, with a hex digit for each pixel's color. Color 0 is transparent in a sprite |
+
+A cartridge holds 65,535 instructions and 256 pages. A frame ends early, with a `fault`, if it runs past 2,048 instructions, nests over 16 calls or reads a page that isn't there. games/minecart.txt is a whole game.
+
+## What's proved, and what's tested
+
+Proved, for every cartridge, all settings and any use of the switch:
+- The recording, replayed on the bare console, always gives exactly the real game's state.
+- While a menu is open, the game and the recording don't change, and there's no sound. Every other tick runs one frame, and returns the bare console's picture and note for it. So no trial alters the game or is heard.
+- Outside an action that the player picked, the game goes on without asking exactly when all nine actions lead to the same state at the end of the lookahead. It then goes on by one frame, with no button down.
+- A menu has at least two choices, and exactly one for each state that an action leads to.
+- A menu stays open while the switch is up. When a press closes it, the highlighted choice's button is played.
+- A frame of the console always ends, and never panics or allocates.
+
+Only tested: what each instruction does, the drawing, the assembler, the sample game and the demo; which presses count; how the highlight moves; an action's later frames; and each choice's `merged` list. The trials and the adapter are also compared with plain models, on random programs.
+
+Speed is measured, by bench/main.stet. A tick runs at most 271 frames of the console, and these are its times on one core of an x86-64 server, where a frame lasts 16.7 ms:
+
+| Game | Median | Slowest |
+|-|-|-|
+| An hour of Minecart | 0.005 ms | 0.9 ms |
+| An endless loop, with the longest lookahead | 0.8 ms | 0.9 ms |
+| Random jumps through the largest program, with the longest lookahead | 6.3 ms | 7.1 ms |
+
+The adapter doesn't read a clock, so on a much slower host, shorten `lookahead`.
