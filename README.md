@@ -106,7 +106,7 @@ Speed is measured, by bench/main.stet. A tick runs at most 271 frames of the con
 | Game | Median | Slowest |
 |-|-|-|
 | An hour of Minecart | 0.005 ms | 0.9 ms |
-| An endless loop, with the longest lookahead | 0.8 ms | 0.9 ms |
-| Random jumps through the largest program, with the longest lookahead | 6.3 ms | 7.1 ms |
+| An endless loop, with the longest lookahead | 0.9 ms | 1.1 ms |
+| Random jumps through the largest program, with the longest lookahead | 7.1 ms | 9.7 ms |
 
 The adapter doesn't read a clock, so on a much slower host, shorten `lookahead`.

@@ -17,7 +17,7 @@ pub table Action | pad: Pad {
 const action_count = 9
 
 // The console limits the work in a frame, so this limits the work in a round of trials. At half a
-// second, the slowest cartridge's trials leave over half of a frame for the host (bench/main.stet).
+// second, the slowest cartridge that we could make takes about half of a frame (bench/main.stet).
 pub const max_lookahead = 30
 
 pub type TrialFrames = Int where 1 <= it <= max_lookahead
