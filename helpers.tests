@@ -1,3 +1,4 @@
+import arrays
 import random
 import ./console { Cartridge, Instruction, Machine, Operand, Operation }
 
@@ -34,6 +35,39 @@ pub fn random_cartridge(seed: u64) -> Cartridge {
 
   var cartridge = Cartridge { code }
   for number in 0..256 { cartridge.tiles[number] = [u8(number % 16); 16] }
+  cartridge
+}
+
+// Makes a program with every operation, and with loops, calls and faults. It keeps to a few
+// registers, bytes and pages, so that the pad reaches its addresses and its jumps.
+pub fn wild_cartridge(seed: u64) -> Cartridge {
+  var rng = random.new(seed), code = List<Instruction>()
+  size = 2 + rng.below(40)
+  common = [Operation.pad, :load, :load, :store, :store, :add, :mask, :jeq, :jlt]
+  for at in 0..size {
+    choices = if rng.below(2) == 0 { Operation.all[..] } else { common[..] }
+    registers = [u8(0), 1, 2, 15]
+    code.push(Instruction {
+      operation: choices[rng.below(choices.size)],
+      register: registers[rng.below(4)],
+      operand: Operand {
+        register: if rng.below(2) == 0 { console.zero_register } else { registers[rng.below(4)] },
+        offset: u8(rng.below([1, 4, 9, 256][rng.below(4)])),
+      },
+      target: u16(if rng.below(4) == 0 { rng.below(size + 2) } else { at + 1 + rng.below(5) }),
+    })
+  }
+
+  var cartridge = Cartridge { code }
+  for _ in 0..[0, 3, 200][rng.below(3)] {
+    (scale, shift) = (rng.below(256), rng.below(8))
+    cartridge.pages.push(arrays.filled_by(at => u8.wrap(at * scale) >> shift))
+  }
+
+  for number in 0..256 {
+    cartridge.tiles[number] = arrays.filled_by(at => u8((number + at) % 16))
+  }
+
   cartridge
 }
 

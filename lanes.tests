@@ -1,0 +1,67 @@
+import random
+import ./assembler
+import ./console { Cartridge }
+import ./helpers { wild_cartridge }
+import ./minecart
+
+// Runs each lane on the bare console too, with a button down in about one lane of `rarity`.
+fn compare_with_console(cartridge: Cartridge, frames: Int, rarity: Int, seed: u64) {
+  program = Program.new(cartridge.code)
+  var lanes = Lanes.new(), machines = List.filled(lane_count, Machine {}), rng = random.new(seed)
+  for _ in 0..frames {
+    var pads: Row = [0; lane_count]
+    for edit pad in pads {
+      if rng.below(rarity) == 0 { pad = u8(1 << rng.below(8)) }
+    }
+
+    report =
+      lanes.run_frame(program, cartridge.pages, pads, Int.max_value()) else panic("it gave up")
+    for lane in 0..lane_count {
+      output = machines[lane].run_frame(cartridge, pads[lane])
+      if lane == 0 {
+        expect report.output == output and lanes.first_machine() == machines[0]
+      }
+
+      expect lanes.machine(lane) == machines[lane]
+      expect report.unlike_first.has(lane) == (machines[lane] != machines[0])
+    }
+  }
+}
+
+test "each lane does what the bare console does, on any program" (seed: u64) {
+  compare_with_console(wild_cartridge(seed), 4, 1 + Int(seed % 9), seed)
+}
+
+test "each lane plays the sample game as the bare console does" {
+  compare_with_console(minecart.cartridge(), 120, 4, 1)
+}
+
+// Each lane takes a detour as long as its pad, and then counts in memory until its time runs out.
+const detour = """
+  pad r0
+  detour:
+  jeq r0 0 count
+  sub r0 1
+  jump detour
+  count:
+  add r1 1
+  store r1 0
+  jump count
+  """
+
+test "lanes that met after ways of different lengths each run out of time at their own point" {
+  compare_with_console(assembler.assemble(detour), 2, 2, 1)
+}
+
+test "registers are kept even where it takes too long to find which are needed" {
+  hops = List.filled_by(40, at => "hop{at + 1}:\njump hop{at}\n").join("")
+  source = "pad r0\njeq r0 0 go\nset r1 7\ngo:\njump hop40\nhop0:\nstore r1 0\nret\n{hops}"
+  compare_with_console(assembler.assemble(source), 2, 2, 1)
+}
+
+test "a frame gives up when it passes its limit on work" {
+  cartridge = assembler.assemble(detour)
+  var lanes = Lanes.new()
+  pads = rows.row_of(lane => u8(lane))
+  expect lanes.run_frame(Program.new(cartridge.code), [], pads, 100) is none
+}
