@@ -9,6 +9,7 @@ pub module
 must only panic explicitly
 
 import ./console { Cartridge, Fault, Machine, Output, Pad }
+import ./forecast { Forecast }
 import ./scanning { Switch }
 import ./screen { Picture }
 import ./trials
@@ -50,32 +51,38 @@ pub type Adapter {
   pub readonly recording: List<Pad> = [],
   phase: Phase = :watching,
   switch: Switch = Switch.new(),
+  forecast: Forecast,
 }
   // The recording replays exactly on the bare console.
-  claim @machine == console.replayed(@cartridge, @recording)
+  tested claim @machine == console.replayed(@cartridge, @recording)
 
   // An open menu has each thing that the player could make happen from here, once.
-  claim if @phase is :asking(menu) {
+  tested claim if @phase is :asking(menu) {
     trials.is_fair_offer(menu.choices, @cartridge, @machine, @settings.hold, @settings.lookahead)
   }
 
+  // What has been worked out ahead is true of the real game.
+  tested claim @forecast.is_true_of(@cartridge, @machine, @settings.hold, @settings.lookahead)
+  tested claim @phase is :watching or @forecast.is_empty()
+
   // An action never keeps the player from being asked for longer than the settings say.
-  claim if @phase is :acting(acting) { acting.played < @settings.hold + @settings.release }
+  tested claim if @phase is :acting(acting) { acting.played < @settings.hold + @settings.release }
 
 pub fn Adapter.new(take cartridge: Cartridge, settings: Settings = Settings {}) -> Adapter {
-  Adapter { cartridge, settings }
+  forecast = Forecast.new(cartridge)
+  Adapter { cartridge, settings, forecast }
 }
 
 // Call this once for each frame of the display, with whether the switch is down. A press picks the
 // choice that the previous frame highlighted, and does nothing if that frame had no menu.
 pub fn Adapter.tick(edit self, is_switch_down: Bool) -> Frame {
   // A paused game doesn't change, whatever was tried, and makes no sound.
-  claim if result.menu is not none {
+  tested claim if result.menu is not none {
     @machine == old @machine and @recording == old @recording and result.note is none
   }
 
   // Otherwise the game runs for one frame, and all that's heard is what the bare console gives out.
-  claim if result.menu is none {
+  tested claim if result.menu is none {
     @recording.last() is some(pad)
       and @recording == old @recording + [pad]
       and (old @machine).after_frame(@cartridge, pad)
@@ -84,23 +91,23 @@ pub fn Adapter.tick(edit self, is_switch_down: Bool) -> Frame {
 
   // Outside an action that the player picked, the game goes on exactly when there's nothing to
   // choose.
-  claim if old @phase is :watching {
+  tested claim if old @phase is :watching {
     (result.menu is none)
       == trials.is_all_the_same(@cartridge, old @machine, @settings.hold, @settings.lookahead)
   }
 
-  claim if old @phase is :watching and result.menu is none {
+  tested claim if old @phase is :watching and result.menu is none {
     @phase is :watching and @recording.last() == 0
   }
 
-  claim if old @phase is :acting(before) and @phase is :acting(after) {
+  tested claim if old @phase is :acting(before) and @phase is :acting(after) {
     after.played == before.played + 1
   }
 
   // The menu that's shown is the one that the next tick answers. Only a press closes it, and that
   // plays the highlighted choice.
-  claim result.menu == if @phase is :asking(menu) { some(menu) } else { none }
-  claim if old @phase is :asking(menu) {
+  tested claim result.menu == if @phase is :asking(menu) { some(menu) } else { none }
+  tested claim if old @phase is :asking(menu) {
     if is_switch_down and (old @switch).is_rested() {
       result.menu is none and @recording.last() == menu.choice().action.pad
     } else {
@@ -108,8 +115,8 @@ pub fn Adapter.tick(edit self, is_switch_down: Bool) -> Frame {
     }
   }
 
-  claim result.picture == @machine.picture(@cartridge)
-  claim @cartridge == old @cartridge and @settings == old @settings
+  tested claim result.picture == @machine.picture(@cartridge)
+  tested claim @cartridge == old @cartridge and @settings == old @settings
 
   is_press = @switch.update(is_switch_down, @settings.debounce)
   match @phase {
@@ -132,11 +139,15 @@ pub fn Adapter.preview(self, choice: Choice) -> Picture { choice.outcome.picture
 fn Adapter.look_ahead(edit self) -> Frame {
   proved require @phase is :watching
 
-  choices = trials.find_choices(@cartridge, @machine, @settings.hold, @settings.lookahead)
-  if choices.is_empty() { @play(Action.wait.pad) } else { @ask(Menu.new(choices, @settings.dwell)) }
+  choices = @forecast.find_choices(@cartridge, @machine, @settings.hold, @settings.lookahead)
+  if not choices.is_empty() { return @ask(Menu.new(choices, @settings.dwell)) }
+  output = @forecast.wait(@cartridge, edit @machine)
+  @recording.push(Action.wait.pad)
+  @played(output)
 }
 
 fn Adapter.ask(edit self, take menu: Menu) -> Frame {
+  proved require @forecast.is_empty()
   proved require trials.is_fair_offer(
     menu.choices, @cartridge, @machine, @settings.hold, @settings.lookahead,
   )
@@ -146,16 +157,17 @@ fn Adapter.ask(edit self, take menu: Menu) -> Frame {
 }
 
 fn Adapter.act(edit self, action: Action, played: Size) -> Frame {
+  proved require @phase is not :watching
+
   is_last = played + 1 >= @settings.hold + @settings.release
   @phase = if is_last { :watching } else { :acting(Acting { action, played: played + 1 }) }
-  @play(if played < @settings.hold { action.pad } else { 0 })
-}
-
-// This is the only place where the real game runs, and the only source of sound.
-fn Adapter.play(edit self, pad: Pad) -> Frame {
-  proved require @phase is not :asking(_)
-
+  pad = if played < @settings.hold { action.pad } else { 0 }
   output = @machine.run_frame(@cartridge, pad)
   @recording.push(pad)
+  @played(output)
+}
+
+// Follows each frame of the real game, and is the only source of sound.
+fn Adapter.played(self, output: Output) -> Frame {
   Frame { picture: @machine.picture(@cartridge), note: output.note, fault: output.fault }
 }

@@ -66,7 +66,7 @@ fn run(session: Str) -> u64? {
     "tiny" => {
       game = minecart.cartridge()
       var digest: u64 = 0
-      for _ in 0..10_000 { digest = mixed(digest, play(game, Settings {}, 1)) }
+      for _ in 0..10_000 { digest = mixed(digest, play(copy game, Settings {}, 1)) }
       digest
     }
     else => none

@@ -1,0 +1,97 @@
+import random
+import ./assembler
+import ./bench/caverns
+import ./helpers { random_cartridge, wild_cartridge }
+import ./minecart
+
+// Plays a game by the forecast, and checks each frame against plain trials and the bare console.
+// Returns how many menus there were.
+fn compare_with_trials(
+  cartridge: Cartridge,
+  hold: TrialFrames,
+  lookahead: TrialFrames,
+  frames: Int,
+) -> Int {
+  var forecast = Forecast.new(cartridge), machine = Machine {}, rng = random.new(1), menus = 0
+  for _ in 0..frames {
+    choices = forecast.find_choices(cartridge, machine, hold, lookahead)
+    expect choices == trials.find_choices(cartridge, machine, hold, lookahead)
+
+    if choices.is_empty() {
+      expected = machine.after_frame(cartridge, 0)
+      output = forecast.wait(cartridge, edit machine)
+      expect (machine, output) == expected
+    } else {
+      _ = machine.run_frame(cartridge, choices[rng.below(choices.size)].action.pad)
+      menus += 1
+    }
+  }
+
+  menus
+}
+
+type Few = Int where 1 <= it <= 6
+
+test "the forecast agrees with plain trials on any program" (seed: u64, hold: Few, more: Few) {
+  _ = compare_with_trials(random_cartridge(seed), hold, hold + more - 1, 30)
+  _ = compare_with_trials(wild_cartridge(seed), hold, hold + more - 1, 10)
+}
+
+test "the forecast agrees with plain trials on the sample game" {
+  (hold, lookahead) = each((1, 24), (1, 5), (8, 30), (20, 30))
+  expect compare_with_trials(minecart.cartridge(), hold, lookahead, 300) > 3
+}
+
+test "the forecast agrees with plain trials on the busy game" {
+  expect compare_with_trials(caverns.cartridge(), 1, 30, 260) >= 2
+}
+
+// Each button stays in memory for `frames` frames, in which `effect` runs with it in r0. Every 70th
+// frame is a real choice.
+fn lingering(frames: Int, effect: Str) -> Cartridge {
+  assembler.assemble("""
+    load r2 2
+    add r2 1
+    jlt r2 70 ticked
+    set r2 0
+    pad r0
+    load r1 3
+    add r1 r0
+    store r1 3
+    ticked:
+    store r2 2
+    pad r0
+    set r1 {frames}
+    jne r0 0 pressed
+    load r0 0
+    load r1 1
+    pressed:
+    jeq r1 0 end
+    sub r1 1
+    store r1 1
+    jne r1 0 keep
+    set r0 0
+    keep:
+    store r0 0
+    {effect}
+    end:
+    """)
+}
+
+test "the forecast agrees with plain trials when there are more trials than lanes" {
+  expect compare_with_trials(lingering(28, ""), 1, 30, 150) == 2
+}
+
+// Parts the lanes by their buttons and ages, and keeps each on a way of its own for some time.
+fn parting(length: Int) -> Text {
+  detours = List.filled_by(12, at => {
+    (register, bit) = if at < 8 { ("r0", at) } else { ("r1", at - 8) }
+    "set r3 {register}\nshr r3 {bit}\nmask r3 1\njeq r3 0 past{at}\nadd r4 r3\npast{at}:\n"
+  })
+
+  "again:\n{detours.join("")}add r5 1\njlt r5 {length} again"
+}
+
+test "the forecast agrees with plain trials when the lanes are too much work" {
+  expect compare_with_trials(lingering(14, parting(each(5, 28))), 1, 20, 75) == 1
+}
