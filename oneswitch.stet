@@ -8,6 +8,7 @@ pub module
 
 must only panic explicitly
 
+import ./canvas { Canvas }
 import ./console { Cartridge, Fault, Machine, Output, Pad }
 import ./forecast { Forecast }
 import ./scanning { Switch }
@@ -52,6 +53,9 @@ pub type Adapter {
   phase: Phase = :watching,
   switch: Switch = Switch.new(),
   forecast: Forecast,
+  // The real game's picture, and that of the last choice to be highlighted.
+  canvas: Canvas,
+  preview_canvas: Canvas,
 }
   // The recording replays exactly on the bare console.
   tested claim @machine == console.replayed(@cartridge, @recording)
@@ -65,12 +69,17 @@ pub type Adapter {
   tested claim @forecast.is_true_of(@cartridge, @machine, @settings.hold, @settings.lookahead)
   tested claim @phase is :watching or @forecast.is_empty()
 
+  tested claim @canvas.is_drawn_with(@cartridge.tiles)
+    and @canvas.picture == @machine.picture(@cartridge)
+  tested claim @preview_canvas.is_drawn_with(@cartridge.tiles)
+
   // An action never keeps the player from being asked for longer than the settings say.
   tested claim if @phase is :acting(acting) { acting.played < @settings.hold + @settings.release }
 
 pub fn Adapter.new(take cartridge: Cartridge, settings: Settings = Settings {}) -> Adapter {
   forecast = Forecast.new(cartridge)
-  Adapter { cartridge, settings, forecast }
+  canvas = Canvas.new(Machine {}.memory, cartridge.tiles)
+  Adapter { cartridge, settings, forecast, canvas, preview_canvas: canvas }
 }
 
 // Call this once for each frame of the display, with whether the switch is down. A press picks the
@@ -119,44 +128,57 @@ pub fn Adapter.tick(edit self, is_switch_down: Bool) -> Frame {
   tested claim @cartridge == old @cartridge and @settings == old @settings
 
   is_press = @switch.update(is_switch_down, @settings.debounce)
-  match @phase {
+  output = match @phase {
     :watching => @look_ahead()
     :asking(menu) if is_press => @act(menu.choice().action, 0)
-    :asking(menu) => {
-      var next = copy menu
-      next.advance(@settings.dwell)
-      @ask(next)
-    }
+    :asking(_) => @keep_asking()
     :acting(acting) => @act(acting.action, acting.played)
+  }
+
+  Frame {
+    picture: @canvas.picture,
+    note: output.note,
+    fault: output.fault,
+    menu: if @phase is :asking(menu) { menu } else { none },
   }
 }
 
 // The picture at the end of a choice's trial.
-pub fn Adapter.preview(self, choice: Choice) -> Picture { choice.outcome.picture(@cartridge) }
+pub fn Adapter.preview(self, choice: Choice) -> Picture {
+  @preview_canvas.picture_of(choice.outcome.memory, @cartridge.tiles)
+}
 
 // Even when nothing matters for the whole lookahead, this only goes on by one frame, since a button
 // that does nothing now may do something in the next.
-fn Adapter.look_ahead(edit self) -> Frame {
+fn Adapter.look_ahead(edit self) -> Output {
   proved require @phase is :watching
 
   choices = @forecast.find_choices(@cartridge, @machine, @settings.hold, @settings.lookahead)
-  if not choices.is_empty() { return @ask(Menu.new(choices, @settings.dwell)) }
+  if not choices.is_empty() {
+    @preview_canvas.show(choices[0].outcome.memory, @cartridge.tiles)
+    @phase = :asking(Menu.new(choices, @settings.dwell))
+    return Output {}
+  }
+
   output = @forecast.wait(@cartridge, edit @machine)
   @recording.push(Action.wait.pad)
-  @played(output)
+  @canvas.show(@machine.memory, @cartridge.tiles)
+  output
 }
 
-fn Adapter.ask(edit self, take menu: Menu) -> Frame {
-  proved require @forecast.is_empty()
-  proved require trials.is_fair_offer(
-    menu.choices, @cartridge, @machine, @settings.hold, @settings.lookahead,
-  )
+fn Adapter.keep_asking(edit self) -> Output {
+  if edit @phase is :asking(menu) {
+    was_highlighted = menu.highlighted
+    menu.advance(@settings.dwell)
+    if menu.highlighted != was_highlighted {
+      @preview_canvas.show(menu.choice().outcome.memory, @cartridge.tiles)
+    }
+  }
 
-  @phase = :asking(menu)
-  Frame { picture: @machine.picture(@cartridge), menu }
+  Output {}
 }
 
-fn Adapter.act(edit self, action: Action, played: Size) -> Frame {
+fn Adapter.act(edit self, action: Action, played: Size) -> Output {
   proved require @phase is not :watching
 
   is_last = played + 1 >= @settings.hold + @settings.release
@@ -164,10 +186,6 @@ fn Adapter.act(edit self, action: Action, played: Size) -> Frame {
   pad = if played < @settings.hold { action.pad } else { 0 }
   output = @machine.run_frame(@cartridge, pad)
   @recording.push(pad)
-  @played(output)
-}
-
-// Follows each frame of the real game, and is the only source of sound.
-fn Adapter.played(self, output: Output) -> Frame {
-  Frame { picture: @machine.picture(@cartridge), note: output.note, fault: output.fault }
+  @canvas.show(@machine.memory, @cartridge.tiles)
+  output
 }

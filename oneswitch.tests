@@ -131,6 +131,10 @@ test "each frame is what the rules say" (seed: u64, hold: Few, rest: Few, more: 
       expect menu.choices.map(choice => Int(choice.action)) == firsts
       expect menu.highlighted == paused_for / dwell % firsts.size
       expect frame.note is none and frame.fault is none
+      for choice in menu.choices {
+        expect adapter.preview(choice) == outcomes[Int(choice.action)].picture(cartridge)
+      }
+
       shown = u8((1 << firsts[menu.highlighted]) >> 1)
       paused_for += 1
     } else {

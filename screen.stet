@@ -11,8 +11,8 @@ pub const rows = 10
 pub const width = columns * tile_size
 pub const height = rows * tile_size
 
-const first_sprite = columns * rows
-const sprite_count = 4
+internal const first_sprite = columns * rows
+internal const sprite_count = 4
 
 // A place in `palette`. In a sprite, color 0 is transparent.
 pub type Color = u8 where it < 16
@@ -58,7 +58,7 @@ pub fn draw(memory: [u8; 256], tiles: Tiles) -> Picture {
 }
 
 // Positions wrap at 256, so that a sprite can be partly past the left or the top.
-fn Picture.draw_sprite(edit self, tile: Tile, left: u8, top: u8) {
+internal fn Picture.draw_sprite(edit self, tile: Tile, left: u8, top: u8) {
   for at, color in tile {
     x = Int(left +% u8(at % tile_size))
     y = Int(top +% u8(at / tile_size))
