@@ -102,7 +102,7 @@ inline fn Group.step(
       var rest = @lanes
       while rest.first() is some(first) {
         (address, lanes) = (right[first], rest.within(lanes_with(right, right[first])))
-        if @processor.varying_bytes[address] {
+        if @processor.varying_bytes[address] != 0 {
           write(edit result, lanes, lane => rows.memory[address][lane])
         } else {
           write(edit result, lanes, _ => @processor.machine.memory[address])
@@ -113,7 +113,12 @@ inline fn Group.step(
       }
     }
     :rom => {
-      missing = @lanes.within(lanes_where(lane => left[lane] >= pages.size))
+      missing = if u8.of(pages.size) is some(count) {
+        @lanes.within(lanes_where(lane => left[lane] >= count))
+      } else {
+        LaneSet {}
+      }
+
       var rest = @lanes.without(missing)
       if rest.first() is some(first) {
         result = [pages[left[first]][right[first]]; lane_count]
@@ -184,9 +189,9 @@ inline fn Group.set_register(edit self, register: Register, values: Row, edit ro
 }
 
 inline fn Group.spread_byte(edit self, address: u8, edit rows: Rows) {
-  if @processor.varying_bytes[address] { return }
+  if @processor.varying_bytes[address] != 0 { return }
   write(edit rows.memory[address], @lanes, _ => @processor.machine.memory[address])
-  @processor.varying_bytes[address] = true
+  @processor.varying_bytes[address] = 1
 }
 
 inline fn Group.spread_register(edit self, register: Register, edit rows: Rows) {
@@ -199,8 +204,9 @@ inline fn Group.spread_register(edit self, register: Register, edit rows: Rows) 
 pub inline fn Group.absorb(edit self, edit other: Group, program: Program, edit rows: Rows) {
   (ours, theirs) = (@processor, other.processor)
   differing = bytes_where(at => {
-    (ours.machine.memory[at] != theirs.machine.memory[at])
-      | (ours.varying_bytes[at] != theirs.varying_bytes[at])
+    ((ours.machine.memory[at] ^ theirs.machine.memory[at])
+        | (ours.varying_bytes[at] ^ theirs.varying_bytes[at]))
+      != 0
   })
 
   for address in differing {

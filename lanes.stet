@@ -43,7 +43,7 @@ pub fn Lanes.first_machine(self) -> read Machine { @groups[0].processor.machine 
 pub fn Lanes.machine(self, lane: Lane) -> Machine {
   shared = @groups[0].processor
   var machine = shared.machine
-  for at in bytes_where(at => shared.varying_bytes[at]) {
+  for at in bytes_where(at => shared.varying_bytes[at] != 0) {
     machine.memory[at] = @rows.memory[at][lane]
   }
 
@@ -123,10 +123,10 @@ inline fn Lanes.join(edit self, kept: Size, absorbed: Size, program: Program) {
 inline fn Lanes.compare_with_first(edit self) -> LaneSet {
   edit shared = @groups[0].processor
   var unlike = LaneSet {}
-  for at in bytes_where(at => shared.varying_bytes[at]) {
+  for at in bytes_where(at => shared.varying_bytes[at] != 0) {
     row = @rows.memory[at]
     unlike_here = all_lanes.without(lanes_with(row, row[0]))
-    (shared.machine.memory[at], shared.varying_bytes[at]) = (row[0], not unlike_here.is_empty())
+    (shared.machine.memory[at], shared.varying_bytes[at]) = (row[0], u8(not unlike_here.is_empty()))
     unlike = unlike.union(unlike_here)
   }
 

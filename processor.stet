@@ -19,7 +19,7 @@ pub const last_place: Place = (max_call_depth + 1) << 16
 
 pub data Processor {
   machine: Machine = Machine {},
-  varying_bytes: [Bool; 256] = [false; 256],
+  varying_bytes: [u8; 256] = [0; 256],
   registers: [u8; register_count + 1] = [0; register_count + 1],
   varying_registers: Registers = 0,
   next: Address = 0,
@@ -92,10 +92,10 @@ pub fn Processor.run(
       :shl => register = if value < 8 { register <<% value } else { 0 }
       :shr => register = if value < 8 { register >> value } else { 0 }
       :load => {
-        if @varying_bytes[value] { break }
+        if @varying_bytes[value] != 0 { break }
         register = @machine.memory[value]
       }
-      :store => (@machine.memory[value], @varying_bytes[value]) = (register, false)
+      :store => (@machine.memory[value], @varying_bytes[value]) = (register, 0)
       :rom => {
         page = pages.get(register) else {
           (halt, @fault) = (:ended, :no_such_page)

@@ -81,12 +81,14 @@ pub inline fn write<T: Plain + Copy>(
   }
 }
 
+pub type Byte = Int where 0 <= it < 256
+
 // Addresses in memory, to loop over.
 pub type ByteSet { words: [u64; 4], at: Size = 0 }
 
-pub inline fn bytes_where(is_in: fn(u8) -> Bool) -> ByteSet {
+pub inline fn bytes_where(is_in: fn(Byte) -> Bool) -> ByteSet {
   var words = [u64(0); 4]
-  for at in 0..4 { words[at] = masks.bitmask_x64(k => is_in(u8(64 * at + k))) }
+  for at in 0..4 { words[at] = masks.bitmask_x64(k => is_in(64 * at + k)) }
   ByteSet { words }
 }
 
