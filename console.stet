@@ -6,6 +6,8 @@
 
 pub module
 
+import ./processor { Processor }
+import ./program
 import ./screen { Picture, Tiles }
 
 pub const frames_per_second = 60
@@ -134,6 +136,19 @@ pub fn Machine.picture(self, cartridge: Cartridge) -> Picture {
 
 // Switches a machine on, and plays a recording, which has one pad for each frame.
 pub fn replay(cartridge: Cartridge, recording: [Pad]) -> Machine {
+  tested claim result == replayed(cartridge, recording)
+
+  // Translating the code only pays if there are enough frames to run.
+  if recording.size <= cartridge.code.size / 8 { return plain_replay(cartridge, recording) }
+
+  steps = program.translate(cartridge)
+  var bare = Processor {}
+  for pad in recording { bare.run_frame(steps, cartridge.pages, pad) }
+
+  bare.machine
+}
+
+fn plain_replay(cartridge: Cartridge, recording: [Pad]) -> Machine {
   claim result == replayed(cartridge, recording)
 
   var machine = Machine {}

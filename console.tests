@@ -1,3 +1,5 @@
+import ./helpers { wild_cartridge }
+
 fn op(operation: Operation, register: Register = 0, value: u8 = 0, target: u16 = 0) -> Instruction {
   Instruction { operation, register, operand: Operand { offset: value }, target }
 }
@@ -95,4 +97,9 @@ test "a program draws by storing a tile's number" {
   cartridge.tiles[7] = [12; 16]
   picture = replay(cartridge, [0]).picture(cartridge)
   expect picture.at(3, 0) == 0 and picture.at(4, 0) == 12
+}
+
+test "a replay of any length is what the frames give one by one" (seed: u64, recording: List<Pad>) {
+  cartridge = wild_cartridge(seed)
+  expect replay(cartridge, recording) == plain_replay(cartridge, recording)
 }

@@ -9,7 +9,7 @@
 
 import ./console { Cartridge, Machine, Output }
 import ./lanes { Lanes }
-import ./program { Program }
+import ./program { Program, translate }
 import ./rows { Lane, LaneSet, Row, all_lanes, lane_count, lanes_where, lanes_with, row_of }
 import ./trials { Action, Choice, TrialFrames }
 
@@ -58,7 +58,7 @@ pub spec fn Forecast.is_true_of(
   hold: Int,
   lookahead: Int,
 ) -> Bool {
-  @program == Program.new(cartridge.code)
+  @program == translate(cartridge)
     and (@is_empty()
       or (@ahead <= lookahead and every frame in 0..@ahead {
         number = u8.wrap(Int(@now) + frame)
@@ -72,9 +72,7 @@ pub spec fn Forecast.is_true_of(
       }))
 }
 
-pub fn Forecast.new(cartridge: Cartridge) -> Forecast {
-  Forecast { program: Program.new(cartridge.code) }
-}
+pub fn Forecast.new(cartridge: Cartridge) -> Forecast { Forecast { program: translate(cartridge) } }
 
 // If this returns no choices, `wait` has to be called next. Otherwise the game may go any way.
 pub fn Forecast.find_choices(

@@ -2,11 +2,12 @@
 // common, and what differs among them is kept in rows, and worked on with vector instructions.
 
 import masks
-import ./console { Register, register_count }
-import ./processor { Place, Processor, Returns, Way }
-import ./program { Program, Step, bit }
+import ./console { Operand, Register, register_count }
+import ./processor { Halt, Place, Processor, Returns, Way, shifted_left, shifted_right }
+import ./liveness { bit }
+import ./program { Program, Step, Window, order }
 import ./rows {
-  Lane, LaneSet, Row, bytes_where, lane_count, lanes_where, lanes_with, row_of, write,
+  Lane, LaneSet, Row, all_lanes, bytes_where, lane_count, lanes_where, lanes_with, row_of, write,
 }
 
 pub data Group { processor: Processor, lanes: LaneSet, first: Lane }
@@ -41,15 +42,26 @@ pub inline fn Group.run(
   edit work: Int,
 ) -> Parting? {
   loop {
-    @processor.varying_registers &= program.live[@processor.next]
-    fuel = @processor.fuel
-    halt = @processor.run(program.steps, pages, edit returns, stop)
-    work += fuel - @processor.fuel + row_work
+    step = program.get(@processor.next) else {
+      @processor.has_ended = true
+      return none
+    }
 
+    if @processor.place() >= stop { return none }
+    @processor.varying_registers &= step.live
+
+    var halt = Halt.needs_lanes
+    if step.touched & @processor.varying_registers == 0 or @processor.fuel < step.cost {
+      fuel = @processor.fuel
+      halt = @processor.run_group(program, pages, edit returns, stop)
+      work += fuel - @processor.fuel
+    }
+
+    work += row_work
     found = match halt {
       :ended | :caught_up => return none
       :out_of_fuel => @refuel(edit rows)
-      :needs_lanes => @step(program.steps[@processor.next], pages, pads, edit rows, edit work)
+      :needs_lanes => @step(program[@processor.next], pages, pads, edit rows, edit work)
     }
 
     parting = found else continue
@@ -69,11 +81,11 @@ inline fn Group.refuel(edit self, edit rows: Rows) -> Parting? {
   var least: u16 = console.instructions_per_frame
   for lane in copy rest { least = min(least, rows.spare_fuel[lane]) }
   for lane in copy rest { rows.spare_fuel[lane] -= least }
-  @processor.fuel = least
+  @processor.fuel += least
   Parting { lanes: spent, way: :fault(:out_of_time) }
 }
 
-// Runs an instruction in each lane.
+// Takes a step in each lane.
 inline fn Group.step(
   edit self,
   step: Step,
@@ -82,98 +94,141 @@ inline fn Group.step(
   edit rows: Rows,
   edit work: Int,
 ) -> Parting? {
-  left = @register(step.register, rows)
-  base = @register(step.operand.register, rows)
-  right = row_of(lane => base[lane] +% step.operand.offset)
-  (@processor.next, @processor.fuel) = (@processor.next + 1, @processor.fuel - 1)
+  (@processor.next, @processor.fuel) = (@processor.next + 1, @processor.fuel - step.cost)
 
-  var result = copy left, parting: Parting? = none
-  match step.operation {
-    :set => result = copy right
-    :add => result = row_of(lane => left[lane] +% right[lane])
-    :sub => result = row_of(lane => left[lane] -% right[lane])
-    :mask => result = row_of(lane => left[lane] & right[lane])
-    :merge => result = row_of(lane => left[lane] | right[lane])
-    :flip => result = row_of(lane => left[lane] ^ right[lane])
-    :shl => result = row_of(lane => shifted_left(left[lane], right[lane]))
-    :shr => result = row_of(lane => shifted_right(left[lane], right[lane]))
-    :pad => result = copy pads
-    :load => {
-      var rest = @lanes
-      while rest.first() is some(first) {
-        (address, lanes) = (right[first], rest.within(lanes_with(right, right[first])))
-        if @processor.varying_bytes[address] != 0 {
-          write(edit result, lanes, lane => rows.memory[address][lane])
-        } else {
-          write(edit result, lanes, _ => @processor.machine.memory[address])
+  if step.kind.head is not :nothing {
+    (left, right) = (@values(step.left, rows), @values(step.right, rows))
+    result = match step.kind.head {
+      :set => right
+      :add => row_of(lane => left[lane] +% right[lane])
+      :sub => row_of(lane => left[lane] -% right[lane])
+      :mask => row_of(lane => left[lane] & right[lane])
+      :merge => row_of(lane => left[lane] | right[lane])
+      :flip => row_of(lane => left[lane] ^ right[lane])
+      :shl => row_of(lane => shifted_left(left[lane], right[lane]))
+      :shr => row_of(lane => shifted_right(left[lane], right[lane]))
+      :load => @load(step.right, rows, edit work)
+      :rom => {
+        missing = @lanes.within(lanes_without_page(left, pages.size))
+        if not missing.is_empty() {
+          // The other lanes take this step again, once these have left.
+          (@processor.next, @processor.fuel) = (@processor.next - 1, @processor.fuel + step.cost)
+          return Parting { lanes: missing, way: :fault(:no_such_page) }
         }
 
-        rest = rest.without(lanes)
-        work += 1
+        @look_up(pages, left, right, edit work)
+      }
+      :pad => pads
+      :tone | :nothing => {
+        @processor.note = right[@first]
+        return none
       }
     }
-    :rom => {
-      missing = if u8.of(pages.size) is some(count) {
-        @lanes.within(lanes_where(lane => left[lane] >= count))
-      } else {
-        LaneSet {}
-      }
 
-      var rest = @lanes.without(missing)
-      if rest.first() is some(first) {
-        result = [pages[left[first]][right[first]]; lane_count]
-        rest = rest.without(lanes_with(left, left[first]).within(lanes_with(right, right[first])))
-      }
+    @set_register(step.register, result, edit rows)
+  }
 
-      for lane in copy rest { result[lane] = pages[left[lane]][right[lane]] }
-      work += rest.size() / 8
-      parting = Parting { lanes: missing, way: :fault(:no_such_page) }
-    }
+  subject = Operand { register: step.register }
+  answers = match step.kind.tail {
     :store => {
-      var rest = @lanes
-      while rest.first() is some(first) {
-        (address, lanes) = (right[first], rest.within(lanes_with(right, right[first])))
-        @spread_byte(address, edit rows)
-        write(edit rows.memory[address], lanes, lane => left[lane])
-        rest = rest.without(lanes)
-        work += 1
-      }
-
+      @store(subject, step.operand, edit rows, edit work)
       return none
     }
-    :tone => {
-      @processor.note = right[@first]
-      return none
+    :test => @values(subject, rows)
+    :compare => {
+      (left, right) = (@values(subject, rows), @values(step.operand, rows))
+      row_of(lane => order(left[lane], right[lane]))
     }
-    :jeq => return @jump(step, lanes_where(lane => left[lane] == right[lane]))
-    :jne => return @jump(step, lanes_where(lane => left[lane] != right[lane]))
-    :jlt => return @jump(step, lanes_where(lane => left[lane] < right[lane]))
-    :jge => return @jump(step, lanes_where(lane => left[lane] >= right[lane]))
-    :jump | :call | :ret => panic("the processor runs whatever has no operands")
+    :call | :ret | :nothing => return none
   }
 
-  @set_register(step.register, result, edit rows)
-  parting
+  Parting { lanes: @lanes.within(lanes_in(answers, step.window)), way: :jump(step.target) }
 }
 
-inline fn shifted_left(value: u8, by: u8) -> u8 {
-  if by < 8 { value <<% by } else { 0 }
+inline fn lanes_in(values: Row, window: Window) -> LaneSet {
+  size = u8.of(window.size) else return all_lanes
+  lanes_where(lane => values[lane] -% window.first < size)
 }
 
-inline fn shifted_right(value: u8, by: u8) -> u8 {
-  if by < 8 { value >> by } else { 0 }
+inline fn lanes_without_page(numbers: Row, page_count: Int) -> LaneSet {
+  count = u8.of(page_count) else return LaneSet {}
+  lanes_where(lane => numbers[lane] >= count)
 }
 
-inline fn Group.jump(self, step: Step, lanes: LaneSet) -> Parting {
-  Parting { lanes: @lanes.within(lanes), way: :jump(step.target) }
+inline fn Group.is_varying(self, operand: Operand) -> Bool {
+  @processor.varying_registers & bit(operand.register) != 0
 }
 
-inline fn Group.register(self, register: u8, rows: Rows) -> Row {
-  if @processor.varying_registers & bit(register) != 0 {
-    rows.registers[register]
+inline fn Group.values(self, operand: Operand, rows: Rows) -> Row {
+  if not @is_varying(operand) { return [@processor.value(operand); lane_count] }
+  row_of(lane => rows.registers[operand.register][lane] +% operand.offset)
+}
+
+inline fn Group.bytes_at(self, address: u8, rows: Rows) -> Row {
+  if @processor.varying_bytes[address] != 0 {
+    rows.memory[address]
   } else {
-    [@processor.registers[register]; lane_count]
+    [@processor.machine.memory[address]; lane_count]
   }
+}
+
+inline fn Group.load(self, operand: Operand, rows: Rows, edit work: Int) -> Row {
+  if not @is_varying(operand) { return @bytes_at(@processor.value(operand), rows) }
+
+  addresses = @values(operand, rows)
+  var loaded: Row = [0; lane_count], rest = @lanes
+  while rest.first() is some(first) {
+    lanes = rest.within(lanes_with(addresses, addresses[first]))
+    bytes = @bytes_at(addresses[first], rows)
+    write(edit loaded, lanes, lane => bytes[lane])
+    rest = rest.without(lanes)
+    work += 1
+  }
+
+  loaded
+}
+
+inline fn Group.store(
+  edit self,
+  subject: Operand,
+  operand: Operand,
+  edit rows: Rows,
+  edit work: Int,
+) {
+  values = @values(subject, rows)
+  if not @is_varying(operand) {
+    address = @processor.value(operand)
+    @processor.varying_bytes[address] = u8(@is_varying(subject))
+    @processor.machine.memory[address] = @processor.value(subject)
+    write(edit rows.memory[address], @lanes, lane => values[lane])
+    return
+  }
+
+  addresses = @values(operand, rows)
+  var rest = @lanes
+  while rest.first() is some(first) {
+    lanes = rest.within(lanes_with(addresses, addresses[first]))
+    @spread_byte(addresses[first], edit rows)
+    write(edit rows.memory[addresses[first]], lanes, lane => values[lane])
+    rest = rest.without(lanes)
+    work += 1
+  }
+}
+
+// Most lanes read what the first one does, and the others are done one at a time.
+inline fn Group.look_up(
+  self,
+  pages: [[u8; 256]],
+  numbers: Row,
+  offsets: Row,
+  edit work: Int,
+) -> Row {
+  (number, offset) = (numbers[@first], offsets[@first])
+  others = @lanes.without(lanes_with(numbers, number).within(lanes_with(offsets, offset)))
+  var found: Row = [pages[number][offset]; lane_count]
+  for lane in copy others { found[lane] = pages[numbers[lane]][offsets[lane]] }
+  work += others.size() / 8
+  found
 }
 
 // A value that's the same in all of the group's lanes goes back to the processor.
@@ -217,7 +272,7 @@ pub inline fn Group.absorb(edit self, edit other: Group, program: Program, edit 
   if not @processor.has_ended {
     unequal = masks.bitmask_x16(at => @processor.registers[at] != other.processor.registers[at])
     var registers = (unequal | @processor.varying_registers | other.processor.varying_registers)
-      & program.live[@processor.next]
+      & (program.get(@processor.next)?.live else 0)
     while registers != 0 {
       register = u8(registers.trailing_zeros())
       @spread_register(register, edit rows)

@@ -3,10 +3,11 @@ import ./assembler
 import ./console { Cartridge }
 import ./helpers { wild_cartridge }
 import ./minecart
+import ./program { translate }
 
 // Runs each lane on the bare console too, with a button down in about one lane of `rarity`.
 fn compare_with_console(cartridge: Cartridge, frames: Int, rarity: Int, seed: u64) {
-  program = Program.new(cartridge.code)
+  program = translate(cartridge)
   var lanes = Lanes.new(), machines = List.filled(lane_count, Machine {}), rng = random.new(seed)
   for _ in 0..frames {
     var pads: Row = [0; lane_count]
@@ -63,5 +64,5 @@ test "a frame gives up when it passes its limit on work" {
   cartridge = assembler.assemble(detour)
   var lanes = Lanes.new()
   pads = rows.row_of(lane => u8(lane))
-  expect lanes.run_frame(Program.new(cartridge.code), [], pads, 100) is none
+  expect lanes.run_frame(translate(cartridge), [], pads, 100) is none
 }

@@ -1,92 +1,218 @@
-// A cartridge's code, with what the processor would otherwise have to work out as it ran.
+// A cartridge's code in a form that's quicker to run. Most of an interpreter's time goes on getting
+// from one instruction to the next, so up to three are joined into a step: a `set` of a register,
+// an instruction that changes that register, and a store or a jump.
+//
+// Only the last instruction of a step can change memory, make a sound or fault. So a step that
+// there's no time to finish needn't be started.
 
-import ./console { Code, Instruction, Operand, Operation, Register, max_code_size, zero_register }
+import ./console {
+  Cartridge, Instruction, Operand, Operation, Register, max_code_size, zero_register,
+}
+import ./liveness { Registers }
 
-// A place in the code. One that's at the end of the code ends the frame.
+// A step's position. The one after the last step ends the frame.
 pub type Address = u16
 
-// A bit for each register.
-pub type Registers = u16
+// What a step does first.
+pub type Head =
+  | set
+  | add
+  | sub
+  | mask
+  | merge
+  | flip
+  | shl
+  | shr
+  | load
+  | rom
+  | pad
+  | tone
+  | nothing
+
+// What it does next. A test jumps by a register's value, and a comparison by the order of two
+// values.
+pub type Tail = store | test | compare | call | ret | nothing
+
+// The pairs that the processor has code for.
+pub table Kind | head: Head | tail: Tail {
+  set          | :set       | :nothing
+  set_store    | :set       | :store
+  set_test     | :set       | :test
+  add          | :add       | :nothing
+  add_store    | :add       | :store
+  add_test     | :add       | :test
+  add_compare  | :add       | :compare
+  sub          | :sub       | :nothing
+  sub_store    | :sub       | :store
+  sub_test     | :sub       | :test
+  mask         | :mask      | :nothing
+  mask_store   | :mask      | :store
+  mask_test    | :mask      | :test
+  merge        | :merge     | :nothing
+  merge_store  | :merge     | :store
+  flip         | :flip      | :nothing
+  flip_store   | :flip      | :store
+  shl          | :shl       | :nothing
+  shl_store    | :shl       | :store
+  shr          | :shr       | :nothing
+  shr_store    | :shr       | :store
+  load         | :load      | :nothing
+  load_store   | :load      | :store
+  load_test    | :load      | :test
+  load_compare | :load      | :compare
+  rom          | :rom       | :nothing
+  rom_store    | :rom       | :store
+  rom_test     | :rom       | :test
+  pad          | :pad       | :nothing
+  tone         | :tone      | :nothing
+  store        | :nothing   | :store
+  test         | :nothing   | :test
+  compare      | :nothing   | :compare
+  call         | :nothing   | :call
+  ret          | :nothing   | :ret
+}
+
+// Some bytes in a row, which may go on from 255 to 0.
+pub data Window { first: u8 = 0, size: u16 = 0 }
+
+pub inline fn Window.has(self, value: u8) -> Bool { value -% @first < @size }
+
+// The order of two values, as a comparison's window takes it.
+pub inline fn order(left: u8, right: u8) -> u8 { u8(left >= right) + u8(left > right) }
 
 pub data Step {
-  operation: Operation,
-  register: Register,
-  operand: Operand,
-  target: Address,
+  kind: Kind,
+  // How many instructions it stands for.
+  cost: u8,
+  // The head sets `register` from `left` and `right`. Only a page's number has an offset on the
+  // left.
+  register: Register = 0,
+  left: Operand = Operand {},
+  right: Operand = Operand {},
+  // The tail stores `register` at `operand`, or jumps to `target` if its answer is in `window`.
+  operand: Operand = Operand {},
+  window: Window = Window {},
+  target: Address = 0,
   // The registers that it reads or writes.
-  touched: Registers,
+  touched: Registers = 0,
+  // Those that may be read from here on before they're written.
+  live: Registers = 0,
 }
 
-pub data Program {
-  steps: List<Step>,
-  // For each address, the registers that may be read from there on before they're written.
-  live: List<Registers>,
-} where steps.size <= max_code_size, live.size == steps.size + 1
+pub type Program = List<Step> where it.size <= max_code_size
 
-pub fn Program.new(code: Code) -> Program {
-  steps = code.map(instruction => Step {
-    operation: instruction.operation,
-    register: instruction.register,
-    operand: instruction.operand,
-    target: u16(min(instruction.target, code.size)),
-    touched: reads(instruction) | writes(instruction),
-  })
+pub fn translate(cartridge: Cartridge) -> Program {
+  code = cartridge.code
+  live = liveness.live_registers(code)
 
-  Program { steps, live: live_registers(code) }
-}
-
-// The zero register has no bit, since it's never written.
-pub fn bit(register: u8) -> Registers {
-  if register < zero_register { u16(1) << register } else { 0 }
-}
-
-// Whether an operation reads its register, reads its operand and writes its register.
-table usage(operation: Operation) -> (Bool, Bool, Bool) {
-  :jump or :call or :ret                 => (false, false, false)
-  :pad                                   => (false, false, true)
-  :tone                                  => (false, true, false)
-  :set or :load                          => (false, true, true)
-  :store or :jeq or :jne or :jlt or :jge => (true, true, false)
-  :add or :sub or :mask or :merge or :flip or :shl or :shr or :rom => (true, true, true)
-}
-
-fn reads(instruction: Instruction) -> Registers {
-  (reads_register, reads_operand, _) = usage(instruction.operation)
-  from_register = if reads_register { bit(instruction.register) } else { 0 }
-  from_operand = if reads_operand { bit(instruction.operand.register) } else { 0 }
-  from_register | from_operand
-}
-
-fn writes(instruction: Instruction) -> Registers {
-  if usage(instruction.operation).2 { bit(instruction.register) } else { 0 }
-}
-
-// Ordinary code settles in a few rounds. A long chain of backward jumps takes a round for each.
-const max_rounds = 16
-
-// A `ret` is taken to go back to any call. If this doesn't settle, every register counts as live,
-// which is always safe.
-fn live_registers(code: Code) -> List<Registers> {
-  var live = List.filled(code.size + 1, Registers(0)), after_calls: Registers = 0
-  for _ in 0..max_rounds {
-    var has_changed = false
-    for at, instruction in reverse code {
-      at_target = live[min(instruction.target, code.size)]
-      later = match instruction.operation {
-        :jump | :call => at_target
-        :jeq | :jne | :jlt | :jge => at_target | live[at + 1]
-        :ret => after_calls
-        else => live[at + 1]
-      }
-
-      now = reads(instruction) | (later & ~writes(instruction))
-      returned_to = after_calls | (if instruction.operation is :call { live[at + 1] } else { 0 })
-      if now != live[at] or returned_to != after_calls { has_changed = true }
-      (live[at], after_calls) = (now, returned_to)
+  // Nothing may jump into the middle of a step.
+  var is_target = List.filled(code.size + 1, false)
+  is_target[code.size] = true
+  for instruction in code {
+    if instruction.operation is :jump | :jeq | :jne | :jlt | :jge | :call {
+      is_target[min(instruction.target, code.size)] = true
     }
-
-    if not has_changed { return live }
   }
 
-  List.filled(code.size + 1, Registers.max_value())
+  var steps = List<Step>(), addresses = List.filled(code.size + 1, Address(0)), at = 0
+  while at < code.size {
+    var end = at + 1
+    while end < at + 3 and not is_target[end] { end += 1 }
+    var step = first_step(code[at..end], cartridge.pages.size)
+    step.live = live[at]
+    for instruction in code[at..at + step.cost] { step.touched |= liveness.touched_by(instruction) }
+    addresses[at] = u16(steps.size)
+    steps.push(step)
+    at += step.cost
+  }
+
+  addresses[code.size] = u16(steps.size)
+  for edit step in steps { step.target = addresses[min(step.target, code.size)] }
+  steps
 }
+
+// Joins as many of the first instructions as it can.
+fn first_step(code: [Instruction], page_count: Int) -> Step {
+  require not code.is_empty()
+
+  var main = code[0], left = Operand { register: main.register }, cost: u8 = 1
+  if main.operation is :set
+      and code.get(1) is some(second)
+      and second.register == main.register
+      and second.operation is :add | :sub | :mask | :merge | :flip | :shl | :shr | :rom
+      and second.operand.register != main.register
+      and (main.operand.offset == 0 or second.operation is :rom) {
+    (main, left, cost) = (second, main.operand, 2)
+  }
+
+  head = head_of(main.operation)
+  if head is :nothing {
+    return with_tail(Step { kind: :ret, cost: 0, register: main.register }, head, main)
+      else panic("each tail is a kind")
+  }
+
+  kind = kind_of(head, :nothing) else panic("each head is a kind")
+  step = Step { kind, cost, register: main.register, left, right: main.operand }
+  may_fault = head is :rom and (left.register != zero_register or left.offset >= page_count)
+  if not may_fault and code.get(cost) is some(last) {
+    with_tail(step, head, last) else step
+  } else {
+    step
+  }
+}
+
+fn with_tail(step: Step, head: Head, last: Instruction) -> Step? {
+  if last.register != step.register and last.operation is not :jump { return none }
+  is_number = last.operand.register == zero_register
+  number = last.operand.offset
+  (tail, window) = match last.operation {
+    :store => (Tail.store, Window {})
+    :call => (Tail.call, Window {})
+    :ret => (Tail.ret, Window {})
+    :jump => (Tail.test, Window { first: 0, size: 256 })
+    :jeq | :jne | :jlt | :jge if is_number => (Tail.test, window_of(last.operation, number))
+    :jeq | :jne | :jlt | :jge => (Tail.compare, window_of(last.operation, order(0, 0)))
+    else => return none
+  }
+
+  Step {
+    ..step,
+    kind: try kind_of(head, tail),
+    cost: step.cost + 1,
+    operand: last.operand,
+    window,
+    target: last.target,
+  }
+}
+
+// The values for which a conditional jump on `number` is taken.
+fn window_of(operation: Operation, number: u8) -> Window {
+  match operation {
+    :jeq => Window { first: number, size: 1 }
+    :jne => Window { first: number +% 1, size: 255 }
+    :jlt => Window { first: 0, size: number }
+    else => Window { first: number, size: 256 - u16(number) }
+  }
+}
+
+table head_of(operation: Operation) -> Head {
+  :set   => :set
+  :add   => :add
+  :sub   => :sub
+  :mask  => :mask
+  :merge => :merge
+  :flip  => :flip
+  :shl   => :shl
+  :shr   => :shr
+  :load  => :load
+  :rom   => :rom
+  :pad   => :pad
+  :tone  => :tone
+  else   => :nothing
+}
+
+const kinds_by_parts: List<List<Kind?>> = Head.all.map(head => {
+  Tail.all.map(tail => Kind.all.first_where(kind => kind.head == head and kind.tail == tail))
+})
+
+fn kind_of(head: Head, tail: Tail) -> Kind? { kinds_by_parts[Int(head)][Int(tail)] }
