@@ -7,7 +7,7 @@
 pub module
 
 import ./processor { Processor }
-import ./program
+import ./runner { Runner }
 import ./screen { Picture, Tiles }
 
 pub const frames_per_second = 60
@@ -141,9 +141,8 @@ pub fn replay(cartridge: Cartridge, recording: [Pad]) -> Machine {
   // Translating the code only pays if there are enough frames to run.
   if recording.size <= cartridge.code.size / 8 { return plain_replay(cartridge, recording) }
 
-  steps = program.translate(cartridge)
-  var bare = Processor {}
-  for pad in recording { bare.run_frame(steps, cartridge.pages, pad) }
+  var runner = Runner.new(cartridge), bare = Processor {}
+  for pad in recording { runner.run_frame(edit bare, cartridge.pages, pad) }
 
   bare.machine
 }

@@ -9,7 +9,6 @@
 
 import ./console { Cartridge, Machine, Output }
 import ./lanes { Lanes }
-import ./program { Program, translate }
 import ./rows { Lane, LaneSet, Row, all_lanes, lane_count, lanes_where, lanes_with, row_of }
 import ./trials { Action, Choice, TrialFrames }
 
@@ -30,8 +29,7 @@ data Waited { machine: Machine = Machine {}, output: Output = Output {} }
 const ring_size = 32
 
 pub type Forecast {
-  program: Program,
-  lanes: Lanes = Lanes.new(),
+  lanes: Lanes,
   // The number of the real game's next frame. It wraps, as only nearby frames are compared.
   now: u8 = 0,
   // How many frames the lanes are ahead, and how many of those had their trials started. If none
@@ -58,7 +56,7 @@ pub spec fn Forecast.is_true_of(
   hold: Int,
   lookahead: Int,
 ) -> Bool {
-  @program == translate(cartridge)
+  @lanes.are_for(cartridge)
     and (@is_empty()
       or (@ahead <= lookahead and every frame in 0..@ahead {
         number = u8.wrap(Int(@now) + frame)
@@ -72,7 +70,7 @@ pub spec fn Forecast.is_true_of(
       }))
 }
 
-pub fn Forecast.new(cartridge: Cartridge) -> Forecast { Forecast { program: translate(cartridge) } }
+pub fn Forecast.new(cartridge: Cartridge) -> Forecast { Forecast { lanes: Lanes.new(cartridge) } }
 
 // If this returns no choices, `wait` has to be called next. Otherwise the game may go any way.
 pub fn Forecast.find_choices(
@@ -155,7 +153,7 @@ inline fn Forecast.run_ahead(edit self, cartridge: Cartridge, hold: TrialFrames)
     @busy.within(lanes_where(lane => ages[lane] < u8(hold))),
     lane => @buttons[lane],
   )
-  report = try @lanes.run_frame(@program, cartridge.pages, pads, max_frame_work)
+  report = try @lanes.run_frame(cartridge.pages, pads, max_frame_work)
 
   @busy = report.unlike_first.union(@busy.within(lanes_where(lane => ages[lane] < u8(hold - 1))))
   @waited[frame % ring_size] = Waited { machine: @lanes.first_machine(), output: report.output }

@@ -3,9 +3,10 @@
 
 import masks
 import ./console { Operand, Register, register_count }
-import ./processor { Halt, Place, Processor, Returns, Way, shifted_left, shifted_right }
+import ./processor { Halt, Place, Processor, Way, shifted_left, shifted_right }
 import ./liveness { bit }
 import ./program { Program, Step, Window, order }
+import ./runner { Runner }
 import ./rows {
   Lane, LaneSet, Row, all_lanes, bytes_where, lane_count, lanes_where, lanes_with, row_of, write,
 }
@@ -33,16 +34,15 @@ pub inline fn Group.set_lanes(edit self, lanes: LaneSet) {
 // Runs until the group ends its frame, reaches or passes `stop`, or has to split.
 pub inline fn Group.run(
   edit self,
-  program: Program,
+  edit runner: Runner,
   pages: [[u8; 256]],
   pads: Row,
   edit rows: Rows,
-  edit returns: Returns,
   stop: Place,
   edit work: Int,
 ) -> Parting? {
   loop {
-    step = program.get(@processor.next) else {
+    step = runner.program.get(@processor.next) else {
       @processor.has_ended = true
       return none
     }
@@ -53,15 +53,16 @@ pub inline fn Group.run(
     var halt = Halt.needs_lanes
     if step.touched & @processor.varying_registers == 0 or @processor.fuel < step.cost {
       fuel = @processor.fuel
-      halt = @processor.run_group(program, pages, edit returns, stop)
+      halt = runner.run_group(edit @processor, pages, stop)
       work += fuel - @processor.fuel
     }
 
     work += row_work
     found = match halt {
       :ended | :caught_up => return none
+      :at_loop => none
       :out_of_fuel => @refuel(edit rows)
-      :needs_lanes => @step(program[@processor.next], pages, pads, edit rows, edit work)
+      :needs_lanes => @step(runner.program[@processor.next], pages, pads, edit rows, edit work)
     }
 
     parting = found else continue
@@ -78,10 +79,13 @@ pub inline fn Group.run(
 inline fn Group.refuel(edit self, edit rows: Rows) -> Parting? {
   spent = @lanes.within(lanes_where(lane => rows.spare_fuel[lane] == 0))
   rest = @lanes.without(spent)
-  var least: u16 = console.instructions_per_frame
-  for lane in copy rest { least = min(least, rows.spare_fuel[lane]) }
-  for lane in copy rest { rows.spare_fuel[lane] -= least }
-  @processor.fuel += least
+  if rest.first() is some(first) {
+    var least = rows.spare_fuel[first]
+    for lane in copy rest { least = min(least, rows.spare_fuel[lane]) }
+    for lane in copy rest { rows.spare_fuel[lane] -= least }
+    @processor.fuel += least
+  }
+
   Parting { lanes: spent, way: :fault(:out_of_time) }
 }
 
@@ -139,7 +143,7 @@ inline fn Group.step(
       (left, right) = (@values(subject, rows), @values(step.operand, rows))
       row_of(lane => order(left[lane], right[lane]))
     }
-    :call | :ret | :nothing => return none
+    :call | :ret | :enter_loop | :nothing => return none
   }
 
   Parting { lanes: @lanes.within(lanes_in(answers, step.window)), way: :jump(step.target) }

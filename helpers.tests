@@ -71,6 +71,31 @@ pub fn wild_cartridge(seed: u64) -> Cartridge {
   cartridge
 }
 
+// Wraps parts of a wild program in counted loops, which are long enough to be remembered.
+pub fn looping_cartridge(seed: u64) -> Cartridge {
+  var cartridge = wild_cartridge(seed), rng = random.new(seed), code = List<Instruction>()
+  for part in cartridge.code.chunks(2 + rng.below(5)) {
+    is_loop = rng.below(2) == 0
+    code.push(Instruction { operation: :set, register: 7 })
+    start = code.size
+    for at, instruction in part {
+      target = u16(start + at + 1 + rng.below(part.size - at + rng.below(2) * 3))
+      operation = if instruction.operation is :ret | :call { :add } else { instruction.operation }
+      code.push(Instruction { ..instruction, operation, target })
+    }
+
+    if is_loop {
+      one = Operand { offset: 1 }
+      code.push(Instruction { operation: :add, register: 7, operand: one })
+      count = Operand { offset: u8(10 + rng.below(100)) }
+      code.push(Instruction { operation: :jlt, register: 7, operand: count, target: u16(start) })
+    }
+  }
+
+  cartridge.code = code
+  cartridge
+}
+
 // The plain version of a trial. The pads are written out so as not to rely on the table of actions.
 pub fn plain_outcomes(
   cartridge: Cartridge,

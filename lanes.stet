@@ -5,18 +5,17 @@
 // among them is kept in rows, and worked on with vector instructions. A group splits at a jump that
 // only some of its lanes take. The group that's furthest behind always runs next, so that the parts
 // meet again, and then they're joined.
-import ./console { Machine, Output }
+import ./console { Cartridge, Machine, Output }
 import ./group { Group, Parting, Rows }
-import ./processor { Place, Processor, Returns, last_place }
-import ./program { Program }
+import ./processor { Place, Processor, last_place }
 import ./rows { Lane, LaneSet, Row, all_lanes, bytes_where, lane_count, lanes_with }
+import ./runner { Runner }
 
 pub type Lanes {
   // The first group has lane 0. Between frames, it's the only one.
   groups: List<Group>,
   rows: Box<Rows>,
-  // One list serves every group, since none makes a call while another is in a deeper one.
-  returns: Returns = [0; console.max_call_depth],
+  runner: Runner,
 }
 
 // What a frame did. The output is lane 0's.
@@ -25,12 +24,15 @@ pub data Report { output: Output, unlike_first: LaneSet, work: Int }
 // Work is counted in plain instructions, and this is about what a split or a join takes.
 const regrouping_work = 4
 
-pub fn Lanes.new() -> Lanes {
+pub fn Lanes.new(cartridge: Cartridge) -> Lanes {
   Lanes {
     groups: [Group { processor: Processor {}, lanes: all_lanes, first: 0 }],
     rows: Box.of(Rows {}),
+    runner: Runner.new(cartridge),
   }
 }
+
+pub spec fn Lanes.are_for(self, cartridge: Cartridge) -> Bool { @runner.is_for(cartridge) }
 
 // Puts the same machine in every lane.
 pub fn Lanes.fill(edit self, machine: Machine) {
@@ -52,13 +54,7 @@ pub fn Lanes.machine(self, lane: Lane) -> Machine {
 
 // Runs a frame in each lane, with that lane's pad. If the lanes take so many different ways that
 // the work passes `max_work`, this returns none, and they have to be filled again.
-pub simd fn Lanes.run_frame(
-  edit self,
-  program: Program,
-  pages: [[u8; 256]],
-  pads: Row,
-  max_work: Int,
-) -> Report? {
+pub simd fn Lanes.run_frame(edit self, pages: [[u8; 256]], pads: Row, max_work: Int) -> Report? {
   @groups[0].processor.start_frame()
   @rows.spare_fuel = [0; lane_count]
 
@@ -69,14 +65,14 @@ pub simd fn Lanes.run_frame(
     work += regrouping_work + @groups.size / 8
 
     if runner_up != behind and stop == place {
-      @join(behind, runner_up, program)
+      @join(behind, runner_up)
     } else if place == last_place {
       return Report {
         output: @groups[0].processor.output(),
         unlike_first: @compare_with_first(),
         work,
       }
-    } else if @groups[behind].run(program, pages, pads, edit @rows, edit @returns, stop, edit work)
+    } else if @groups[behind].run(edit @runner, pages, pads, edit @rows, stop, edit work)
         is some(parting) {
       @split(behind, parting)
     }
@@ -114,8 +110,12 @@ inline fn Lanes.split(edit self, at: Size, parting: Parting) {
   @groups[goes].processor.go(parting.way)
 }
 
-inline fn Lanes.join(edit self, kept: Size, absorbed: Size, program: Program) {
-  @groups.edit_two(kept, absorbed, (group, other) => group.absorb(edit other, program, edit @rows))
+inline fn Lanes.join(edit self, kept: Size, absorbed: Size) {
+  @groups.edit_two(
+    kept,
+    absorbed,
+    (group, other) => group.absorb(edit other, @runner.program, edit @rows),
+  )
   _ = @groups.swap_remove(absorbed)
 }
 

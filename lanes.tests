@@ -1,22 +1,20 @@
 import random
 import ./assembler
-import ./console { Cartridge }
-import ./helpers { wild_cartridge }
+import ./helpers { looping_cartridge, wild_cartridge }
 import ./minecart
-import ./program { translate }
 
 // Runs each lane on the bare console too, with a button down in about one lane of `rarity`.
 fn compare_with_console(cartridge: Cartridge, frames: Int, rarity: Int, seed: u64) {
-  program = translate(cartridge)
-  var lanes = Lanes.new(), machines = List.filled(lane_count, Machine {}), rng = random.new(seed)
+  var lanes = Lanes.new(cartridge)
+  var machines = List.filled(lane_count, Machine {})
+  var rng = random.new(seed)
   for _ in 0..frames {
     var pads: Row = [0; lane_count]
     for edit pad in pads {
       if rng.below(rarity) == 0 { pad = u8(1 << rng.below(8)) }
     }
 
-    report =
-      lanes.run_frame(program, cartridge.pages, pads, Int.max_value()) else panic("it gave up")
+    report = lanes.run_frame(cartridge.pages, pads, Int.max_value()) else panic("it gave up")
     for lane in 0..lane_count {
       output = machines[lane].run_frame(cartridge, pads[lane])
       if lane == 0 {
@@ -31,6 +29,10 @@ fn compare_with_console(cartridge: Cartridge, frames: Int, rarity: Int, seed: u6
 
 test "each lane does what the bare console does, on any program" (seed: u64) {
   compare_with_console(wild_cartridge(seed), 4, 1 + Int(seed % 9), seed)
+}
+
+test "each lane does what the bare console does, in loops that may be skipped" (seed: u64) {
+  compare_with_console(looping_cartridge(seed), 6, 1 + Int(seed % 300), seed)
 }
 
 test "each lane plays the sample game as the bare console does" {
@@ -54,6 +56,10 @@ test "lanes that met after ways of different lengths each run out of time at the
   compare_with_console(assembler.assemble(detour), 2, 2, 1)
 }
 
+test "every lane can run out of time in the middle of a step" {
+  compare_with_console(assembler.assemble("set r1 1\nagain:\nadd r0 1\njump again"), 1, 2, 1)
+}
+
 test "registers are kept even where it takes too long to find which are needed" {
   hops = List.filled_by(40, at => "hop{at + 1}:\njump hop{at}\n").join("")
   source = "pad r0\njeq r0 0 go\nset r1 7\ngo:\njump hop40\nhop0:\nstore r1 0\nret\n{hops}"
@@ -62,7 +68,7 @@ test "registers are kept even where it takes too long to find which are needed" 
 
 test "a frame gives up when it passes its limit on work" {
   cartridge = assembler.assemble(detour)
-  var lanes = Lanes.new()
+  var lanes = Lanes.new(cartridge)
   pads = rows.row_of(lane => u8(lane))
-  expect lanes.run_frame(translate(cartridge), [], pads, 100) is none
+  expect lanes.run_frame([], pads, 100) is none
 }

@@ -3,7 +3,6 @@
 // varying. This runs the instructions that need nothing that's varying, and leaves the rest to
 // lanes.stet.
 
-import hint
 import ./console {
   Fault, Machine, Operand, Output, Pad, instructions_per_frame, max_call_depth, register_count,
 }
@@ -37,7 +36,7 @@ pub data Processor {
 }
 
 // Why `run` stopped. Unless the frame has ended, the next instruction is still to be run.
-pub type Halt = ended | caught_up | out_of_fuel | needs_lanes
+pub type Halt = ended | caught_up | out_of_fuel | needs_lanes | at_loop
 
 pub fn Processor.start_frame(edit self) {
   @registers = [0; register_count + 1]
@@ -53,46 +52,53 @@ pub fn Processor.place(self) -> Place {
   if @has_ended { last_place } else { place_at(@depth, @next) }
 }
 
-fn place_at(depth: Depth, address: Address) -> Place { ((max_call_depth - depth) << 16) + address }
+pub fn place_at(depth: Depth, address: Address) -> Place {
+  ((max_call_depth - depth) << 16) + address
+}
 
 // The steps that come before `stop`, at this depth.
 inline fn steps_before(steps: [Step], stop: Place, depth: Depth) -> [Step] {
   steps[..min(max(stop - place_at(depth, 0), 0), steps.size)]
 }
 
-// Runs until the group reaches or passes `stop`, or can't go on by itself.
-pub fn Processor.run_group(
-  edit self,
-  steps: [Step],
-  pages: [[u8; 256]],
-  edit returns: Returns,
-  stop: Place,
-) -> Halt {
-  hint.no_inline()
-  @run(steps, pages, none, edit returns, stop)
+// What a processor is running.
+pub type Mode =
+  // One machine, in which nothing is varying.
+  | single
+  | group
+  // A group or a machine, whose reads and writes are noted in the trace. It also stops for the pad
+  // and for a sound, which a trace doesn't cover.
+  | traced
+
+// What all of a game's processors share.
+pub data Shared {
+  // One list serves every group, since none makes a call while another is in a deeper one.
+  returns: Returns = [0; max_call_depth],
+  // How many more times to go into a loop without stopping, by the low byte of its address.
+  loop_rests: [u8; 256] = [0; 256],
+  trace: Trace = Trace {},
 }
 
-// Runs a whole frame of one machine, in which nothing is varying.
-pub fn Processor.run_frame(edit self, steps: [Step], pages: [[u8; 256]], pad: Pad) {
-  hint.no_inline()
-  var returns: Returns = [0; max_call_depth]
-  @start_frame()
-  if @run(steps, pages, pad, edit returns, last_place) is :out_of_fuel { @go(:fault(:out_of_time)) }
-}
+// A byte has a 1 for each thing that was done to it. A read after a write isn't counted.
+pub data Trace { reads: [u8; 256] = [0; 256], writes: [u8; 256] = [0; 256], touched: Registers = 0 }
 
-// A group's pad is none, since it's varying. Each caller gets its own copy of this, so a single
-// machine doesn't pay for the checks that a group needs.
-inline fn Processor.run(
+// Runs until the processor reaches or passes `stop`, or can't go on by itself. Each caller gets its
+// own copy of this, and pays for only the checks that its mode needs.
+pub inline fn Processor.run(
   edit self,
+  mode: Mode,
   steps: [Step],
   pages: [[u8; 256]],
-  pad: Pad?,
-  edit returns: Returns,
+  pad: Pad,
+  edit shared: Shared,
   stop: Place,
 ) -> Halt {
   var next: Size = @next, fuel: Int = @fuel, halt = Halt.ended
   var allowed = steps_before(steps, stop, @depth)
-  varying = if pad is none { @varying_registers } else { 0 }
+  varying = if mode is :single { 0 } else { @varying_registers }
+
+  given = Given { mode, pages, pad }
+  edit trace = shared.trace
 
   loop {
     step = allowed.get(next) else {
@@ -107,47 +113,48 @@ inline fn Processor.run(
       break
     }
 
+    if mode is :traced { trace.touched |= step.touched }
     interruption = match step.kind {
-      :set => @take_step(step, :set, :nothing, pages, pad, edit next)
-      :set_store => @take_step(step, :set, :store, pages, pad, edit next)
-      :set_test => @take_step(step, :set, :test, pages, pad, edit next)
-      :add => @take_step(step, :add, :nothing, pages, pad, edit next)
-      :add_store => @take_step(step, :add, :store, pages, pad, edit next)
-      :add_test => @take_step(step, :add, :test, pages, pad, edit next)
-      :add_compare => @take_step(step, :add, :compare, pages, pad, edit next)
-      :sub => @take_step(step, :sub, :nothing, pages, pad, edit next)
-      :sub_store => @take_step(step, :sub, :store, pages, pad, edit next)
-      :sub_test => @take_step(step, :sub, :test, pages, pad, edit next)
-      :mask => @take_step(step, :mask, :nothing, pages, pad, edit next)
-      :mask_store => @take_step(step, :mask, :store, pages, pad, edit next)
-      :mask_test => @take_step(step, :mask, :test, pages, pad, edit next)
-      :merge => @take_step(step, :merge, :nothing, pages, pad, edit next)
-      :merge_store => @take_step(step, :merge, :store, pages, pad, edit next)
-      :flip => @take_step(step, :flip, :nothing, pages, pad, edit next)
-      :flip_store => @take_step(step, :flip, :store, pages, pad, edit next)
-      :shl => @take_step(step, :shl, :nothing, pages, pad, edit next)
-      :shl_store => @take_step(step, :shl, :store, pages, pad, edit next)
-      :shr => @take_step(step, :shr, :nothing, pages, pad, edit next)
-      :shr_store => @take_step(step, :shr, :store, pages, pad, edit next)
-      :load => @take_step(step, :load, :nothing, pages, pad, edit next)
-      :load_store => @take_step(step, :load, :store, pages, pad, edit next)
-      :load_test => @take_step(step, :load, :test, pages, pad, edit next)
-      :load_compare => @take_step(step, :load, :compare, pages, pad, edit next)
-      :rom => @take_step(step, :rom, :nothing, pages, pad, edit next)
-      :rom_store => @take_step(step, :rom, :store, pages, pad, edit next)
-      :rom_test => @take_step(step, :rom, :test, pages, pad, edit next)
-      :pad => @take_step(step, :pad, :nothing, pages, pad, edit next)
-      :tone => @take_step(step, :tone, :nothing, pages, pad, edit next)
-      :store => @take_step(step, :nothing, :store, pages, pad, edit next)
-      :test => @take_step(step, :nothing, :test, pages, pad, edit next)
-      :compare => @take_step(step, :nothing, :compare, pages, pad, edit next)
+      :set => @take_step(step, :set, :nothing, given, edit trace, edit next)
+      :set_store => @take_step(step, :set, :store, given, edit trace, edit next)
+      :set_test => @take_step(step, :set, :test, given, edit trace, edit next)
+      :add => @take_step(step, :add, :nothing, given, edit trace, edit next)
+      :add_store => @take_step(step, :add, :store, given, edit trace, edit next)
+      :add_test => @take_step(step, :add, :test, given, edit trace, edit next)
+      :add_compare => @take_step(step, :add, :compare, given, edit trace, edit next)
+      :sub => @take_step(step, :sub, :nothing, given, edit trace, edit next)
+      :sub_store => @take_step(step, :sub, :store, given, edit trace, edit next)
+      :sub_test => @take_step(step, :sub, :test, given, edit trace, edit next)
+      :mask => @take_step(step, :mask, :nothing, given, edit trace, edit next)
+      :mask_store => @take_step(step, :mask, :store, given, edit trace, edit next)
+      :mask_test => @take_step(step, :mask, :test, given, edit trace, edit next)
+      :merge => @take_step(step, :merge, :nothing, given, edit trace, edit next)
+      :merge_store => @take_step(step, :merge, :store, given, edit trace, edit next)
+      :flip => @take_step(step, :flip, :nothing, given, edit trace, edit next)
+      :flip_store => @take_step(step, :flip, :store, given, edit trace, edit next)
+      :shl => @take_step(step, :shl, :nothing, given, edit trace, edit next)
+      :shl_store => @take_step(step, :shl, :store, given, edit trace, edit next)
+      :shr => @take_step(step, :shr, :nothing, given, edit trace, edit next)
+      :shr_store => @take_step(step, :shr, :store, given, edit trace, edit next)
+      :load => @take_step(step, :load, :nothing, given, edit trace, edit next)
+      :load_store => @take_step(step, :load, :store, given, edit trace, edit next)
+      :load_test => @take_step(step, :load, :test, given, edit trace, edit next)
+      :load_compare => @take_step(step, :load, :compare, given, edit trace, edit next)
+      :rom => @take_step(step, :rom, :nothing, given, edit trace, edit next)
+      :rom_store => @take_step(step, :rom, :store, given, edit trace, edit next)
+      :rom_test => @take_step(step, :rom, :test, given, edit trace, edit next)
+      :pad => @take_step(step, :pad, :nothing, given, edit trace, edit next)
+      :tone => @take_step(step, :tone, :nothing, given, edit trace, edit next)
+      :store => @take_step(step, :nothing, :store, given, edit trace, edit next)
+      :test => @take_step(step, :nothing, :test, given, edit trace, edit next)
+      :compare => @take_step(step, :nothing, :compare, given, edit trace, edit next)
       :call => {
         if @depth == max_call_depth {
           @fault = :calls_too_deep
           break
         }
 
-        returns[@depth] = u16(next + 1)
+        shared.returns[@depth] = u16(next + 1)
         @depth += 1
         (next, allowed) = (step.target, steps_before(steps, stop, @depth))
         none
@@ -155,7 +162,21 @@ inline fn Processor.run(
       :ret => {
         if @depth == 0 { break }
         @depth -= 1
-        (next, allowed) = (returns[@depth], steps_before(steps, stop, @depth))
+        (next, allowed) = (shared.returns[@depth], steps_before(steps, stop, @depth))
+        none
+      }
+      :enter_loop => {
+        edit rest = shared.loop_rests[next % 256]
+        if mode is not :traced {
+          if rest == 0 {
+            halt = :at_loop
+            break
+          }
+
+          rest -= 1
+        }
+
+        next += 1
         none
       }
     }
@@ -170,16 +191,19 @@ inline fn Processor.run(
   halt
 }
 
+type Given { mode: Mode, pages: [[u8; 256]], pad: Pad }
+
 // Each call has its own head and tail, so all that's compiled there is the code for those.
 inline fn Processor.take_step(
   edit self,
   step: Step,
   head: Head,
   tail: Tail,
-  pages: [[u8; 256]],
-  pad: Pad?,
+  given: Given,
+  edit trace: Trace,
   edit next: Size,
 ) -> Halt? {
+  mode = given.mode
   left = if head is :rom { @value(step.left) } else { @registers[step.left.register] }
   right = @value(step.right)
   edit register = @registers[step.register]
@@ -193,19 +217,20 @@ inline fn Processor.take_step(
     :shl => register = shifted_left(left, right)
     :shr => register = shifted_right(left, right)
     :load => {
-      if pad is none and @varying_bytes[right] != 0 { return :needs_lanes }
+      if mode is not :single and @varying_bytes[right] != 0 { return :needs_lanes }
+      if mode is :traced { trace.reads[right] |= trace.writes[right] ^ 1 }
       register = @machine.memory[right]
     }
     :rom => {
-      page = pages.get(left) else {
+      page = given.pages.get(left) else {
         @fault = :no_such_page
         return :ended
       }
 
       register = page[right]
     }
-    :pad => register = pad else return :needs_lanes
-    :tone => @note = right
+    :pad => if mode is :single { register = given.pad } else { return :needs_lanes }
+    :tone => if mode is :traced { return :needs_lanes } else { @note = right }
     :nothing => {}
   }
 
@@ -214,11 +239,12 @@ inline fn Processor.take_step(
   match tail {
     :store => {
       @machine.memory[operand] = subject
-      if pad is none { @varying_bytes[operand] = 0 }
+      if mode is not :single { @varying_bytes[operand] = 0 }
+      if mode is :traced { trace.writes[operand] = 1 }
     }
     :test => if step.window.has(subject) { next = step.target }
     :compare => if step.window.has(program.order(subject, operand)) { next = step.target }
-    :call | :ret | :nothing => {}
+    :call | :ret | :enter_loop | :nothing => {}
   }
 
   none

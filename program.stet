@@ -6,7 +6,7 @@
 // there's no time to finish needn't be started.
 
 import ./console {
-  Cartridge, Instruction, Operand, Operation, Register, max_code_size, zero_register,
+  Cartridge, Code, Instruction, Operand, Operation, Register, max_code_size, zero_register,
 }
 import ./liveness { Registers }
 
@@ -31,7 +31,7 @@ pub type Head =
 
 // What it does next. A test jumps by a register's value, and a comparison by the order of two
 // values.
-pub type Tail = store | test | compare | call | ret | nothing
+pub type Tail = store | test | compare | call | ret | enter_loop | nothing
 
 // The pairs that the processor has code for.
 pub table Kind | head: Head | tail: Tail {
@@ -70,6 +70,7 @@ pub table Kind | head: Head | tail: Tail {
   compare      | :nothing   | :compare
   call         | :nothing   | :call
   ret          | :nothing   | :ret
+  enter_loop   | :nothing   | :enter_loop
 }
 
 // Some bytes in a row, which may go on from 255 to 0.
@@ -104,31 +105,54 @@ pub type Program = List<Step> where it.size <= max_code_size
 pub fn translate(cartridge: Cartridge) -> Program {
   code = cartridge.code
   live = liveness.live_registers(code)
+  labels = find_labels(code)
 
-  // Nothing may jump into the middle of a step.
-  var is_target = List.filled(code.size + 1, false)
-  is_target[code.size] = true
-  for instruction in code {
-    if instruction.operation is :jump | :jeq | :jne | :jlt | :jge | :call {
-      is_target[min(instruction.target, code.size)] = true
-    }
-  }
-
-  var steps = List<Step>(), addresses = List.filled(code.size + 1, Address(0)), at = 0
+  var steps = List<Step>(), addresses = List.filled(code.size + 1, Address(0))
+  var at = 0, loop_count = 0
   while at < code.size {
+    addresses[at] = u16(steps.size)
+    if labels[at].loop_end != 0 and code.size + loop_count < max_code_size {
+      steps.push(Step { kind: :enter_loop, cost: 0, target: labels[at].loop_end, live: live[at] })
+      loop_count += 1
+    }
+
+    // Nothing may jump into the middle of a step.
     var end = at + 1
-    while end < at + 3 and not is_target[end] { end += 1 }
+    while end < min(at + 3, code.size) and not labels[end].is_target { end += 1 }
     var step = first_step(code[at..end], cartridge.pages.size)
     step.live = live[at]
     for instruction in code[at..at + step.cost] { step.touched |= liveness.touched_by(instruction) }
-    addresses[at] = u16(steps.size)
     steps.push(step)
     at += step.cost
   }
 
   addresses[code.size] = u16(steps.size)
-  for edit step in steps { step.target = addresses[min(step.target, code.size)] }
+  for from in 0..steps.size {
+    to = addresses[min(steps[from].target, code.size)]
+    is_going_round = to < from and steps[to].kind is :enter_loop and steps[from].kind is not :call
+    steps[from].target = to + u16(is_going_round)
+  }
+
   steps
+}
+
+// A loop goes from a label to the last jump back to it. Its end is 0 if there's no such jump.
+data Label { is_target: Bool = false, loop_end: u16 = 0 }
+
+fn find_labels(code: Code) -> List<Label> {
+  claim result.size == code.size
+
+  var labels = List.filled(code.size, Label {})
+  for at, instruction in code {
+    if instruction.operation is not :jump | :jeq | :jne | :jlt | :jge | :call { continue }
+    edit label = labels.get(instruction.target) else continue
+    label.is_target = true
+    if instruction.target <= at and instruction.operation is not :call {
+      label.loop_end = u16(at + 1)
+    }
+  }
+
+  labels
 }
 
 // Joins as many of the first instructions as it can.

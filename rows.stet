@@ -107,3 +107,19 @@ pub ByteSet is Iterator {
     none
   }
 }
+
+pub inline fn ByteSet.has_any(self, other: ByteSet) -> Bool {
+  var both: u64 = 0
+  for at in 0..4 { both |= @words[at] & other.words[at] }
+  both != 0
+}
+
+// Changes only the bytes that are in the set.
+pub inline fn ByteSet.write(self, edit bytes: [u8; 256], value_at: fn(Byte) -> u8) {
+  for word in 0..4 {
+    for k in 0..64 {
+      at = 64 * word + k
+      bytes[at] = if (@words[word] >> k) & 1 == 1 { value_at(at) } else { bytes[at] }
+    }
+  }
+}

@@ -21,6 +21,29 @@ const walking = """
   store r0 160
   """
 
+// Changes the whole map in every frame, so no loop ever repeats, and a button stirs it for a while.
+const churning = """
+  pad r0
+  load r1 200
+  jeq r0 0 unstirred
+  set r1 12
+  unstirred:
+  jeq r1 0 calm
+  sub r1 1
+  calm:
+  store r1 200
+  load r2 201
+  add r2 1
+  store r2 201
+  again:
+  set r4 r3
+  add r4 r2
+  flip r4 r1
+  store r4 r3
+  add r3 1
+  jlt r3 160 again
+  """
+
 fn mixed(digest: u64, value: u64) -> u64 {
   (digest ^ value).rotate_left(23) *% 0x9e37_79b9_7f4a_7c15
 }
@@ -63,6 +86,7 @@ fn run(session: Str) -> u64? {
     "caverns" => play(caverns.cartridge(), Settings { lookahead: 30 }, ticks_per_hour)
     "held" => play(caverns.cartridge(), Settings { hold: 4, lookahead: 30 }, ticks_per_hour / 6)
     "walking" => play(assembler.assemble(walking), Settings {}, 5 * ticks_per_hour)
+    "churning" => play(assembler.assemble(churning), Settings {}, ticks_per_hour / 6)
     "tiny" => {
       game = minecart.cartridge()
       var digest: u64 = 0
@@ -79,7 +103,7 @@ fn main() -> u8 {
   for session in sessions {
     start = Clock.monotonic()
     digest = run(session) else {
-      Log.line("the sessions are minecart, caverns, held, walking and tiny")
+      Log.line("the sessions are minecart, caverns, held, walking, churning and tiny")
       return 2
     }
 
