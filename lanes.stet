@@ -116,7 +116,9 @@ inline fn Lanes.join(edit self, kept: Size, absorbed: Size) {
     absorbed,
     (group, other) => group.absorb(edit other, @runner.program, edit @rows),
   )
-  _ = @groups.swap_remove(absorbed)
+  last = @groups.size - 1
+  if absorbed < last { @groups[absorbed] = @groups[last] }
+  @groups.truncate(last)
 }
 
 // Ends a frame. Bytes that have come to be the same in every lane stop being varying.
