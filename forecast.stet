@@ -8,6 +8,7 @@
 // repeat them.
 
 import ./console { Cartridge, Machine, Output }
+import ./history { History, Stretch }
 import ./lanes { Lanes }
 import ./rows { Lane, LaneSet, Row, all_lanes, lane_count, lanes_where, lanes_with, row_of }
 import ./trials { Action, Choice, TrialFrames }
@@ -41,14 +42,20 @@ pub type Forecast {
   busy: LaneSet = LaneSet {},
   buttons: Row = [0; lane_count],
   starts: Row = [0; lane_count],
-  has_waited: Bool = true,
+  history: History = History.new(),
+  // Where the game was after the last action, and how many frames it has waited since.
+  stretch_start: Machine = Machine {},
+  quiet_frames: Size = 0,
+  // What's coming, if the game has been this way before.
+  known: Stretch? = none,
+  // How many more frames are left to plain trials.
   plain_frames: Size = 0,
 } where started <= ahead <= trials.max_lookahead
 
-pub spec fn Forecast.is_empty(self) -> Bool { @started == 0 }
+// Nothing in it depends on where the real game is.
+pub spec fn Forecast.is_empty(self) -> Bool { @started == 0 and @quiet_frames == 0 }
 
-// The kept frames are those of waiting, and each trial that was started is where a plain one would
-// be.
+// All that's kept is what the bare console and plain trials would give.
 pub spec fn Forecast.is_true_of(
   self,
   cartridge: Cartridge,
@@ -57,17 +64,32 @@ pub spec fn Forecast.is_true_of(
   lookahead: Int,
 ) -> Bool {
   @lanes.are_for(cartridge)
+    and (@started == 0 or (@ahead <= lookahead and @lanes_follow(cartridge, machine, hold)))
     and (@is_empty()
-      or (@ahead <= lookahead and every frame in 0..@ahead {
-        number = u8.wrap(Int(@now) + frame)
-        start = trials.outcome(cartridge, machine, 0, hold, frame)
-        waited = @waited[number % ring_size]
-        (waited.machine, waited.output) == start.after_frame(cartridge, 0)
-          and (frame >= @started or every action: Action {
-            @lanes.machine(@lane_of(number, action))
-              == trials.outcome(cartridge, start, action.pad, hold, @ahead - frame)
-          })
-      }))
+      or machine == trials.outcome(cartridge, @stretch_start, 0, hold, @quiet_frames))
+    and (if @known is some(known) {
+      @started == 0
+        and @quiet_frames <= known.quiet_frames
+        and known.is_true_of(cartridge, @stretch_start, hold, lookahead)
+    })
+    and @history.stretches.all(
+      (start, stretch) => stretch.is_true_of(cartridge, start, hold, lookahead)
+    )
+}
+
+// The kept frames are those of waiting, and each trial that was started is where a plain one would
+// be.
+spec fn Forecast.lanes_follow(self, cartridge: Cartridge, machine: Machine, hold: Int) -> Bool {
+  every frame in 0..@ahead {
+    number = u8.wrap(Int(@now) + frame)
+    start = trials.outcome(cartridge, machine, 0, hold, frame)
+    waited = @waited[number % ring_size]
+    (waited.machine, waited.output) == start.after_frame(cartridge, 0)
+      and (frame >= @started or every action: Action {
+        @lanes.machine(@lane_of(number, action))
+          == trials.outcome(cartridge, start, action.pad, hold, @ahead - frame)
+      })
+  }
 }
 
 pub fn Forecast.new(cartridge: Cartridge) -> Forecast { Forecast { lanes: Lanes.new(cartridge) } }
@@ -82,13 +104,25 @@ pub fn Forecast.find_choices(
 ) -> List<Choice> {
   require hold <= lookahead
 
+  if @quiet_frames == 0 {
+    (@stretch_start, @known) = (machine, @history.stretches.get(machine))
+  }
+
+  if @known is some(known) {
+    if @quiet_frames < known.quiet_frames { return [] }
+    @quiet_frames = 0
+    return known.choices
+  }
+
   choices = @choices_from_lanes(cartridge, machine, hold, lookahead)
     else trials.find_choices(cartridge, machine, hold, lookahead)
 
   if not choices.is_empty() {
+    @history.note(@stretch_start, @quiet_frames, choices)
+
     // Where one menu follows another, the trials of later frames would be wasted.
-    if not @has_waited { @plain_frames = max(@plain_frames, 1) }
-    (@started, @has_waited) = (0, false)
+    if @quiet_frames == 0 { @plain_frames = max(@plain_frames, 1) }
+    (@started, @quiet_frames) = (0, 0)
   }
 
   choices
@@ -96,7 +130,7 @@ pub fn Forecast.find_choices(
 
 // Runs the real game for a frame with no button down.
 pub fn Forecast.wait(edit self, cartridge: Cartridge, edit machine: Machine) -> Output {
-  @has_waited = true
+  @quiet_frames += 1
   if @started == 0 { return machine.run_frame(cartridge, 0) }
 
   waited = @waited[@now % ring_size]

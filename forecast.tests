@@ -95,3 +95,23 @@ fn parting(length: Int) -> Text {
 test "the forecast agrees with plain trials when the lanes are too much work" {
   expect compare_with_trials(lingering(14, parting(each(5, 28))), 1, 20, 75) == 1
 }
+
+// Has a fork in every seventh frame, and only four ways to be there.
+const circuit = """
+  load r0 0
+  add r0 1
+  jlt r0 7 onward
+  set r0 0
+  pad r1
+  load r2 1
+  add r2 r1
+  mask r2 3
+  store r2 1
+  onward:
+  store r0 0
+  tone r0
+  """
+
+test "the forecast agrees with plain trials where the game has been before" {
+  expect compare_with_trials(assembler.assemble(circuit), 1, 10, 280) == 40
+}
