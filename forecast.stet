@@ -16,10 +16,11 @@ import ./trials { Action, Choice, TrialFrames }
 const button_count = 8
 
 // Lanes that all go their own ways are slower than plain trials, and could make a tick late. So a
-// frame of them is given up at the first of these limits on work, and a tick starts no frame after
-// the second. Together they're under half the instructions that plain trials may run.
-const max_frame_work = 64_000
-const max_tick_work = 192_000
+// frame of them is given up if it's more work than plain trials could be, or passes the first of
+// these limits. And a tick starts no frame after the second. Together they're a fifth of the most
+// that plain trials do.
+const max_frame_work = 40_000
+const max_tick_work = 72_000
 
 // How many frames are left to plain trials after the lanes have given up.
 const frames_of_rest = 30
@@ -187,7 +188,9 @@ inline fn Forecast.run_ahead(edit self, cartridge: Cartridge, hold: TrialFrames)
     @busy.within(lanes_where(lane => ages[lane] < u8(hold))),
     lane => @buttons[lane],
   )
-  report = try @lanes.run_frame(cartridge.pages, pads, max_frame_work)
+
+  max_work = min((@busy.size() + 1) * console.instructions_per_frame, max_frame_work)
+  report = try @lanes.run_frame(cartridge.pages, pads, max_work)
 
   @busy = report.unlike_first.union(@busy.within(lanes_where(lane => ages[lane] < u8(hold - 1))))
   @waited[frame % ring_size] = Waited { machine: @lanes.first_machine(), output: report.output }

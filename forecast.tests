@@ -82,18 +82,40 @@ test "the forecast agrees with plain trials when there are more trials than lane
   expect compare_with_trials(lingering(28, ""), 1, 30, 150) == 2
 }
 
-// Parts the lanes by their buttons and ages, and keeps each on a way of its own for some time.
-fn parting(length: Int) -> Text {
-  detours = List.filled_by(12, at => {
-    (register, bit) = if at < 8 { ("r0", at) } else { ("r1", at - 8) }
-    "set r3 {register}\nshr r3 {bit}\nmask r3 1\njeq r3 0 past{at}\nadd r4 r3\npast{at}:\n"
-  })
-
-  "again:\n{detours.join("")}add r5 1\njlt r5 {length} again"
+// Parts the lanes by their buttons and by their ages, and joins them again, many times.
+fn parting(times: Int) -> Text {
+  """
+    again:
+    jlt r0 8 low_button
+    add r4 1
+    low_button:
+    jlt r1 7 old_trial
+    add r4 1
+    old_trial:
+    jlt r0 64 other_button
+    add r4 1
+    other_button:
+    add r5 1
+    jlt r5 {times} again
+    """
 }
 
 test "the forecast agrees with plain trials when the lanes are too much work" {
-  expect compare_with_trials(lingering(14, parting(each(5, 28))), 1, 20, 75) == 1
+  expect compare_with_trials(lingering(14, parting(each(20, 80, 240))), 1, 20, 75) == 1
+}
+
+fn after_first_frame(cartridge: Cartridge) -> Forecast {
+  var forecast = Forecast.new(cartridge)
+  _ = forecast.find_choices(cartridge, Machine {}, 1, 20)
+  forecast
+}
+
+test "lanes that are too much for a tick go on in the next, and too much for a frame are given up" {
+  slowed = after_first_frame(lingering(14, parting(80)))
+  expect 0 < slowed.started < 14 and slowed.plain_frames == 0
+
+  given_up = after_first_frame(lingering(14, parting(240)))
+  expect given_up.started == 0 and given_up.plain_frames == frames_of_rest
 }
 
 // Has a fork in every seventh frame, and only four ways to be there.

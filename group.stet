@@ -25,13 +25,14 @@ pub data Rows {
 pub data Parting { lanes: LaneSet, way: Way }
 
 // Work is counted in plain instructions, and this is about what one on rows takes.
-const row_work = 2
+const row_work = 6
 
 pub inline fn Group.set_lanes(edit self, lanes: LaneSet) {
   (@lanes, @first) = (lanes, lanes.first() else panic("a group has a lane"))
 }
 
-// Runs until the group ends its frame, reaches or passes `stop`, or has to split.
+// Runs until the group ends its frame, reaches or passes `stop`, has to split, or has done too much
+// work.
 pub inline fn Group.run(
   edit self,
   edit runner: Runner,
@@ -40,8 +41,9 @@ pub inline fn Group.run(
   edit rows: Rows,
   stop: Place,
   edit work: Int,
+  max_work: Int,
 ) -> Parting? {
-  loop {
+  while work <= max_work {
     step = runner.program.get(@processor.next) else {
       @processor.has_ended = true
       return none
@@ -73,6 +75,8 @@ pub inline fn Group.run(
       return parting
     }
   }
+
+  none
 }
 
 // Hands the group what spare fuel it can, and returns the lanes that have none.

@@ -22,7 +22,7 @@ pub type Lanes {
 pub data Report { output: Output, unlike_first: LaneSet, work: Int }
 
 // Work is counted in plain instructions, and this is about what a split or a join takes.
-const regrouping_work = 4
+const regrouping_work = 8
 
 pub fn Lanes.new(cartridge: Cartridge) -> Lanes {
   Lanes {
@@ -72,7 +72,7 @@ pub simd fn Lanes.run_frame(edit self, pages: [[u8; 256]], pads: Row, max_work: 
         unlike_first: @compare_with_first(),
         work,
       }
-    } else if @groups[behind].run(edit @runner, pages, pads, edit @rows, stop, edit work)
+    } else if @groups[behind].run(edit @runner, pages, pads, edit @rows, stop, edit work, max_work)
         is some(parting) {
       @split(behind, parting)
     }

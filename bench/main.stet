@@ -6,19 +6,42 @@ import ../console { Cartridge, Instruction, Operand, Operation }
 import ../minecart
 import ../oneswitch { Adapter, Settings }
 import ../trials
+import ./caverns
 
 const frame_time = 1s / console.frames_per_second
 
 // Adds the pad to a count in memory, so that no two trials ever meet.
-const preamble = "pad r0\nload r1 0\nadd r1 r0\nadd r1 1\nstore r1 0\n"
+const counting = "pad r0\nload r1 0\nadd r1 r0\nadd r1 1\nstore r1 0\n"
+
+// Adds the pad to a byte of the maze in one frame of every `period`. In the others there's no menu,
+// so the adapter tries its lanes, and only finds that they've all parted when it has to fall back
+// on plain trials too.
+fn sometimes(period: Int) -> Text {
+  """
+    load r0 100
+    add r0 1
+    jlt r0 {period} skip
+    set r0 0
+    pad r1
+    load r2 2
+    add r2 r1
+    store r2 2
+    load r2 101
+    add r2 r1
+    store r2 101
+    skip:
+    store r0 100
+
+    """
+}
 
 fn endless_loop() -> Cartridge {
-  assembler.assemble("{preamble}again:\nadd r2 r1\nstore r2 1\njump again")
+  assembler.assemble("{counting}again:\nadd r2 r1\nstore r2 1\njump again")
 }
 
 // Jumps all over the largest program, by data that never repeats, which defeats the host's branch
 // predictor and its nearest cache.
-fn random_maze() -> Cartridge {
+fn random_maze(preamble: Str) -> Cartridge {
   loads = List.filled_by(14, at => "load r{at + 2} {at + 2}\n").join("")
   var cartridge = assembler.assemble("{preamble}{loads}"), rng = random.new(1)
   start = cartridge.code.size
@@ -67,7 +90,16 @@ fn main() -> u8 {
   results = [
     measure("an hour of the sample game", minecart.cartridge(), Settings {}.lookahead, 216_000),
     measure("an endless loop", endless_loop(), longest, 1000),
-    measure("random jumps through the largest program", random_maze(), longest, 1000),
+    measure("random jumps through the largest program", random_maze(counting), longest, 1000),
+    measure("the same, with a menu in every other frame", random_maze(sometimes(2)), longest, 1000),
+    measure(
+      "the same, with a menu in every tenth frame",
+      random_maze(sometimes(10)),
+      longest,
+      1000,
+    ),
+    measure("the same, with a menu in every 30th frame", random_maze(sometimes(30)), longest, 3000),
+    measure("the busy game", caverns.cartridge(), longest, 20_000),
   ]
 
   if results.all(fits => fits) { 0 } else { 1 }
