@@ -73,9 +73,7 @@ pub spec fn Forecast.is_true_of(
         and @quiet_frames <= known.quiet_frames
         and known.is_true_of(cartridge, @stretch_start, hold, lookahead)
     })
-    and @history.stretches.all(
-      (start, stretch) => stretch.is_true_of(cartridge, start, hold, lookahead)
-    )
+    and @history.is_true_of(cartridge, hold, lookahead)
 }
 
 // The kept frames are those of waiting, and each trial that was started is where a plain one would
@@ -106,7 +104,7 @@ pub fn Forecast.find_choices(
   require hold <= lookahead
 
   if @quiet_frames == 0 {
-    (@stretch_start, @known) = (machine, @history.stretches.get(machine))
+    (@stretch_start, @known) = (machine, @history.stretch_from(machine))
   }
 
   if @known is some(known) {

@@ -14,7 +14,7 @@ pub table Action | pad: Pad {
   start          | 0x80
 }
 
-const action_count = 9
+pub const action_count = 9
 
 // The console limits the work in a frame, so this limits the work in a round of trials. At half a
 // second, the slowest cartridge that we could make takes about half of a frame (bench/main.stet).
