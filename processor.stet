@@ -79,8 +79,15 @@ pub data Shared {
   trace: Trace = Trace {},
 }
 
-// A byte has a 1 for each thing that was done to it. A read after a write isn't counted.
-pub data Trace { reads: [u8; 256] = [0; 256], writes: [u8; 256] = [0; 256], touched: Registers = 0 }
+// What a run depended on, and what it may have changed. Reading what it wrote itself doesn't count.
+pub data Trace {
+  // A byte has a 1 if it was read, or written.
+  reads: [u8; 256] = [0; 256],
+  writes: [u8; 256] = [0; 256],
+  // The registers that were read, and those that were read or written.
+  inputs: Registers = 0,
+  touched: Registers = 0,
+}
 
 // Runs until the processor reaches or passes `stop`, or can't go on by itself. Each caller gets its
 // own copy of this, and pays for only the checks that its mode needs.
@@ -113,7 +120,11 @@ pub inline fn Processor.run(
       break
     }
 
-    if mode is :traced { trace.touched |= step.touched }
+    if mode is :traced {
+      trace.inputs |= step.touched & step.live & ~trace.touched
+      trace.touched |= step.touched
+    }
+
     interruption = match step.kind {
       :set => @take_step(step, :set, :nothing, given, edit trace, edit next)
       :set_store => @take_step(step, :set, :store, given, edit trace, edit next)

@@ -96,8 +96,7 @@ fn Runner.run_traced(
 // Gets a processor that's at the start of a loop through it, or at least into it.
 simd fn Runner.run_loop(edit self, edit processor: Processor, pages: [[u8; 256]], stop: Place) {
   (start, depth, fuel) = (processor.next, processor.depth, processor.fuel)
-  entry = @program[start]
-  end = place_at(depth, entry.target)
+  end = place_at(depth, @program[start].target)
 
   // Another group is waiting inside the loop.
   if stop < end {
@@ -129,7 +128,7 @@ simd fn Runner.run_loop(edit self, edit processor: Processor, pages: [[u8; 256]]
     depth,
     cost,
     exit: processor.next,
-    input_registers: trace.touched & entry.live,
+    input_registers: trace.inputs,
     input_bytes: bytes_where(at => trace.reads[at] != 0),
     output_registers: trace.touched,
     output_bytes: bytes_where(at => trace.writes[at] != 0),
