@@ -1,6 +1,5 @@
 // Keeps a picture, and redraws only the parts of it that change.
 
-import arrays
 import masks
 import ./screen {
   Picture, Tile, Tiles, columns, first_sprite, rows, sprite_count, tile_size, width,
@@ -12,23 +11,21 @@ type Cell = Int where 0 <= it < cell_count
 // The map and the sprites, rounded up to whole vectors.
 const shown_size = 192
 
-pub type Canvas { shown: [u8; shown_size], pub readonly picture: Picture }
+pub type Canvas { shown: [u8; 256], pub readonly picture: Picture }
 
 // Each call has to be given the same tiles.
 pub spec fn Canvas.is_drawn_with(self, tiles: Tiles) -> Bool {
-  @picture == screen.draw(arrays.filled_by(at => @shown.get(at) else 0), tiles)
+  @picture == screen.draw(@shown, tiles)
 }
 
 pub fn Canvas.new(memory: [u8; 256], tiles: Tiles) -> Canvas {
-  var shown = [u8(0); shown_size]
-  shown.copy_from(memory[..shown_size])
-  Canvas { shown, picture: screen.draw(memory, tiles) }
+  Canvas { shown: memory, picture: screen.draw(memory, tiles) }
 }
 
 pub simd fn Canvas.show(edit self, memory: [u8; 256], tiles: Tiles) {
   if @is_showing(memory) { return }
   redraw(edit @picture, @shown, memory, tiles)
-  @shown.copy_from(memory[..shown_size])
+  @shown = memory
 }
 
 // Draws other memory, and leaves the canvas as it is.
@@ -44,7 +41,7 @@ inline fn Canvas.is_showing(self, memory: [u8; 256]) -> Bool {
   difference == 0
 }
 
-simd fn redraw(edit picture: Picture, before: [u8; shown_size], memory: [u8; 256], tiles: Tiles) {
+simd fn redraw(edit picture: Picture, before: [u8; 256], memory: [u8; 256], tiles: Tiles) {
   for part in 0..cell_count / 32 {
     var changed = u64(masks.bitmask_x32(k => before[32 * part + k] != memory[32 * part + k]))
     while changed != 0 {

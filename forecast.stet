@@ -160,7 +160,7 @@ simd fn Forecast.choices_from_lanes(
   loop {
     undecided = @busy.within(lanes_with(@starts, @now))
     if @ahead > 0 and undecided.is_empty() { return [] }
-    if @ahead == lookahead { return @choices() }
+    if @ahead >= lookahead { return @choices() }
     if work > max_tick_work { return none }
 
     work += @run_ahead(cartridge, hold) else {
@@ -171,7 +171,9 @@ simd fn Forecast.choices_from_lanes(
 }
 
 // Runs the lanes for a frame, and returns the work that it took.
-inline fn Forecast.run_ahead(edit self, cartridge: Cartridge, hold: TrialFrames) -> Int? {
+inline fn Forecast.run_ahead(edit self, cartridge: Cartridge, hold: TrialFrames) -> Size? {
+  require @ahead < trials.max_lookahead
+
   frame = @now +% u8(@ahead)
 
   // Once a frame has gone without, the lanes finish what they have, and start again from there.
@@ -188,7 +190,7 @@ inline fn Forecast.run_ahead(edit self, cartridge: Cartridge, hold: TrialFrames)
   )
 
   max_work = min((@busy.size() + 1) * console.instructions_per_frame, max_frame_work)
-  report = try @lanes.run_frame(cartridge.pages, pads, max_work)
+  report = try @lanes.run_frame(cartridge.pages, pads, u32(max_work))
 
   @busy = report.unlike_first.union(@busy.within(lanes_where(lane => ages[lane] < u8(hold - 1))))
   @waited[frame % ring_size] = Waited { machine: @lanes.first_machine(), output: report.output }

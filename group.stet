@@ -3,7 +3,7 @@
 
 import masks
 import ./console { Operand, Register, register_count }
-import ./processor { Halt, Place, Processor, Way, shifted_left, shifted_right }
+import ./processor { Fuel, Halt, Place, Processor, Way, shifted_left, shifted_right }
 import ./liveness { bit }
 import ./program { Program, Step, Window, order }
 import ./runner { Runner }
@@ -40,8 +40,8 @@ pub inline fn Group.run(
   pads: Row,
   edit rows: Rows,
   stop: Place,
-  edit work: Int,
-  max_work: Int,
+  edit work: Size,
+  max_work: u32,
 ) -> Parting? {
   while work <= max_work {
     step = runner.program.get(@processor.next) else {
@@ -56,7 +56,7 @@ pub inline fn Group.run(
     if step.touched & @processor.varying_registers == 0 or @processor.fuel < step.cost {
       fuel = @processor.fuel
       halt = runner.run_group(edit @processor, pages, stop)
-      work += fuel - @processor.fuel
+      work += Size.of(fuel - @processor.fuel) else panic("running never adds fuel")
     }
 
     work += row_work
@@ -64,7 +64,10 @@ pub inline fn Group.run(
       :ended | :caught_up => return none
       :at_loop => none
       :out_of_fuel => @refuel(edit rows)
-      :needs_lanes => @step(runner.program[@processor.next], pages, pads, edit rows, edit work)
+      :needs_lanes => {
+        reached = runner.program.get(@processor.next) else panic("it stopped at a step")
+        @step(reached, pages, pads, edit rows, edit work)
+      }
     }
 
     parting = found else continue
@@ -86,8 +89,12 @@ inline fn Group.refuel(edit self, edit rows: Rows) -> Parting? {
   if rest.first() is some(first) {
     var least = rows.spare_fuel[first]
     for lane in copy rest { least = min(least, rows.spare_fuel[lane]) }
-    for lane in copy rest { rows.spare_fuel[lane] -= least }
-    @processor.fuel += least
+    for lane in copy rest {
+      rows.spare_fuel[lane] = rows.spare_fuel[lane].checked_sub(least) else panic("it's the least")
+    }
+
+    @processor.fuel =
+      Fuel.of(@processor.fuel + least) else panic("no lane has more than a frame's fuel")
   }
 
   Parting { lanes: spent, way: :fault(:out_of_time) }
@@ -100,9 +107,12 @@ inline fn Group.step(
   pages: [[u8; 256]],
   pads: Row,
   edit rows: Rows,
-  edit work: Int,
+  edit work: Size,
 ) -> Parting? {
-  (@processor.next, @processor.fuel) = (@processor.next + 1, @processor.fuel - step.cost)
+  (here, fuel) = (@processor.next, @processor.fuel)
+  @processor.next = here + 1
+  @processor.fuel =
+    Fuel.of(fuel - step.cost) else panic("a step isn't started without the fuel for it")
 
   if step.kind.head is not :nothing {
     (left, right) = (@values(step.left, rows), @values(step.right, rows))
@@ -120,7 +130,7 @@ inline fn Group.step(
         missing = @lanes.within(lanes_without_page(left, pages.size))
         if not missing.is_empty() {
           // The other lanes take this step again, once these have left.
-          (@processor.next, @processor.fuel) = (@processor.next - 1, @processor.fuel + step.cost)
+          (@processor.next, @processor.fuel) = (here, fuel)
           return Parting { lanes: missing, way: :fault(:no_such_page) }
         }
 
@@ -180,7 +190,7 @@ inline fn Group.bytes_at(self, address: u8, rows: Rows) -> Row {
   }
 }
 
-inline fn Group.load(self, operand: Operand, rows: Rows, edit work: Int) -> Row {
+inline fn Group.load(self, operand: Operand, rows: Rows, edit work: Size) -> Row {
   if not @is_varying(operand) { return @bytes_at(@processor.value(operand), rows) }
 
   addresses = @values(operand, rows)
@@ -201,7 +211,7 @@ inline fn Group.store(
   subject: Operand,
   operand: Operand,
   edit rows: Rows,
-  edit work: Int,
+  edit work: Size,
 ) {
   values = @values(subject, rows)
   if not @is_varying(operand) {
@@ -229,14 +239,18 @@ inline fn Group.look_up(
   pages: [[u8; 256]],
   numbers: Row,
   offsets: Row,
-  edit work: Int,
+  edit work: Size,
 ) -> Row {
   (number, offset) = (numbers[@first], offsets[@first])
   others = @lanes.without(lanes_with(numbers, number).within(lanes_with(offsets, offset)))
-  var found: Row = [pages[number][offset]; lane_count]
-  for lane in copy others { found[lane] = pages[numbers[lane]][offsets[lane]] }
+  var found: Row = [byte_of(pages, number, offset); lane_count]
+  for lane in copy others { found[lane] = byte_of(pages, numbers[lane], offsets[lane]) }
   work += others.size() / 8
   found
+}
+
+inline fn byte_of(pages: [[u8; 256]], number: u8, offset: u8) -> u8 {
+  (pages.get(number) else panic("the lanes without a page have left"))[offset]
 }
 
 // A value that's the same in all of the group's lanes goes back to the processor.

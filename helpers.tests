@@ -1,4 +1,3 @@
-import arrays
 import random
 import ./console { Cartridge, Instruction, Machine, Operand, Operation }
 
@@ -61,11 +60,9 @@ pub fn wild_cartridge(seed: u64) -> Cartridge {
   var cartridge = Cartridge { code }
   for _ in 0..[0, 3, 200][rng.below(3)] {
     (scale, shift) = (rng.below(256), rng.below(8))
-    cartridge.pages.push(arrays.filled_by(at => u8.wrap(at * scale) >> shift))
-  }
-
-  for number in 0..256 {
-    cartridge.tiles[number] = arrays.filled_by(at => u8((number + at) % 16))
+    var page = [u8(0); 256]
+    for at in 0..256 { page[at] = u8.wrap(at * scale) >> shift }
+    cartridge.pages.push(page)
   }
 
   cartridge

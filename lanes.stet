@@ -7,19 +7,21 @@
 // meet again, and then they're joined.
 import ./console { Cartridge, Machine, Output }
 import ./group { Group, Parting, Rows }
-import ./processor { Place, Processor, last_place }
+import ./processor { Place, Processor, last_place, past_every_place }
 import ./rows { Lane, LaneSet, Row, all_lanes, bytes_where, lane_count, lanes_with }
 import ./runner { Runner }
 
+type Groups = List<Group> where it.size > 0
+
 pub type Lanes {
   // The first group has lane 0. Between frames, it's the only one.
-  groups: List<Group>,
+  groups: Groups,
   rows: Box<Rows>,
   runner: Runner,
 }
 
 // What a frame did. The output is lane 0's.
-pub data Report { output: Output, unlike_first: LaneSet, work: Int }
+pub data Report { output: Output, unlike_first: LaneSet, work: Size }
 
 // Work is counted in plain instructions, and this is about what a split or a join takes.
 const regrouping_work = 8
@@ -54,11 +56,11 @@ pub fn Lanes.machine(self, lane: Lane) -> Machine {
 
 // Runs a frame in each lane, with that lane's pad. If the lanes take so many different ways that
 // the work passes `max_work`, this returns none, and they have to be filled again.
-pub simd fn Lanes.run_frame(edit self, pages: [[u8; 256]], pads: Row, max_work: Int) -> Report? {
+pub simd fn Lanes.run_frame(edit self, pages: [[u8; 256]], pads: Row, max_work: u32) -> Report? {
   @groups[0].processor.start_frame()
   @rows.spare_fuel = [0; lane_count]
 
-  var work = 0
+  var work: Size = 0
   while work <= max_work {
     (behind, runner_up, stop) = @order()
     place = @groups[behind].processor.place()
@@ -87,7 +89,7 @@ inline fn Lanes.order(self) -> (Size, Size, Place) {
   var behind: Size = 0
   var runner_up: Size = 0
   var least = @groups[0].processor.place()
-  var stop = last_place + 1
+  var stop: Place = past_every_place
   for at in 1..@groups.size {
     place = @groups[at].processor.place()
     if place < least {

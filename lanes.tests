@@ -14,7 +14,7 @@ fn compare_with_console(cartridge: Cartridge, frames: Int, rarity: Int, seed: u6
       if rng.below(rarity) == 0 { pad = u8(1 << rng.below(8)) }
     }
 
-    report = lanes.run_frame(cartridge.pages, pads, Int.max_value()) else panic("it gave up")
+    report = lanes.run_frame(cartridge.pages, pads, u32.max_value()) else panic("it gave up")
     for lane in 0..lane_count {
       output = machines[lane].run_frame(cartridge, pads[lane])
       if lane == 0 {

@@ -74,7 +74,7 @@ pub type Adapter {
   tested claim @preview_canvas.is_drawn_with(@cartridge.tiles)
 
   // An action never keeps the player from being asked for longer than the settings say.
-  tested claim if @phase is :acting(acting) { acting.played < @settings.hold + @settings.release }
+  claim if @phase is :acting(acting) { acting.played < @settings.hold + @settings.release }
 
 pub fn Adapter.new(take cartridge: Cartridge, settings: Settings = Settings {}) -> Adapter {
   forecast = Forecast.new(cartridge)
@@ -86,14 +86,25 @@ pub fn Adapter.new(take cartridge: Cartridge, settings: Settings = Settings {}) 
 // choice that the previous frame highlighted, and does nothing if that frame had no menu.
 pub fn Adapter.tick(edit self, is_switch_down: Bool) -> Frame {
   // A paused game doesn't change, whatever was tried, and makes no sound.
-  tested claim if result.menu is not none {
+  claim if result.menu is not none {
     @machine == old @machine and @recording == old @recording and result.note is none
   }
 
-  // Otherwise the game runs for one frame, and all that's heard is what the bare console gives out.
+  // Otherwise one frame is recorded, and all that's heard is what the bare console gives out for
+  // it.
+  claim if result.menu is none {
+    @recording.last() is some(pad) and @recording == old @recording + [pad]
+  }
+
   tested claim if result.menu is none {
     @recording.last() is some(pad)
-      and @recording == old @recording + [pad]
+      and (old @machine).after_frame(@cartridge, pad)
+        == (@machine, Output { note: result.note, fault: result.fault })
+  }
+
+  // A frame of an action that the player picked is run by the bare console itself.
+  claim if old @phase is not :watching and result.menu is none {
+    @recording.last() is some(pad)
       and (old @machine).after_frame(@cartridge, pad)
         == (@machine, Output { note: result.note, fault: result.fault })
   }
@@ -105,18 +116,18 @@ pub fn Adapter.tick(edit self, is_switch_down: Bool) -> Frame {
       == trials.is_all_the_same(@cartridge, old @machine, @settings.hold, @settings.lookahead)
   }
 
-  tested claim if old @phase is :watching and result.menu is none {
+  claim if old @phase is :watching and result.menu is none {
     @phase is :watching and @recording.last() == 0
   }
 
-  tested claim if old @phase is :acting(before) and @phase is :acting(after) {
+  claim if old @phase is :acting(before) and @phase is :acting(after) {
     after.played == before.played + 1
   }
 
   // The menu that's shown is the one that the next tick answers. Only a press closes it, and that
   // plays the highlighted choice.
-  tested claim result.menu == if @phase is :asking(menu) { some(menu) } else { none }
-  tested claim if old @phase is :asking(menu) {
+  claim result.menu == if @phase is :asking(menu) { some(menu) } else { none }
+  claim if old @phase is :asking(menu) {
     if is_switch_down and (old @switch).is_rested() {
       result.menu is none and @recording.last() == menu.choice().action.pad
     } else {
@@ -125,7 +136,7 @@ pub fn Adapter.tick(edit self, is_switch_down: Bool) -> Frame {
   }
 
   tested claim result.picture == @machine.picture(@cartridge)
-  tested claim @cartridge == old @cartridge and @settings == old @settings
+  claim @cartridge == old @cartridge and @settings == old @settings
 
   is_press = @switch.update(is_switch_down, @settings.debounce)
   output = match @phase {

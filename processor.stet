@@ -1,13 +1,13 @@
 // Runs one frame for a group of machines that are at the same place in the code. A register or a
 // byte of memory either has one value for the whole group, which is kept here, or else it's
 // varying. This runs the instructions that need nothing that's varying, and leaves the rest to
-// lanes.stet.
+// group.stet.
 
 import ./console {
   Fault, Machine, Operand, Output, Pad, instructions_per_frame, max_call_depth, register_count,
 }
 import ./liveness { Registers }
-import ./program { Address, Head, Step, Tail }
+import ./program { Address, Head, Program, Step, Tail }
 
 // How many more instructions a frame may run.
 pub type Fuel = Int where 0 <= it <= instructions_per_frame
@@ -18,12 +18,15 @@ pub type Depth = Int where 0 <= it <= max_call_depth
 pub type Returns = [Address; max_call_depth]
 
 // How far a frame has got. Deeper calls come first, and then earlier addresses.
-pub type Place = Int
+pub type Place = Int where 0 <= it <= past_every_place
 
-pub const last_place: Place = (max_call_depth + 1) << 16
+// Where a frame that has ended is.
+pub const last_place = (max_call_depth + 1) << 16
+pub const past_every_place = last_place + 1
 
 pub data Processor {
   machine: Machine = Machine {},
+  // A 1 for each byte that's varying. Bools here would keep loops over them from being vectorized.
   varying_bytes: [u8; 256] = [0; 256],
   registers: [u8; register_count + 1] = [0; register_count + 1],
   varying_registers: Registers = 0,
@@ -94,7 +97,7 @@ pub data Trace {
 pub inline fn Processor.run(
   edit self,
   mode: Mode,
-  steps: [Step],
+  steps: Program,
   pages: [[u8; 256]],
   pad: Pad,
   edit shared: Shared,

@@ -110,6 +110,8 @@ pub fn translate(cartridge: Cartridge) -> Program {
   var steps = List<Step>(), addresses = List.filled(code.size + 1, Address(0))
   var at = 0, loop_count = 0
   while at < code.size {
+    invariant steps.size <= at + loop_count and code.size + loop_count <= max_code_size
+
     addresses[at] = u16(steps.size)
     if labels[at].loop_end != 0 and code.size + loop_count < max_code_size {
       steps.push(Step { kind: :enter_loop, cost: 0, target: labels[at].loop_end, live: live[at] })
@@ -121,16 +123,19 @@ pub fn translate(cartridge: Cartridge) -> Program {
     while end < min(at + 3, code.size) and not labels[end].is_target { end += 1 }
     var step = first_step(code[at..end], cartridge.pages.size)
     step.live = live[at]
-    for instruction in code[at..at + step.cost] { step.touched |= liveness.touched_by(instruction) }
+    after = at + step.cost
+    for instruction in code[at..after] { step.touched |= liveness.touched_by(instruction) }
     steps.push(step)
-    at += step.cost
+    at = after
   }
 
   addresses[code.size] = u16(steps.size)
+
+  // A jump back goes past the step that enters the loop.
   for from in 0..steps.size {
     to = addresses[min(steps[from].target, code.size)]
     is_going_round = to < from and steps[to].kind is :enter_loop and steps[from].kind is not :call
-    steps[from].target = to + u16(is_going_round)
+    steps[from].target = if is_going_round { to + 1 } else { to }
   }
 
   steps
@@ -159,6 +164,8 @@ fn find_labels(code: Code) -> List<Label> {
 fn first_step(code: [Instruction], page_count: Int) -> Step {
   require not code.is_empty()
 
+  claim 1 <= result.cost <= code.size
+
   var main = code[0], left = Operand { register: main.register }, cost: u8 = 1
   if main.operation is :set
       and code.get(1) is some(second)
@@ -186,6 +193,10 @@ fn first_step(code: [Instruction], page_count: Int) -> Step {
 }
 
 fn with_tail(step: Step, head: Head, last: Instruction) -> Step? {
+  require step.cost < 3
+
+  claim if result is some(joined) { joined.cost == step.cost + 1 }
+
   if last.register != step.register and last.operation is not :jump { return none }
   is_number = last.operand.register == zero_register
   number = last.operand.offset

@@ -3,7 +3,6 @@
 // Much of a frame goes on loops that draw or search the same map as in the last few frames. So a
 // run of a loop is traced, and remembered. When the loop is next entered, if the registers and
 // bytes that it read are as they were, its writes are simply made again.
-import hint
 import masks
 import ./console { Cartridge, Machine, Pad, register_count }
 import ./liveness { Registers }
@@ -64,7 +63,6 @@ pub fn Runner.run_frame(edit self, edit processor: Processor, pages: [[u8; 256]]
 }
 
 fn Runner.run_single(edit self, edit processor: Processor, pages: [[u8; 256]], pad: Pad) -> Halt {
-  hint.no_inline()
   processor.run(:single, @program, pages, pad, edit @shared, last_place)
 }
 
@@ -76,7 +74,6 @@ pub fn Runner.run_group(
   pages: [[u8; 256]],
   stop: Place,
 ) -> Halt {
-  hint.no_inline()
   halt = processor.run(:group, @program, pages, 0, edit @shared, stop)
   if halt is :at_loop { @run_loop(edit processor, pages, stop) }
   if processor.has_ended { :ended } else { halt }
@@ -88,7 +85,6 @@ fn Runner.run_traced(
   pages: [[u8; 256]],
   stop: Place,
 ) -> Halt {
-  hint.no_inline()
   @shared.trace = Trace {}
   processor.run(:traced, @program, pages, 0, edit @shared, stop)
 }
@@ -96,7 +92,7 @@ fn Runner.run_traced(
 // Gets a processor that's at the start of a loop through it, or at least into it.
 simd fn Runner.run_loop(edit self, edit processor: Processor, pages: [[u8; 256]], stop: Place) {
   (start, depth, fuel) = (processor.next, processor.depth, processor.fuel)
-  end = place_at(depth, @program[start].target)
+  end = place_at(depth, (@program.get(start) else panic("it's at a loop")).target)
 
   // Another group is waiting inside the loop.
   if stop < end {
@@ -106,7 +102,7 @@ simd fn Runner.run_loop(edit self, edit processor: Processor, pages: [[u8; 256]]
 
   var candidates = masks.bitmask_x16(at => @loops[at] == start)
   while candidates != 0 {
-    memo = @memos[candidates.trailing_zeros()]
+    memo = @memos.get(candidates.trailing_zeros()) else panic("each of the loops has a memo")
     if memo.fits(processor) {
       memo.repeat(edit processor)
       @misses[start % 256] = 0

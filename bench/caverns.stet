@@ -26,6 +26,8 @@ fn add_scripts(edit source: Text, edit rng: random.Rng, first: Int, count: Int) 
 
   middle = first + count / 2
   source.add("jge r7 {middle} from{middle}\n")
+
+  // allow(may-not-terminate): the count is halved each time.
   add_scripts(edit source, edit rng, first, count / 2)
   source.add("from{middle}:\n")
   add_scripts(edit source, edit rng, middle, count / 2)
