@@ -126,3 +126,10 @@ test "the generated loops are often remembered" {
 
   expect count > 30
 }
+
+test "the largest programs run, with room for a step to enter their loops and without" {
+  filler = "tone 1\n".repeat(console.max_code_size - 9 - each(0, 1, 2))
+  loops = "one:\nadd r0 1\njlt r0 99 one\ntwo:\nadd r1 1\njlt r1 99 two\nstore r0 0\nstore r1 1"
+  source = "jump start\n{filler}start:\n{loops}\njump end\nret\nend:"
+  compare_with_console(assembler.assemble(source), 2, 1)
+}
