@@ -89,24 +89,51 @@ R is a register. V is a number, a name, a sum such as `r1+sprite+2`, or a charac
 
 A cartridge holds 65,535 instructions and 256 pages. A frame ends early, with a `fault`, if it runs past 2,048 instructions, nests over 16 calls or reads a page that isn't there. games/minecart.txt is a whole game.
 
+## How it's fast
+
+- **The trials of many frames run together** (forecast.stet). They're all at the same moment of the game, and differ in only a few bytes. So 128 machines share one processor for what they have in common, and the rest is done with vector instructions (lanes.stet and group.stet). The real game takes its waiting frames from the lane that waits.
+- **Instructions are joined** into steps (program.stet), and **a loop is skipped** if it has just run on the same inputs (runner.stet). `console.replay` does both too.
+- **A menu that has come up twice is remembered,** with the way to it (history.stet).
+- **Only what changes is redrawn** (canvas.stet).
+
+None of this changes an answer. `Machine.run_frame`, `screen.draw` and trials.stet are the plain versions. The adapter falls back on the plain trials where one menu follows another, or where the lanes would be more work.
+
 ## What's proved, and what's tested
 
 Proved, for every cartridge, all settings and any use of the switch:
-- The recording, replayed on the bare console, always gives exactly the real game's state.
-- While a menu is open, the game and the recording don't change, and there's no sound. Every other tick runs one frame, and returns the bare console's picture and note for it. So no trial alters the game or is heard.
-- Outside an action that the player picked, the game goes on without asking exactly when all nine actions lead to the same state at the end of the lookahead. It then goes on by one frame, with no button down.
-- A menu has at least two choices, and exactly one for each state that an action leads to.
-- A menu stays open while the switch is up. When a press closes it, the highlighted choice's button is played.
-- A frame of the console always ends, and never panics or allocates.
+- While a menu is open, the game and the recording don't change, and there's no sound. Every other tick adds one pad to the recording.
+- A menu stays open, with the same choices, while the switch is up. When a press closes it, the highlighted choice's button is played.
+- Each frame of an action that the player picked gives the bare console's state and note. Any other frame is recorded with no button down.
+- The plain trials find nothing to choose exactly when all nine actions lead to the same state at the end of the lookahead. Otherwise they give exactly one choice for each state that an action leads to. That the adapter agrees with them is only tested.
+- `Machine.run_frame` always ends, and never panics or allocates.
 
-Only tested: what each instruction does, the drawing, the assembler, the sample game and the demo; which presses count; how the highlight moves; an action's later frames; and each choice's `merged` list. The trials and the adapter are also compared with plain models, on random programs.
+These rest on the fast code, and are only tested, by comparing it with the plain versions on both games and on random programs:
+- The recording, replayed on the bare console, gives exactly the real game's state.
+- A frame of waiting gives the bare console's state and note, so that no trial alters the game or is heard.
+- The game goes on without asking exactly when all nine actions lead to the same state, and a menu has each outcome once.
+- Each picture and preview is the one that the bare console draws.
+- A tick and a replay always end, and don't panic.
 
-Speed is measured, by bench/main.stet. A tick runs at most 271 frames of the console, and these are its times on one core of an x86-64 server, where a frame lasts 16.7 ms:
+Also only tested: what each instruction does, the drawing, the assembler, the sample game and the demo; which presses count; how the highlight moves; which pads an action's later frames play; and each choice's `merged` list.
+
+## Speed
+
+These are measured on one core of an x86-64 server with AVX-512. With only AVX2, the busy game takes about a third longer.
+
+bench/sessions.stet plays whole sessions. It reads every picture, previews the highlighted choice, and replays the recording at the end.
+
+| Session | Time | Peak memory |
+|-|-|-|
+| Five hours of Minecart | 0.2 s | 0.9 MB |
+| An hour of a busy game, with the longest lookahead | 0.9 s | 0.8 MB |
+
+bench/main.stet times single ticks. One runs at most 271 plain frames of the console, after about a fifth as much work in the lanes. A frame lasts 16.7 ms.
 
 | Game | Median | Slowest |
 |-|-|-|
-| An hour of Minecart | 0.005 ms | 0.9 ms |
-| An endless loop, with the longest lookahead | 0.9 ms | 1.1 ms |
-| Random jumps through the largest program, with the longest lookahead | 7.1 ms | 9.7 ms |
+| An hour of Minecart | under 0.001 ms | 0.1 ms |
+| The busy game | 0.004 ms | 0.7 ms |
+| An endless loop, with the longest lookahead | 0.9 ms | 1.7 ms |
+| Random jumps through the largest program, with the longest lookahead | up to 8 ms | 13 ms |
 
 The adapter doesn't read a clock, so on a much slower host, shorten `lookahead`.

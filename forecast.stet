@@ -6,6 +6,8 @@
 // of the game, where they differ from lane 0 in only a few bytes. A trial that meets lane 0 is
 // over, and its lane is free again. Lane 0's frames are kept, since the real game is about to
 // repeat them.
+//
+// None of that is needed on a way that the history remembers.
 
 import ./console { Cartridge, Machine, Output }
 import ./history { History, Stretch }

@@ -31,6 +31,7 @@ pub type Head =
 
 // What it does next. A test jumps by a register's value, and a comparison by the order of two
 // values.
+// Entering a loop does nothing, but lets runner.stet skip it. That step's target is the loop's end.
 pub type Tail = store | test | compare | call | ret | enter_loop | nothing
 
 // The pairs that the processor has code for.

@@ -1,5 +1,5 @@
-// Bytes side by side, one in each lane, and sets of those lanes. These all become vector
-// instructions in a `simd fn`.
+// Bytes side by side, one in each lane, and sets of lanes or of addresses. The loops here become
+// vector instructions in a `simd fn`.
 import masks
 
 pub const lane_count = 128
