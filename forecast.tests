@@ -1,7 +1,7 @@
 import random
 import ./assembler
 import ./bench/caverns
-import ./helpers { random_cartridge, wild_cartridge }
+import ./helpers { drawn_game, random_cartridge, wild_cartridge }
 import ./minecart
 
 // Plays a game by the forecast, and checks each frame against plain trials and the bare console.
@@ -35,6 +35,11 @@ type Few = Int where 1 <= it <= 6
 test "the forecast agrees with plain trials on any program" (seed: u64, hold: Few, more: Few) {
   _ = compare_with_trials(random_cartridge(seed), hold, hold + more - 1, 30)
   _ = compare_with_trials(wild_cartridge(seed), hold, hold + more - 1, 10)
+}
+
+test "the forecast agrees with plain trials with loops, calls and lingering buttons" (seed: u64) {
+  set_time_limit(120s)
+  _ = compare_with_trials(drawn_game(seed), 1 + Int(seed % 3), 30 - Int(seed % 20), 40)
 }
 
 test "the forecast agrees with plain trials on the sample game" {

@@ -1,4 +1,5 @@
 import random
+import ./assembler
 import ./console { Cartridge, Instruction, Machine, Operand, Operation }
 
 // Makes a program that works on only a few bytes and registers, and often masks them. Its buttons
@@ -108,4 +109,67 @@ pub fn plain_outcomes(
 
     machine
   })
+}
+
+// Makes a game whose buttons linger in memory and then wear off, and whose loops read, write and
+// call. So some frames have a menu and some don't, and a loop that was remembered for all lanes
+// comes up again when its inputs, or its outputs, differ from lane to lane.
+pub fn drawn_game(seed: u64) -> Cartridge {
+  var rng = random.new(seed)
+  var source = """
+    load r2 2
+    add r2 1
+    jlt r2 {2 + rng.below(24)} ticked
+    set r2 0
+    ticked:
+    store r2 2
+    pad r0
+    mask r0 {[255, 255, 17, 6][rng.below(4)]}
+    set r1 {1 + rng.below(14)}
+    jge r2 {[1, 3, 255][rng.below(3)]} unheard
+    jne r0 0 pressed
+    unheard:
+    load r0 0
+    load r1 1
+    pressed:
+    jeq r1 0 settled
+    sub r1 1
+    store r1 1
+    jne r1 0 keep
+    set r0 0
+    keep:
+    store r0 0
+    settled:
+
+    """
+
+  for part in 0..1 + rng.below(4) {
+    source.add("{drawn_line(edit rng)}\nset r7 0\nloop{part}:\n")
+    for _ in 0..1 + rng.below(3) { source.add("{drawn_line(edit rng)}\n") }
+    source.add(
+      [
+        "",
+        "call helper\n",
+        "jlt r3 {rng.below(9)} skip{part}\n{drawn_line(edit rng)}\nskip{part}:\n",
+      ][rng.below(3)]
+    )
+    source.add("add r7 1\njlt r7 {14 + rng.below(8)} loop{part}\n")
+    source.add("store r{3 + rng.below(2)} {3 + rng.below(3)}\n")
+  }
+
+  source.add("tone r3\nret\nhelper:\n{drawn_line(edit rng)}\nret")
+  var cartridge = assembler.assemble(source) catch e { panic("it doesn't assemble: {e}") }
+  for number in 0..256 { cartridge.tiles[number] = [u8(number % 16); 16] }
+  cartridge
+}
+
+fn drawn_line(edit rng: random.Rng) -> Text {
+  register = "r{3 + rng.below(2)}"
+  value = ["r0", "r3", "r4", "r7", "{rng.below(9)}"][rng.below(5)]
+  match rng.below(7) {
+    0 | 1 => "load {register} {rng.below(6)}"
+    2 => "store {register} {3 + rng.below(3)}"
+    3 => "set {register} {value}"
+    else => "{["add", "mask", "merge", "flip", "shr"][rng.below(5)]} {register} {value}"
+  }
 }

@@ -1,6 +1,6 @@
 import random
 import ./assembler
-import ./helpers { looping_cartridge, wild_cartridge }
+import ./helpers { drawn_game, looping_cartridge, wild_cartridge }
 import ./minecart
 
 // Runs each lane on the bare console too, with a button down in about one lane of `rarity`.
@@ -33,6 +33,51 @@ test "each lane does what the bare console does, on any program" (seed: u64) {
 
 test "each lane does what the bare console does, in loops that may be skipped" (seed: u64) {
   compare_with_console(looping_cartridge(seed), 6, 1 + Int(seed % 300), seed)
+}
+
+test "each lane does what the bare console does, where buttons linger in loops" (seed: u64) {
+  compare_with_console(drawn_game(seed), 12, 1 + Int(seed % 300), seed)
+}
+
+// Runs `ending` after a first frame in which no lane's pad is read, so that its loop is remembered.
+fn remembered(ending: Str) -> Cartridge {
+  assembler.assemble("load r1 9\nset r2 1\nstore r2 9\njeq r1 0 go\npad r0\ngo:\n{ending}")
+}
+
+// Lane 0 has no button down, so the group's own copy of a varying value is what the loop last saw.
+fn compare_beside_idle_lane(cartridge: Cartridge) {
+  var lanes = Lanes.new(cartridge), machines = List.filled(lane_count, Machine {})
+  pads = rows.row_of(lane => u8(lane))
+  for _ in 0..3 {
+    _ = lanes.run_frame(cartridge.pages, pads, u32.max_value()) else panic("it gave up")
+    for lane in 0..lane_count {
+      _ = machines[lane].run_frame(cartridge, pads[lane])
+      expect lanes.machine(lane) == machines[lane]
+    }
+  }
+}
+
+test "a remembered loop is run again if a byte or a register that it reads is varying" {
+  reading = each("load r3 0", "set r3 r0")
+  compare_beside_idle_lane(
+    remembered("store r0 0\nagain:\n{reading}\nadd r4 r3\nadd r7 1\njlt r7 21 again\nstore r4 1")
+  )
+}
+
+test "what a remembered loop writes stops being varying" {
+  // The jump is never taken, but it keeps r3 live, and so varying, as the loop is entered.
+  compare_beside_idle_lane(remembered("""
+    store r0 0
+    set r3 r0
+    again:
+    jeq r6 1 skip
+    set r3 5
+    store r3 0
+    skip:
+    add r7 1
+    jlt r7 21 again
+    store r3 2
+    """))
 }
 
 test "each lane plays the sample game as the bare console does" {

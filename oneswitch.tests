@@ -1,6 +1,6 @@
 import random
 import ./assembler
-import ./helpers { plain_outcomes, random_cartridge }
+import ./helpers { drawn_game, looping_cartridge, plain_outcomes, random_cartridge, wild_cartridge }
 import ./minecart
 
 fn Adapter.next_menu(edit self) -> Menu {
@@ -104,20 +104,18 @@ test "a fault is reported from the real game, and not from a trial" {
   expect adapter.tick(true).fault == :out_of_time
 }
 
-type Few = Int where 1 <= it <= 4
-
 // The model runs a bare console beside the adapter, and works out each frame from whole trials.
-test "each frame is what the rules say" (seed: u64, hold: Few, rest: Few, more: Few, dwell: Few) {
-  cartridge = random_cartridge(seed)
-  release = rest - 1
-  lookahead = hold + release + more - 1
-  var adapter = Adapter.new(cartridge, Settings { hold, release, lookahead, dwell, debounce: 2 })
+// Returns how many menus were answered.
+fn compare_with_rules(cartridge: Cartridge, settings: Settings, ticks: Int, seed: u64) -> Int {
+  Settings { hold, release, lookahead, dwell, debounce } = settings
+  var adapter = Adapter.new(cartridge, settings), picks = 0
   var bare = Machine {}, recording = List<Pad>(), rng = random.new(seed)
   var queued = List<Pad>(), shown: Pad? = none, paused_for = 0, last_down = -9
 
-  for now in 0..80 {
+  for now in 0..ticks {
     is_down = rng.below(4) == 0
-    if is_down and now - last_down > 2 and shown is some(pad) {
+    if is_down and now - last_down > debounce and shown is some(pad) {
+      picks += 1
       queued = List.filled(hold, pad) + List.filled(release, u8(0))
     }
 
@@ -132,6 +130,8 @@ test "each frame is what the rules say" (seed: u64, hold: Few, rest: Few, more: 
       expect menu.highlighted == paused_for / dwell % firsts.size
       expect frame.note is none and frame.fault is none
       for choice in menu.choices {
+        alike = Action.all.filter(action => outcomes[Int(action)] == choice.outcome)
+        expect [choice.action].list() + choice.merged == alike
         expect adapter.preview(choice) == outcomes[Int(choice.action)].picture(cartridge)
       }
 
@@ -148,4 +148,44 @@ test "each frame is what the rules say" (seed: u64, hold: Few, rest: Few, more: 
     expect frame.picture == bare.picture(cartridge)
     expect adapter.machine == bare and adapter.recording == recording
   }
+
+  expect console.replay(cartridge, recording) == bare
+  picks
+}
+
+type Few = Int where 1 <= it <= 4
+
+test "each frame is what the rules say" (seed: u64, hold: Few, rest: Few, more: Few, dwell: Few) {
+  release = rest - 1
+  settings = Settings { hold, release, lookahead: hold + release + more - 1, dwell, debounce: 2 }
+  _ = compare_with_rules(random_cartridge(seed), settings, 80, seed)
+}
+
+fn drawn_settings(seed: u64) -> Settings {
+  var rng = random.new(seed)
+  lookahead = [30, 24, 1 + rng.below(30)][rng.below(3)]
+  hold = 1 + rng.below([1, min(3, lookahead), lookahead][rng.below(3)])
+  release = rng.below(min(3, lookahead - hold + 1))
+  Settings { hold, release, lookahead, dwell: 1 + rng.below(3), debounce: 1 }
+}
+
+test "so it is with loops, calls and lingering buttons, at any lookahead" (seed: u64) {
+  set_time_limit(120s)
+  _ = compare_with_rules(drawn_game(seed), drawn_settings(seed), 50, seed)
+}
+
+test "so it is in programs that fault and run out of time" (seed: u64, is_looping: Bool) {
+  set_time_limit(120s)
+  cartridge = if is_looping { looping_cartridge(seed) } else { wild_cartridge(seed) }
+  _ = compare_with_rules(cartridge, drawn_settings(seed), 12, seed)
+}
+
+test "the drawn games have menus, and frames without" {
+  set_time_limit(120s)
+  picks = List.filled_by(16, number => {
+    seed = u64(number)
+    compare_with_rules(drawn_game(seed), drawn_settings(seed), 50, seed)
+  })
+
+  expect picks.count(count => count == 0) >= 3 and picks.count(count => count >= 2) >= 3
 }
