@@ -80,3 +80,63 @@ test "a cartridge holds 65535 instructions, and a jump reaches its end" {
   expect assemble(full).code[0].target == 65535
   expect complaint("{full}ret") == "line 65537: a cartridge holds 65535 instructions"
 }
+
+// Whatever the text, the answer is a cartridge that runs, or the number of one of its lines.
+fn check_any_text(source: Str) {
+  cartridge = assemble(source) catch e {
+    expect 1 <= e.line <= source.lines().size and "{e}".starts_with("line {e.line}: ")
+    return
+  }
+
+  expect cartridge.code.all(instruction => instruction.target <= cartridge.code.size)
+  _ = Machine {}.after_frame(cartridge, 0)
+}
+
+test "any text is assembled or refused" (source: Text) { check_any_text(source) }
+
+const pieces: List<Text> = [
+  "define", "page", "bytes", "tile", "set", "store", "rom", "pad", "tone", "jump", "jlt", "call",
+  "ret", "a", "a:", ":", "r0", "r15", "r16", "r0+a", "+", "0", "255", "256", "-1", "0000", "é00",
+  "'", "'+'", "'é'", "\"", "\"é\"", ";", "\r", "\n", "\n", "\n", "99999999999999999999",
+]
+
+test "so is any mix of the language's own words" (picks: List<(u8, Bool)>) {
+  var source = ""
+  for (pick, is_spaced) in picks {
+    source.add(pieces[pick % pieces.size])
+    if is_spaced { source.add(" ") }
+  }
+
+  check_any_text(source)
+}
+
+test "so is a real program with any one word replaced" {
+  words = every_feature.split(' ').list()
+  piece = pieces[each(0..pieces.size)]
+  for at in 0..words.size {
+    check_any_text("{words[..at].join(" ")} {piece} {words[at + 1..].join(" ")}")
+  }
+}
+
+fn written(instruction: Instruction, code_size: Int) -> Text {
+  (operand, name) = (instruction.operand, instruction.operation.name)
+  register = "r{instruction.register}"
+  base = if operand.register == zero_register { "" } else { "r{operand.register}+" }
+  value = "{base}{operand.offset}"
+  label = "at{instruction.target % (code_size + 1)}"
+  match instruction.operation {
+    :ret => "ret"
+    :jump | :call => "{name} {label}"
+    :tone => "tone {value}"
+    :pad => "pad {register}"
+    :jeq | :jne | :jlt | :jge => "{name} {register} {value} {label}"
+    else => "{name} {register} {value}"
+  }
+}
+
+test "any instructions that are written out are read back" (code: List<Instruction>) {
+  lines = code.map(instruction => written(instruction, code.size))
+  source = List.filled_by(code.size, at => "at{at}:\n{lines[at]}\n").join("")
+  read_back = assemble("{source}at{code.size}:").code
+  expect read_back.map(instruction => written(instruction, code.size)) == lines
+}
