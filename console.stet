@@ -7,6 +7,7 @@
 pub module
 
 import ./processor { Processor }
+import ./proofs/bare { Bare }
 import ./runner { Runner }
 import ./screen { Picture, Tiles }
 
@@ -80,12 +81,19 @@ pub fn Machine.run_frame(edit self, cartridge: Cartridge, pad: Pad) -> Output {
   claim never panics
   claim never allocates
   claim terminates
+  claim (self, result) == bare.frame(cartridge, old self, pad)
 
   var registers = [u8(0); register_count + 1], returns = [0; max_call_depth]
   var depth = 0, next = 0, note: u8? = none
   code = cartridge.code[..]
 
-  for _ in 0..instructions_per_frame {
+  for done in 0..instructions_per_frame {
+    spec now = Bare { memory: @memory, registers, returns, depth, next, note }
+
+    invariant registers[zero_register] == 0 and 0 <= depth <= max_call_depth
+    invariant now.ending(cartridge, pad, instructions_per_frame - done)
+      == bare.frame(cartridge, old self, pad)
+
     instruction = code.get(next) else return Output { note }
     next += 1
     value = registers[instruction.operand.register] +% instruction.operand.offset
@@ -141,10 +149,10 @@ pub fn replay(cartridge: Cartridge, recording: [Pad]) -> Machine {
   // Translating the code only pays if there are enough frames to run.
   if recording.size <= cartridge.code.size / 8 { return plain_replay(cartridge, recording) }
 
-  var runner = Runner.new(cartridge), bare = Processor {}
-  for pad in recording { runner.run_frame(edit bare, cartridge.pages, pad) }
+  var runner = Runner.new(cartridge), processor = Processor {}
+  for pad in recording { runner.run_frame(edit processor, cartridge.pages, pad) }
 
-  bare.machine
+  processor.machine
 }
 
 fn plain_replay(cartridge: Cartridge, recording: [Pad]) -> Machine {
