@@ -105,7 +105,6 @@ pub type Program = List<Step> where it.size <= max_code_size
 
 pub fn translate(cartridge: Cartridge) -> Program {
   code = cartridge.code
-  live = liveness.live_registers(code)
   labels = find_labels(code)
 
   var steps = List<Step>(), addresses = List.filled(code.size + 1, Address(0))
@@ -115,19 +114,16 @@ pub fn translate(cartridge: Cartridge) -> Program {
 
     addresses[at] = u16(steps.size)
     if labels[at].loop_end != 0 and code.size + loop_count < max_code_size {
-      steps.push(Step { kind: :enter_loop, cost: 0, target: labels[at].loop_end, live: live[at] })
+      steps.push(Step { kind: :enter_loop, cost: 0, target: labels[at].loop_end })
       loop_count += 1
     }
 
     // Nothing may jump into the middle of a step.
     var end = at + 1
     while end < min(at + 3, code.size) and not labels[end].is_target { end += 1 }
-    var step = first_step(code[at..end], cartridge.pages.size)
-    step.live = live[at]
-    after = at + step.cost
-    for instruction in code[at..after] { step.touched |= liveness.touched_by(instruction) }
+    step = first_step(code[at..end], cartridge.pages.size)
     steps.push(step)
-    at = after
+    at += step.cost
   }
 
   addresses[code.size] = u16(steps.size)
@@ -139,6 +135,7 @@ pub fn translate(cartridge: Cartridge) -> Program {
     steps[from].target = if is_going_round { to + 1 } else { to }
   }
 
+  liveness.mark(edit steps)
   steps
 }
 
