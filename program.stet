@@ -9,6 +9,7 @@ import ./console {
   Cartridge, Code, Instruction, Operand, Operation, Register, max_code_size, zero_register,
 }
 import ./liveness { Registers }
+import ./proofs/core
 
 // A step's position. The one after the last step ends the frame.
 pub type Address = u16
