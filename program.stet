@@ -9,7 +9,7 @@ import ./console {
   Cartridge, Code, Instruction, Operand, Operation, Register, max_code_size, zero_register,
 }
 import ./liveness { Registers }
-import ./proofs/core
+import ./proofs/translation { are_joined, are_labels, head_stands_for, stands_for, tail_stands_for }
 
 // A step's position. The one after the last step ends the frame.
 pub type Address = u16
@@ -104,55 +104,117 @@ pub data Step {
 
 pub type Program = List<Step> where it.size <= max_code_size
 
+// All that the processors rely on in a step.
+pub spec fn Step.is_sound(self) -> Bool {
+  (@cost == 0) == (@kind is :enter_loop)
+    and @cost <= 3
+    and (@left.offset == 0 or @kind.head is :rom)
+}
+
+pub spec fn are_sound(steps: [Step]) -> Bool {
+  liveness.are_marked(steps) and steps.size <= max_code_size and every at, step in steps {
+    step.is_sound()
+      and liveness.is_marked(step)
+      and (step.kind is not :enter_loop or step.target > at)
+  }
+}
+
 pub fn translate(cartridge: Cartridge) -> Program {
+  claim are_sound(result) and translation.runs_as(result, cartridge)
+
   code = cartridge.code
   labels = find_labels(code)
 
   var steps = List<Step>(), addresses = List.filled(code.size + 1, Address(0))
   var at = 0, loop_count = 0
+  spec var origins: [Int] = [0]
   while at < code.size {
     invariant steps.size <= at + loop_count and code.size + loop_count <= max_code_size
+    invariant 0 <= at <= code.size and are_joined(steps, origins, cartridge, labels, at)
+    invariant every label in 0..at {
+      if labels[label].is_target {
+        addresses[label] < steps.size and origins[addresses[label]] == label
+      }
+    }
+
+    decreases code.size - at
 
     addresses[at] = u16(steps.size)
     if labels[at].loop_end != 0 and code.size + loop_count < max_code_size {
       steps.push(Step { kind: :enter_loop, cost: 0, target: labels[at].loop_end })
+      spec origins = origins + [at]
       loop_count += 1
+      prove are_joined(steps, origins, cartridge, labels, at)
     }
 
     // Nothing may jump into the middle of a step.
     var end = at + 1
-    while end < min(at + 3, code.size) and not labels[end].is_target { end += 1 }
+    while end < min(at + 3, code.size) and not labels[end].is_target {
+      invariant every inner in at + 1..end { not labels[inner].is_target }
+
+      end += 1
+    }
+
     step = first_step(code[at..end], cartridge.pages.size)
+    prove stands_for(step, cartridge, at)
     steps.push(step)
     at += step.cost
+    spec origins = origins + [at]
   }
 
   addresses[code.size] = u16(steps.size)
 
-  // A jump back goes past the step that enters the loop.
-  for from in 0..steps.size {
-    to = addresses[min(steps[from].target, code.size)]
-    is_going_round = to < from and steps[to].kind is :enter_loop and steps[from].kind is not :call
-    steps[from].target = if is_going_round { to + 1 } else { to }
-  }
-
+  spec joined = steps
+  aim(edit steps, addresses)
   liveness.mark(edit steps)
+  proof translation.aimed_steps_are_placed(joined, steps, origins, addresses, labels, cartridge)
+  proof translation.placed_steps_run_as(steps, origins, cartridge)
   steps
 }
 
+// Turns each target from an instruction's address into a step's.
+fn aim(edit steps: [Step], addresses: [Address]) {
+  require steps.size <= max_code_size, not addresses.is_empty()
+
+  claim steps.size == old steps.size
+  claim every at in 0..steps.size {
+    steps[at] == Step { ..(old steps)[at], target: aimed(old steps, addresses, at) }
+  }
+
+  for from in 0..steps.size {
+    invariant every done in 0..from {
+      steps[done] == Step { ..(old steps)[done], target: aimed(old steps, addresses, done) }
+    }
+
+    steps[from].target = aimed(steps, addresses, from)
+  }
+}
+
+// A jump back goes past the step that enters the loop.
+pub fn aimed(steps: [Step], addresses: [Address], from: Size) -> Address {
+  require from < steps.size <= max_code_size, not addresses.is_empty()
+
+  to = addresses[min(steps[from].target, addresses.size - 1)]
+  is_going_round = to < from and steps[to].kind is :enter_loop and steps[from].kind is not :call
+  if is_going_round { to + 1 } else { to }
+}
+
 // A loop goes from a label to the last jump back to it. Its end is 0 if there's no such jump.
-data Label { is_target: Bool = false, loop_end: u16 = 0 }
+pub data Label { is_target: Bool = false, loop_end: u16 = 0 }
 
 fn find_labels(code: Code) -> List<Label> {
-  claim result.size == code.size
+  claim are_labels(result, code, code.size)
 
   var labels = List.filled(code.size, Label {})
   for at, instruction in code {
+    invariant are_labels(labels, code, at)
+
     if instruction.operation is not :jump | :jeq | :jne | :jlt | :jge | :call { continue }
-    edit label = labels.get(instruction.target) else continue
-    label.is_target = true
+    if instruction.target >= labels.size { continue }
+    labels[instruction.target].is_target = true
     if instruction.target <= at and instruction.operation is not :call {
-      label.loop_end = u16(at + 1)
+      labels[instruction.target].loop_end = u16(at + 1)
+      if at + 1 < labels.size { labels[at + 1].is_target = true }
     }
   }
 
@@ -163,7 +225,12 @@ fn find_labels(code: Code) -> List<Label> {
 fn first_step(code: [Instruction], page_count: Int) -> Step {
   require not code.is_empty()
 
-  claim 1 <= result.cost <= code.size
+  claim 1 <= result.cost <= code.size and result.is_sound()
+  claim head_stands_for(result, code, 0) and tail_stands_for(result, code[result.cost - 1])
+  claim result.kind.tail is :nothing or result.target == code[result.cost - 1].target
+  claim if result.kind.head is :rom and result.kind.tail is not :nothing {
+    result.left.register == zero_register and result.left.offset < page_count
+  }
 
   var main = code[0], left = Operand { register: main.register }, cost: u8 = 1
   if main.operation is :set
@@ -177,11 +244,10 @@ fn first_step(code: [Instruction], page_count: Int) -> Step {
 
   head = head_of(main.operation)
   if head is :nothing {
-    return with_tail(Step { kind: :ret, cost: 0, register: main.register }, head, main)
-      else panic("each tail is a kind")
+    return with_tail(Step { kind: :ret, cost: 0, register: main.register }, head, main) else never
   }
 
-  kind = kind_of(head, :nothing) else panic("each head is a kind")
+  kind = kind_of(head, :nothing) else never
   step = Step { kind, cost, register: main.register, left, right: main.operand }
   may_fault = head is :rom and (left.register != zero_register or left.offset >= page_count)
   if not may_fault and code.get(cost) is some(last) {
@@ -194,7 +260,19 @@ fn first_step(code: [Instruction], page_count: Int) -> Step {
 fn with_tail(step: Step, head: Head, last: Instruction) -> Step? {
   require step.cost < 3
 
-  claim if result is some(joined) { joined.cost == step.cost + 1 }
+  claim if result is some(joined) {
+    (joined.kind.head == head and joined.kind.tail is not :nothing | :enter_loop)
+      and (joined.register, joined.left, joined.right) == (step.register, step.left, step.right)
+      and joined.cost == step.cost + 1
+      and joined.target == last.target
+      and tail_stands_for(joined, last)
+  }
+
+  claim if head is :nothing
+      and head_of(last.operation) is :nothing
+      and last.register == step.register {
+    result is not none
+  }
 
   if last.register != step.register and last.operation is not :jump { return none }
   is_number = last.operand.register == zero_register
@@ -220,7 +298,7 @@ fn with_tail(step: Step, head: Head, last: Instruction) -> Step? {
 }
 
 // The values for which a conditional jump on `number` is taken.
-fn window_of(operation: Operation, number: u8) -> Window {
+pub fn window_of(operation: Operation, number: u8) -> Window {
   match operation {
     :jeq => Window { first: number, size: 1 }
     :jne => Window { first: number +% 1, size: 255 }
@@ -249,4 +327,9 @@ const kinds_by_parts: List<List<Kind?>> = Head.all.map(head => {
   Tail.all.map(tail => Kind.all.first_where(kind => kind.head == head and kind.tail == tail))
 })
 
-fn kind_of(head: Head, tail: Tail) -> Kind? { kinds_by_parts[Int(head)][Int(tail)] }
+fn kind_of(head: Head, tail: Tail) -> Kind? {
+  claim if result is some(kind) { kind.head == head and kind.tail == tail }
+  claim if (head is :nothing) != (tail is :nothing) { result is not none }
+
+  kinds_by_parts[Int(head)][Int(tail)]
+}
