@@ -144,13 +144,20 @@ pub fn Machine.picture(self, cartridge: Cartridge) -> Picture {
 
 // Switches a machine on, and plays a recording, which has one pad for each frame.
 pub fn replay(cartridge: Cartridge, recording: [Pad]) -> Machine {
-  tested claim result == replayed(cartridge, recording)
+  claim result == replayed(cartridge, recording)
+  claim never panics
+  claim terminates
 
   // Translating the code only pays if there are enough frames to run.
   if recording.size <= cartridge.code.size / 8 { return plain_replay(cartridge, recording) }
 
   var runner = Runner.new(cartridge), processor = Processor {}
-  for pad in recording { runner.run_frame(edit processor, cartridge.pages, pad) }
+  for done, pad in recording {
+    invariant runner.is_for(cartridge) and processor.is_single()
+    invariant processor.machine == replayed(cartridge, recording[..done])
+
+    runner.run_frame(edit processor, cartridge, pad)
+  }
 
   processor.machine
 }
@@ -166,6 +173,8 @@ fn plain_replay(cartridge: Cartridge, recording: [Pad]) -> Machine {
 
 // Runs a frame on a copy, and returns the copy and what the frame gave out.
 pub fn Machine.after_frame(self, cartridge: Cartridge, pad: Pad) -> (Machine, Output) {
+  claim result == bare.frame(cartridge, self, pad)
+
   var next = self
   output = next.run_frame(cartridge, pad)
   (next, output)

@@ -5,9 +5,12 @@
 
 import ./console {
   Fault, Machine, Operand, Output, Pad, instructions_per_frame, max_call_depth, register_count,
+  zero_register,
 }
 import ./liveness { Registers }
 import ./program { Address, Head, Program, Step, Tail }
+import ./proofs/sharing { Reached, changes_values, effect_on, keeps_all, notes_bytes, pad_for }
+import ./proofs/tracing { is_traced }
 
 // How many more instructions a frame may run.
 pub type Fuel = Int where 0 <= it <= instructions_per_frame
@@ -40,6 +43,20 @@ pub data Processor {
 
 // Why `run` stopped. Unless the frame has ended, the next instruction is still to be run.
 pub type Halt = ended | caught_up | out_of_fuel | needs_lanes | at_loop
+
+// What always holds of a processor between its steps.
+pub spec fn Processor.is_sound(self) -> Bool {
+  @registers[zero_register] == 0 and (@has_ended or @fault is none)
+}
+
+pub spec fn Processor.is_single(self) -> Bool {
+  @varying_registers == 0 and every at in 0..256 { @varying_bytes[at] == 0 }
+}
+
+// A step either uses fuel or moves on through the code, so a frame can't go on for ever.
+pub spec fn Processor.is_past(self, earlier: Processor) -> Bool {
+  @has_ended or @fuel < earlier.fuel or (@fuel == earlier.fuel and @next > earlier.next)
+}
 
 pub fn Processor.start_frame(edit self) {
   @registers = [0; register_count + 1]
@@ -92,6 +109,23 @@ pub data Trace {
   touched: Registers = 0,
 }
 
+// No call that a group at `stop` or beyond is in has had its way back changed.
+pub spec fn spares_the_others(before: Returns, after: Returns, stop: Int) -> Bool {
+  every depth in 0..max_call_depth { stop > place_at(depth, 0) or after[depth] == before[depth] }
+}
+
+// The processor stopped for the reason that it gave.
+pub spec fn Processor.is_halted(self, halt: Halt, steps: [Step], stop: Int) -> Bool {
+  if @has_ended or halt is :ended { return @has_ended and halt is :ended }
+  step = steps.get(@next) else return false
+  match halt {
+    :ended | :caught_up => @place() >= stop
+    :out_of_fuel => @fuel < step.cost
+    :needs_lanes => @fuel >= step.cost and step.kind is not :call | :ret | :enter_loop
+    :at_loop => step.kind is :enter_loop and @place() < stop
+  }
+}
+
 // Runs until the processor reaches or passes `stop`, or can't go on by itself. Each caller gets its
 // own copy of this, and pays for only the checks that its mode needs.
 pub inline fn Processor.run(
@@ -103,6 +137,38 @@ pub inline fn Processor.run(
   edit shared: Shared,
   stop: Place,
 ) -> Halt {
+  spec start = Reached {
+    processor: old self,
+    stack: (old shared).returns,
+    trace: (old shared).trace,
+  }
+
+  proved require program.are_sound(steps) and @is_sound() and not @has_ended
+  proved require mode is not :single or @is_single()
+  proved require if mode is :traced {
+    shared.trace == Trace {} and stop <= place_at(@depth, 0xffff)
+  }
+
+  claim keeps_all(steps, pages, pad_for(mode, pad), start, Reached {
+    processor: self,
+    stack: shared.returns,
+  })
+
+  claim @is_sound() and @is_halted(result, steps, stop) and @fuel <= old @fuel
+  claim spares_the_others((old shared).returns, shared.returns, stop)
+  claim @is_past(old self) or (@next, @fuel, @depth) == (old @next, old @fuel, old @depth)
+  claim if (old self).is_single() { @is_single() }
+  claim if mode is :single { result is not :needs_lanes }
+  claim if mode is :traced { result is not :at_loop }
+  claim if mode is :traced and result is :caught_up and @depth == old @depth {
+    is_traced(steps, pages, old self, Reached {
+      processor: self,
+      stack: shared.returns,
+      trace: shared.trace,
+    })
+  }
+
+  proof if mode is :traced { tracing.empty_trace_holds(steps, pages, start) }
   var next: Size = @next, fuel: Int = @fuel, halt = Halt.ended
   var allowed = steps_before(steps, stop, @depth)
   varying = if mode is :single { 0 } else { @varying_registers }
@@ -110,12 +176,30 @@ pub inline fn Processor.run(
   given = Given { mode, pages, pad }
   edit trace = shared.trace
 
+  spec var before = start
   loop {
+    invariant next <= 0xffff and 0 <= fuel <= old @fuel and halt is :ended
+    invariant before == @reached(next, fuel, shared.returns, trace)
+    invariant @is_sound() and not @has_ended and @varying_registers == old @varying_registers
+    invariant allowed == steps_before(steps, stop, @depth)
+    invariant keeps_all(steps, pages, pad_for(mode, pad), start, before)
+    invariant spares_the_others((old shared).returns, shared.returns, stop)
+    invariant before.processor.is_past(old self)
+      or (next, fuel, @depth) == (old @next, old @fuel, old @depth)
+    invariant if (old self).is_single() { @is_single() }
+    invariant if mode is :traced and @depth >= old @depth {
+      is_traced(steps, pages, old self, before)
+    }
+
+    decreases (fuel, 0xffff - next)
+
     step = allowed.get(next) else {
       if next < steps.size { halt = :caught_up }
       break
     }
 
+    prove step == steps[next] and step.is_sound() and liveness.is_marked(step)
+    prove place_at(@depth, u16(next)) < stop
     fuel -= step.cost
     if fuel < 0 or step.touched & varying != 0 {
       halt = if fuel < 0 { :out_of_fuel } else { :needs_lanes }
@@ -199,10 +283,33 @@ pub inline fn Processor.run(
       (halt, fuel) = (reason, fuel + step.cost)
       break
     }
+
+    spec after = @reached(next, fuel, shared.returns, trace)
+    prove sharing.takes_step(step, pages, pad, mode, before, after)
+    proof sharing.step_keeps_all(steps, pages, pad, mode, start, before, after)
+    proof if mode is :traced and @depth >= old @depth {
+      tracing.step_is_traced(steps, pages, pad, old self, before, after)
+    }
+
+    spec before = after
   }
 
   (@next, @fuel, @has_ended) = (u16(next), fuel, halt is :ended)
+  spec last = Reached { processor: self, stack: shared.returns }
+  proof if halt is :ended {
+    sharing.ending_keeps_all(steps, pages, pad_for(mode, pad), start, before, last)
+  } else {
+    prove before.processor == self and before.stack == shared.returns
+  }
+
   halt
+}
+
+// While it runs, a processor keeps its place and its fuel in variables.
+spec fn Processor.reached(self, next: Int, fuel: Int, stack: Returns, trace: Trace) -> Reached {
+  require 0 <= next <= 0xffff, 0 <= fuel <= instructions_per_frame
+
+  Reached { processor: Processor { ..self, next: u16(next), fuel }, stack, trace }
 }
 
 type Given { mode: Mode, pages: [[u8; 256]], pad: Pad }
@@ -217,6 +324,31 @@ inline fn Processor.take_step(
   edit trace: Trace,
   edit next: Size,
 ) -> Halt? {
+  spec effect = effect_on(old self, step, given.pages, given.pad)
+  proved require (head, tail) == (step.kind.head, step.kind.tail) and step.is_sound()
+  proved require tail is not :call | :ret | :enter_loop
+  proved require @is_sound() and next < 0xffff and (given.mode is not :single or @is_single())
+
+  claim (@next, @depth, @fuel, @has_ended) == (old @next, old @depth, old @fuel, old @has_ended)
+  claim @varying_registers == old @varying_registers and @registers[zero_register] == 0
+  claim if (old self).is_single() { @is_single() }
+  claim (trace.inputs, trace.touched) == (old trace.inputs, old trace.touched)
+  claim match result {
+    none => changes_values(step, given.pages, given.pad, given.mode, old self, self)
+      and @fault == old @fault
+      and next == if effect.jumps { Int(step.target) } else { old next + 1 }
+    some(:needs_lanes) => self == old self and next == old next and given.mode is not :single
+    some(:ended) => self == Processor { ..old self, fault: :no_such_page }
+      and next == old next
+      and (head is :rom and (old self).value(step.left) >= given.pages.size)
+    else => false
+  }
+
+  claim if result is none and given.mode is :traced {
+    notes_bytes(step, (old self).value(step.right), effect.address, old trace, trace)
+  }
+
+  proof unfold sharing.values_of(self, given.pad).effect(step, given.pages)
   mode = given.mode
   left = if head is :rom { @value(step.left) } else { @registers[step.left.register] }
   right = @value(step.right)

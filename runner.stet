@@ -3,12 +3,21 @@
 // Much of a frame goes on loops that draw or search the same map as in the last few frames. So a
 // run of a loop is traced, and remembered. When the loop is next entered, if the registers and
 // bytes that it read are as they were, its writes are simply made again.
+part proofs/memos
+
 import masks
-import ./console { Cartridge, Machine, Pad, register_count }
+import ./console { Cartridge, Machine, Output, Pad, register_count, zero_register }
 import ./liveness { Registers }
-import ./processor { Depth, Fuel, Halt, Place, Processor, Shared, Trace, last_place, place_at }
-import ./program { Address, Program }
+import ./processor {
+  Depth, Fuel, Halt, Place, Processor, Returns, Shared, Trace, last_place, place_at,
+  spares_the_others,
+}
+import ./program { Address, Program, Step }
+import ./proofs/model { Core, Pages, keeps }
+import ./proofs/sharing { Own, Reached, keeps_all, view }
 import ./rows { ByteSet, bytes_where }
+import ./proofs/translation
+import ./proofs/bare
 
 // One run of a loop.
 data Memo {
@@ -43,26 +52,68 @@ pub type Runner {
 } where memos.size <= memo_count, oldest < memo_count
 
 pub fn Runner.new(cartridge: Cartridge) -> Runner {
+  claim result.is_for(cartridge)
+
   Runner { program: program.translate(cartridge) }
 }
 
+// Its program does what the cartridge does.
 pub spec fn Runner.is_for(self, cartridge: Cartridge) -> Bool {
-  @program == program.translate(cartridge)
+  @is_sound(cartridge.pages) and translation.runs_as(@program, cartridge)
+}
+
+// Each memo is true of its loop.
+pub spec fn Runner.is_sound(self, pages: Pages) -> Bool {
+  program.are_sound(@program)
+    and @oldest <= @memos.size
+    and (@oldest == @memos.size or @memos.size == memo_count)
+    and (every at in @memos.size..memo_count { @loops[at] == Address.max_value() })
+    and every at, memo in @memos { memo.cost > 0 and memo.is_true(@program, pages, @loops[at]) }
+}
+
+pub spec fn Runner.stack(self) -> Returns { @shared.returns }
+
+pub spec fn Runner.reached(self, processor: Processor) -> Reached {
+  Reached { processor, stack: @stack() }
 }
 
 // Runs a whole frame of one machine, in which nothing is varying.
-pub fn Runner.run_frame(edit self, edit processor: Processor, pages: [[u8; 256]], pad: Pad) {
+pub fn Runner.run_frame(edit self, edit processor: Processor, cartridge: Cartridge, pad: Pad) {
+  proved require @is_for(cartridge) and processor.is_single()
+
+  claim @is_for(cartridge) and processor.is_single()
+  claim (processor.machine, processor.output()) == bare.frame(cartridge, old processor.machine, pad)
+
+  pages = cartridge.pages[..]
+  spec wanted = bare.frame(cartridge, processor.machine, pad)
   processor.start_frame()
+  proof sharing.frame_starts(@program, cartridge, processor, @stack(), Own { pad })
   while not processor.has_ended {
-    match @run_single(edit processor, pages, pad) {
+    invariant @program == old @program and @is_sound(pages)
+    invariant processor.is_sound() and processor.is_single()
+    invariant view(processor, @stack(), Own { pad }).ending(@program, pages) == some(wanted)
+    decreases (Int(not processor.has_ended), processor.fuel, 0xffff - processor.next)
+
+    halt = @run_single(edit processor, pages, pad)
+    prove view(processor, @stack(), Own { pad }).ending(@program, pages) == some(wanted)
+    match halt {
       :at_loop => @run_loop(edit processor, pages, last_place)
-      :out_of_fuel => processor.go(:fault(:out_of_time))
+      :out_of_fuel => {
+        proof model.runs_out(@program, pages, view(processor, @stack(), Own { pad }))
+        processor.go(:fault(:out_of_time))
+      }
       :ended | :caught_up | :needs_lanes => {}
     }
   }
+
+  proof unfold view(processor, @stack(), Own { pad }).ending(@program, pages)
+  prove view(processor, @stack(), Own { pad }).memory == processor.machine.memory
 }
 
 fn Runner.run_single(edit self, edit processor: Processor, pages: [[u8; 256]], pad: Pad) -> Halt {
+  proved require @is_sound(pages) and processor.is_sound() and not processor.has_ended
+  proved require processor.is_single()
+
   processor.run(:single, @program, pages, pad, edit @shared, last_place)
 }
 
@@ -74,9 +125,43 @@ pub fn Runner.run_group(
   pages: [[u8; 256]],
   stop: Place,
 ) -> Halt {
+  proved require @is_sound(pages) and processor.is_sound() and not processor.has_ended
+
+  claim @has_run(old self, old processor, processor, pages, stop)
+  claim if result is :at_loop {
+    not processor.has_ended
+  } else {
+    processor.is_halted(result, @program, stop)
+  }
+
   halt = processor.run(:group, @program, pages, 0, edit @shared, stop)
-  if halt is :at_loop { @run_loop(edit processor, pages, stop) }
+  spec middle = @reached(processor)
+  if halt is :at_loop {
+    @run_loop(edit processor, pages, stop)
+    proof sharing.keeps_all_twice(
+      @program,
+      pages,
+      (old self).reached(old processor),
+      middle,
+      @reached(processor),
+    )
+  }
+
   if processor.has_ended { :ended } else { halt }
+}
+
+// The runner has taken a processor from `was` to `now`, and that was right for all its machines.
+pub spec fn Runner.has_run(
+  self,
+  before: Runner,
+  was: Processor,
+  now: Processor,
+  pages: Pages,
+  stop: Int,
+) -> Bool {
+  (@program == before.program and @is_sound(pages) and now.is_sound() and now.fuel <= was.fuel)
+    and keeps_all(@program, pages, none, before.reached(was), @reached(now))
+    and spares_the_others(before.stack(), @stack(), stop)
 }
 
 fn Runner.run_traced(
@@ -85,26 +170,42 @@ fn Runner.run_traced(
   pages: [[u8; 256]],
   stop: Place,
 ) -> Halt {
+  proved require @is_sound(pages) and processor.is_sound() and not processor.has_ended
+  proved require stop <= place_at(processor.depth, 0xffff)
+
   @shared.trace = Trace {}
   processor.run(:traced, @program, pages, 0, edit @shared, stop)
 }
 
 // Gets a processor that's at the start of a loop through it, or at least into it.
 simd fn Runner.run_loop(edit self, edit processor: Processor, pages: [[u8; 256]], stop: Place) {
+  proved require @is_sound(pages)
+    and processor.is_sound()
+    and processor.is_halted(:at_loop, @program, stop)
+
+  claim @has_run(old self, old processor, processor, pages, stop)
+  claim processor.is_past(old processor)
+  claim if (old processor).is_single() { processor.is_single() }
+
   (start, depth, fuel) = (processor.next, processor.depth, processor.fuel)
-  end = place_at(depth, (@program.get(start) else panic("it's at a loop")).target)
+  end = place_at(depth, (@program.get(start) else never).target)
 
   // Another group is waiting inside the loop.
   if stop < end {
+    proof sharing.entering_keeps_all(@program, pages, @reached(processor))
     processor.next += 1
     return
   }
 
   var candidates = masks.bitmask_x16(at => @loops[at] == start)
   while candidates != 0 {
-    memo = @memos.get(candidates.trailing_zeros()) else panic("each of the loops has a memo")
+    invariant every at in 0..memo_count { not has_bit(candidates, at) or @loops[at] == start }
+    decreases candidates
+
+    memo = @memos.get(candidates.trailing_zeros()) else never
     if memo.fits(processor) {
       memo.repeat(edit processor)
+      proof repeat_keeps_all(memo, @program, pages, @stack(), old processor, processor)
       @misses[start % 256] = 0
       return
     }
@@ -120,7 +221,7 @@ simd fn Runner.run_loop(edit self, edit processor: Processor, pages: [[u8; 256]]
   if not is_whole or cost < min_cost { return }
 
   trace = @shared.trace
-  @remember(start, Memo {
+  memo = Memo {
     depth,
     cost,
     exit: processor.next,
@@ -130,7 +231,14 @@ simd fn Runner.run_loop(edit self, edit processor: Processor, pages: [[u8; 256]]
     output_bytes: bytes_where(at => trace.writes[at] != 0),
     before,
     after: State { registers: processor.registers, machine: processor.machine },
+  }
+
+  proof traced_memo_is_true(memo, @program, pages, old processor, Reached {
+    ..@reached(processor),
+    trace,
   })
+
+  @remember(start, memo)
 }
 
 // The more often a loop misses, the longer it's left alone.
@@ -147,6 +255,8 @@ inline fn Runner.remember(edit self, start: Address, memo: Memo) {
 }
 
 inline fn Memo.fits(self, processor: Processor) -> Bool {
+  claim if result { @suits(processor) }
+
   unequal = masks.bitmask_x16(at => processor.registers[at] != @before.registers[at])
   if (unequal | processor.varying_registers) & @input_registers != 0 { return false }
   if processor.depth != @depth or processor.fuel < @cost { return false }
@@ -157,6 +267,10 @@ inline fn Memo.fits(self, processor: Processor) -> Bool {
 }
 
 inline fn Memo.repeat(self, edit processor: Processor) {
+  proved require processor.fuel >= @cost
+
+  claim @is_repeated(old processor, processor)
+
   for at in 0..register_count {
     processor.registers[at] = if (@output_registers >> at) & 1 == 1 {
       @after.registers[at]

@@ -11,7 +11,7 @@ fn compare_with_console(cartridge: Cartridge, frames: Int, seed: u64) {
   var rng = random.new(seed)
   for _ in 0..frames {
     pad = u8(rng.below(2) * rng.below(256))
-    runner.run_frame(edit processor, cartridge.pages, pad)
+    runner.run_frame(edit processor, cartridge, pad)
     output = machine.run_frame(cartridge, pad)
     expect processor.output() == output and processor.machine == machine
   }
@@ -75,9 +75,9 @@ const summing = """
 test "a loop that has run before is skipped" {
   cartridge = assembler.assemble(summing)
   var runner = Runner.new(cartridge), processor = Processor {}
-  runner.run_frame(edit processor, [], 0)
+  runner.run_frame(edit processor, cartridge, 0)
   runner.shared.trace = Trace {}
-  runner.run_frame(edit processor, [], 0)
+  runner.run_frame(edit processor, cartridge, 0)
   expect runner.memos.size == 1 and runner.shared.trace == Trace {}
 }
 
@@ -120,7 +120,7 @@ test "the generated loops are often remembered" {
   for seed in 0..100 {
     cartridge = looping_cartridge(u64(seed))
     var runner = Runner.new(cartridge), processor = Processor {}
-    runner.run_frame(edit processor, cartridge.pages, 0)
+    runner.run_frame(edit processor, cartridge, 0)
     count += Int(not runner.memos.is_empty())
   }
 

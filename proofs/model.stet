@@ -281,3 +281,12 @@ proof fn alike_stay_alike(steps: [Step], pages: Pages, a: Core, b: Core) {
     liveness.passes_each_back(step, steps[to].live)
   }
 }
+
+pub proof fn runs_out(steps: [Step], pages: Pages, core: Core) {
+  require not core.has_ended, 0 <= core.next < steps.size, core.fuel < steps[core.next].cost
+
+  claim core.go(:fault(:out_of_time)).ending(steps, pages) == core.ending(steps, pages)
+
+  unfold core.ending(steps, pages)
+  unfold core.go(:fault(:out_of_time)).ending(steps, pages)
+}
