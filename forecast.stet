@@ -192,7 +192,7 @@ inline fn Forecast.run_ahead(edit self, cartridge: Cartridge, hold: TrialFrames)
   )
 
   max_work = min((@busy.size() + 1) * console.instructions_per_frame, max_frame_work)
-  report = try @lanes.run_frame(cartridge.pages, pads, u32(max_work))
+  report = try @lanes.run_frame(cartridge, pads, u32(max_work))
 
   @busy = report.unlike_first.union(@busy.within(lanes_where(lane => ages[lane] < u8(hold - 1))))
   @waited[frame % ring_size] = Waited { machine: @lanes.first_machine(), output: report.output }

@@ -5,9 +5,18 @@
 // among them is kept in rows, and worked on with vector instructions. A group splits at a jump that
 // only some of its lanes take. The group that's furthest behind always runs next, so that the parts
 // meet again, and then they're joined.
+
+part proofs/regrouping
+
 import ./console { Cartridge, Machine, Output }
 import ./group { Group, Parting, Rows }
 import ./processor { Place, Processor, last_place, past_every_place }
+import ./proofs/bare
+import ./proofs/columns { Scene, are_apart, byte_in, core_in, leaves_others }
+import ./proofs/model { Pages }
+import ./proofs/sharing
+import ./proofs/translation
+import ./program { Step }
 import ./rows { Lane, LaneSet, Row, all_lanes, bytes_where, lane_count, lanes_with }
 import ./runner { Runner }
 
@@ -25,8 +34,11 @@ pub data Report { output: Output, unlike_first: LaneSet, work: Size }
 
 // Work is counted in plain instructions, and this is about what a split or a join takes.
 const regrouping_work = 8
+pub const max_regrouping_work = regrouping_work + lane_count / 8
 
 pub fn Lanes.new(cartridge: Cartridge) -> Lanes {
+  claim result.are_for(cartridge)
+
   Lanes {
     groups: [Group { processor: Processor {}, lanes: all_lanes, first: 0 }],
     rows: Box.of(Rows {}),
@@ -36,8 +48,31 @@ pub fn Lanes.new(cartridge: Cartridge) -> Lanes {
 
 pub spec fn Lanes.are_for(self, cartridge: Cartridge) -> Bool { @runner.is_for(cartridge) }
 
+// They're between frames, and so each has a machine.
+pub spec fn Lanes.are_ready(self) -> Bool {
+  opaque
+
+  @groups.size == 1 and @is_whole()
+}
+
+spec fn Lanes.is_whole(self) -> Bool {
+  @groups[0].first == 0 and every lane in 0..lane_count { @groups[0].lanes.holds(lane) }
+}
+
+pub spec fn Lanes.machine_in(self, lane: Lane) -> Machine {
+  opaque
+
+  shared = @groups[0].processor
+  column = columns.memory_column(@rows, lane)
+  Machine { memory: sharing.mixed_bytes(shared.machine.memory, shared.varying_bytes, column) }
+}
+
 // Puts the same machine in every lane.
 pub fn Lanes.fill(edit self, machine: Machine) {
+  claim @are_ready() and @runner == old @runner
+  claim every lane in 0..lane_count { @machine_in(lane) == machine }
+
+  proof rows.has_every_lane()
   @groups.truncate(1)
   @groups[0] = Group { processor: Processor { machine }, lanes: all_lanes, first: 0 }
 }
@@ -45,9 +80,21 @@ pub fn Lanes.fill(edit self, machine: Machine) {
 pub fn Lanes.first_machine(self) -> read Machine { @groups[0].processor.machine }
 
 pub fn Lanes.machine(self, lane: Lane) -> Machine {
+  claim result == @machine_in(lane)
+
   shared = @groups[0].processor
   var machine = shared.machine
   for at in bytes_where(at => shared.varying_bytes[at] != 0) {
+    invariant every each in 0..256 {
+      if _rest.holds(each) {
+        shared.varying_bytes[each] != 0
+      } else {
+        machine.memory[each] == byte_in(shared, @rows, lane, each)
+      }
+    }
+
+    decreases _rest.weight()
+
     machine.memory[at] = @rows.memory[at][lane]
   }
 
@@ -56,27 +103,52 @@ pub fn Lanes.machine(self, lane: Lane) -> Machine {
 
 // Runs a frame in each lane, with that lane's pad. If the lanes take so many different ways that
 // the work passes `max_work`, this returns none, and they have to be filled again.
-pub simd fn Lanes.run_frame(edit self, pages: [[u8; 256]], pads: Row, max_work: u32) -> Report? {
+pub simd fn Lanes.run_frame(edit self, cartridge: Cartridge, pads: Row, max_work: u32) -> Report? {
+  proved require @are_for(cartridge) and @are_ready()
+
+  claim @are_for(cartridge)
+  claim if result is some(report) {
+    @are_ready()
+      and (@first_machine(), report.output)
+        == bare.frame(cartridge, (old self).machine_in(0), pads[0])
+      and every lane in 0..lane_count {
+        @machine_in(lane) == bare.frame(cartridge, (old self).machine_in(lane), pads[lane]).0
+          and report.unlike_first.holds(lane) == (@machine_in(lane) != @machine_in(0))
+      }
+  }
+
+  claim if result is some(report) { report.work <= max_work + max_regrouping_work }
+
+  pages = cartridge.pages[..]
+  spec goals = goals_of(self, cartridge, pads)
   @groups[0].processor.start_frame()
   @rows.spare_fuel = [0; lane_count]
+  proof frame_starts(old self, self, cartridge, pads)
 
   var work: Size = 0
   while work <= max_work {
+    invariant @are_for(cartridge) and @are_bound_for(goals, pages, pads)
+    decreases max_work + 1 - min(work, max_work + 1)
+
+    spec before = self
     (behind, runner_up, stop) = @order()
     place = @groups[behind].processor.place()
+    proof groups_are_few(@groups)
     work += regrouping_work + @groups.size / 8
 
     if runner_up != behind and stop == place {
       @join(behind, runner_up)
+      proof joining_keeps_goals(before, self, behind, runner_up, goals, pages, pads)
     } else if place == last_place {
-      return Report {
-        output: @groups[0].processor.output(),
-        unlike_first: @compare_with_first(),
-        work,
-      }
-    } else if @groups[behind].run(edit @runner, pages, pads, edit @rows, stop, edit work, max_work)
-        is some(parting) {
-      @split(behind, parting)
+      output = @groups[0].processor.output()
+      proof frame_ends(self, goals, pages, pads)
+      unlike_first = @compare_with_first()
+      return Report { output, unlike_first, work }
+    } else {
+      found = @groups[behind].run(edit @runner, pages, pads, edit @rows, stop, edit work, max_work)
+      spec ran = self
+      if found is some(parting) { @split(behind, parting) }
+      proof running_keeps_goals(before, ran, self, behind, stop, found, goals, pages, pads)
     }
   }
 
@@ -86,11 +158,15 @@ pub simd fn Lanes.run_frame(edit self, pages: [[u8; 256]], pads: Row, max_work: 
 // Returns the group that's furthest behind, the one after it, and that one's place. Of two at the
 // same place, the earlier in the list comes first.
 inline fn Lanes.order(self) -> (Size, Size, Place) {
+  claim @is_order(@groups.size, result.0, result.1, result.2)
+
   var behind: Size = 0
   var runner_up: Size = 0
   var least = @groups[0].processor.place()
   var stop: Place = past_every_place
   for at in 1..@groups.size {
+    invariant @is_order(at, behind, runner_up, stop) and least == @groups[behind].processor.place()
+
     place = @groups[at].processor.place()
     if place < least {
       (runner_up, stop) = (behind, least)
@@ -104,6 +180,11 @@ inline fn Lanes.order(self) -> (Size, Size, Place) {
 }
 
 inline fn Lanes.split(edit self, at: Size, parting: Parting) {
+  proved require at < @groups.size <= lane_count and parting.divides(@groups[at].lanes)
+
+  claim is_split(old @groups, at, parting, @groups)
+  claim @rows == old @rows and @runner == old @runner
+
   @groups.push(@groups[at])
   staying = @groups[at].lanes.without(parting.lanes)
   (goes, stays) = if parting.lanes.has(0) { (at, @groups.size - 1) } else { (@groups.size - 1, at) }
@@ -113,6 +194,11 @@ inline fn Lanes.split(edit self, at: Size, parting: Parting) {
 }
 
 inline fn Lanes.join(edit self, kept: Size, absorbed: Size) {
+  proved require kept < absorbed < @groups.size and are_sound(@groups, @rows)
+  proved require @groups[kept].processor.place() == @groups[absorbed].processor.place()
+
+  claim is_joined(old self, kept, absorbed, self)
+
   @groups.edit_two(
     kept,
     absorbed,
@@ -125,10 +211,45 @@ inline fn Lanes.join(edit self, kept: Size, absorbed: Size) {
 
 // Ends a frame. Bytes that have come to be the same in every lane stop being varying.
 inline fn Lanes.compare_with_first(edit self) -> LaneSet {
-  edit shared = @groups[0].processor
+  claim @runner == old @runner and @are_ready() == (old self).are_ready()
+  claim @first_machine() == @machine_in(0)
+  claim every lane in 0..lane_count {
+    @machine_in(lane) == (old self).machine_in(lane)
+      and result.holds(lane) == (@machine_in(lane) != @machine_in(0))
+  }
+
+  unlike = compare_rows(edit @groups[0].processor, @rows)
+  prove every lane in 0..lane_count {
+    @machine_in(lane) == (old self).machine_in(lane)
+      and unlike.holds(lane) == (@machine_in(lane) != @machine_in(0))
+  } by {
+    unfold @machine_in(lane)
+    unfold @machine_in(0)
+    unfold (old self).machine_in(lane)
+  }
+
+  unlike
+}
+
+inline fn compare_rows(edit shared: Processor, varying: Rows) -> LaneSet {
+  claim every at in 0..256 { is_compared(old shared, shared, varying, result, at) }
+  claim are_unlike(old shared, varying, result)
+
+  proof rows.has_every_lane()
   var unlike = LaneSet {}
   for at in bytes_where(at => shared.varying_bytes[at] != 0) {
-    row = @rows.memory[at]
+    invariant are_unlike(old shared, varying, unlike)
+    invariant every each in 0..256 {
+      if _rest.holds(each) {
+        (old shared).varying_bytes[each] != 0
+      } else {
+        is_compared(old shared, shared, varying, unlike, each)
+      }
+    }
+
+    decreases _rest.weight()
+
+    row = varying.memory[at]
     unlike_here = all_lanes.without(lanes_with(row, row[0]))
     (shared.machine.memory[at], shared.varying_bytes[at]) = (row[0], u8(not unlike_here.is_empty()))
     unlike = unlike.union(unlike_here)

@@ -14,7 +14,7 @@ fn compare_with_console(cartridge: Cartridge, frames: Int, rarity: Int, seed: u6
       if rng.below(rarity) == 0 { pad = u8(1 << rng.below(8)) }
     }
 
-    report = lanes.run_frame(cartridge.pages, pads, u32.max_value()) else panic("it gave up")
+    report = lanes.run_frame(cartridge, pads, u32.max_value()) else panic("it gave up")
     for lane in 0..lane_count {
       output = machines[lane].run_frame(cartridge, pads[lane])
       if lane == 0 {
@@ -49,7 +49,7 @@ fn compare_beside_idle_lane(cartridge: Cartridge) {
   var lanes = Lanes.new(cartridge), machines = List.filled(lane_count, Machine {})
   pads = rows.row_of(lane => u8(lane))
   for _ in 0..3 {
-    _ = lanes.run_frame(cartridge.pages, pads, u32.max_value()) else panic("it gave up")
+    _ = lanes.run_frame(cartridge, pads, u32.max_value()) else panic("it gave up")
     for lane in 0..lane_count {
       _ = machines[lane].run_frame(cartridge, pads[lane])
       expect lanes.machine(lane) == machines[lane]
@@ -115,5 +115,5 @@ test "a frame gives up when it passes its limit on work" {
   cartridge = assembler.assemble(detour)
   var lanes = Lanes.new(cartridge)
   pads = rows.row_of(lane => u8(lane))
-  expect lanes.run_frame([], pads, 100) is none
+  expect lanes.run_frame(cartridge, pads, 100) is none
 }

@@ -200,3 +200,9 @@ spec fn is_settled(steps: [Step], live: [Registers], after_calls: Registers, at:
     and (if step.kind is :ret { passes_back(step, live[at], after_calls) })
     and (if step.kind is :call { live[at + 1] & ~after_calls == 0 })
 }
+
+pub proof fn touches_nothing(step: Step) {
+  require is_marked(step)
+
+  claim if step.kind is :call | :ret | :enter_loop { step.touched == 0 }
+}

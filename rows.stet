@@ -23,6 +23,20 @@ pub proof fn has_every_lane() {
   claim every lane in 0..lane_count { LaneSet { low: 1 }.holds(lane) == (lane == 0) }
 }
 
+pub proof fn part_leaves_some(part: LaneSet, whole: LaneSet) {
+  require part != whole, every lane in 0..lane_count { whole.holds(lane) or not part.holds(lane) }
+
+  claim not whole.without(part).is_empty()
+
+  prove every k in 0..64 { has_bit(whole.low, k) or not has_bit(part.low, k) } by {
+    prove whole.holds(k) or not part.holds(k)
+  }
+
+  prove every k in 0..64 { has_bit(whole.high, k) or not has_bit(part.high, k) } by {
+    prove whole.holds(64 + k) or not part.holds(64 + k)
+  }
+}
+
 pub inline fn lanes_where(is_in: fn(Lane) -> Bool) -> LaneSet {
   claim every lane in 0..lane_count { result.holds(lane) == is_in(lane) }
 
