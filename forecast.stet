@@ -70,12 +70,6 @@ pub spec fn Forecast.is_true_of(
     and (@started == 0 or (@ahead <= lookahead and @lanes_follow(cartridge, machine, hold)))
     and (@is_empty()
       or machine == trials.outcome(cartridge, @stretch_start, 0, hold, @quiet_frames))
-    and (if @known is some(known) {
-      @started == 0
-        and @quiet_frames <= known.quiet_frames
-        and known.is_true_of(cartridge, @stretch_start, hold, lookahead)
-    })
-    and @history.is_true_of(cartridge, hold, lookahead)
 }
 
 // The kept frames are those of waiting, and each trial that was started is where a plain one would

@@ -75,6 +75,83 @@ pub spec fn is_fair_offer(
     }
 }
 
+// Where each action leads, in the order of `Action.all`.
+pub type Outcomes = [Machine; action_count]
+
+pub spec fn outcomes_of(cartridge: Cartridge, start: Machine, hold: Int, frames: Int) -> Outcomes {
+  opaque
+
+  claim every action: Action {
+    result[Int(action)] == outcome(cartridge, start, action.pad, hold, frames)
+  }
+
+  var outcomes = [start; action_count]
+  for slot in 0..action_count {
+    outcomes[slot] = outcome(cartridge, start, Action.all[slot].pad, hold, frames)
+  }
+
+  outcomes
+}
+
+// The choices are in the order of their actions, and between them they have each action once.
+pub spec fn lists(choices: [Choice], outcomes: Outcomes) -> Bool {
+  lists_first(choices, outcomes, action_count)
+}
+
+pub spec fn lists_first(choices: [Choice], outcomes: Outcomes, count: Int) -> Bool {
+  (every choice in choices { choice.gathers(outcomes, count) })
+    and (every j in 0..choices.size {
+      every i in 0..j { Int(choices[i].action) < Int(choices[j].action) }
+    })
+    and every action: Action {
+      Int(action) >= count or any choice in choices { choice.outcome == outcomes[Int(action)] }
+    }
+}
+
+// Of the first `count` actions, it plays the first that leads to its outcome, and has merged all
+// the others that do, in order.
+pub spec fn Choice.gathers(self, outcomes: Outcomes, count: Int) -> Bool {
+  (Int(@action) < count and outcomes[Int(@action)] == @outcome)
+    and (every other: Action {
+      is_alike = Int(other) < count and outcomes[Int(other)] == @outcome
+      @merged.has(other) == (is_alike and other != @action)
+        and (Int(other) >= Int(@action) or not is_alike)
+    })
+    and every j in 0..@merged.size {
+      every i in 0..j { Int(@merged[i]) < Int(@merged[j]) }
+    }
+}
+
+// The one menu that there can be from here.
+pub spec fn is_the_offer(
+  choices: [Choice],
+  cartridge: Cartridge,
+  start: Machine,
+  hold: Int,
+  frames: Int,
+) -> Bool {
+  opaque
+
+  choices.size >= 2 and lists(choices, outcomes_of(cartridge, start, hold, frames))
+}
+
+pub proof fn the_offer_is_fair(
+  choices: [Choice],
+  cartridge: Cartridge,
+  start: Machine,
+  hold: Int,
+  frames: Int,
+) {
+  require is_the_offer(choices, cartridge, start, hold, frames)
+
+  claim is_fair_offer(choices, cartridge, start, hold, frames)
+  claim not is_all_the_same(cartridge, start, hold, frames)
+  claim choices.size <= action_count
+
+  unfold is_the_offer(choices, cartridge, start, hold, frames)
+  prove every at in 0..choices.size { Int(choices[at].action) >= at }
+}
+
 // The trials run side by side, so that one can stop as soon as it meets another: with no buttons
 // down, equal machines stay equal. Each action has a leader, which is the first action that it has
 // met, or else itself. Only a leader's copy is kept up to date.
@@ -96,6 +173,7 @@ pub fn find_choices(
     is_all_the_same(cartridge, machine, hold, lookahead)
   } else {
     is_fair_offer(result, cartridge, machine, hold, lookahead)
+      and is_the_offer(result, cartridge, machine, hold, lookahead)
   }
 
   var trials = Trials { copies: [machine; action_count], leaders: [0, 1, 2, 3, 4, 5, 6, 7, 8] }
@@ -123,7 +201,11 @@ pub fn find_choices(
     trials.merge()
   }
 
-  if trials.have_all_met() { [] } else { trials.choices() }
+  if trials.have_all_met() { return [] }
+  choices = trials.choices()
+  prove trials.outcomes() == outcomes_of(cartridge, machine, hold, lookahead)
+  proof the_offer_is_fair(choices, cartridge, machine, hold, lookahead)
+  choices
 }
 
 fn press(edit machine: Machine, cartridge: Cartridge, pad: Pad, hold: TrialFrames) {
@@ -175,43 +257,42 @@ fn Trials.first_match(self, slot: Slot) -> Slot {
 }
 
 fn Trials.choices(self) -> List<Choice> {
-  proved require @is_merged()
+  proved require @is_tidy() and @is_merged()
 
-  claim every choice in result {
-    @leaders[Int(choice.action)] == Int(choice.action)
-      and choice.outcome == @copies[Int(choice.action)]
-  }
-
-  claim every j in 0..result.size {
-    every i in 0..j { result[i].outcome != result[j].outcome }
-  }
-
-  claim every slot in 0..action_count {
-    if @leaders[slot] == slot {
-      any choice in result { Int(choice.action) == slot }
-    }
-  }
+  claim lists(result, @outcomes())
+  claim result.size >= 2 or @have_all_met()
 
   var choices = List<Choice>()
   for slot in 0..action_count {
     invariant every choice in choices {
-      Int(choice.action) < slot
-        and @leaders[Int(choice.action)] == Int(choice.action)
-        and choice.outcome == @copies[Int(choice.action)]
+      Int(choice.action) < slot and choice.gathers(@outcomes(), action_count)
+    }
+
+    invariant every j in 0..choices.size {
+      every i in 0..j { Int(choices[i].action) < Int(choices[j].action) }
     }
 
     invariant every each in 0..slot {
-      if @leaders[each] == each {
-        any choice in choices { Int(choice.action) == each }
-      }
+      any choice in choices { choice.outcome == @copies[@leaders[each]] }
     }
 
     if @leaders[slot] != slot { continue }
     merged = Action.all.filter(other => Int(other) != slot and @leaders[Int(other)] == slot)
     choices.push(Choice { action: Action.all[slot], merged, outcome: @copies[slot] })
+    prove choices[choices.size - 1].gathers(@outcomes(), action_count)
   }
 
   choices
+}
+
+spec fn Trials.outcomes(self) -> Outcomes {
+  opaque
+
+  claim every slot in 0..action_count { result[slot] == @copies[@leaders[slot]] }
+
+  var outcomes = @copies
+  for slot in 0..action_count { outcomes[slot] = @copies[@leaders[slot]] }
+  outcomes
 }
 
 // A leader comes no later than its followers, and follows nobody itself.
@@ -231,7 +312,13 @@ spec fn Trials.is_merged(self) -> Bool {
 }
 
 // Trials that have all met after the buttons were let go never part again.
-proof fn stays_the_same(cartridge: Cartridge, start: Machine, hold: Int, met: Int, frames: Int) {
+pub proof fn stays_the_same(
+  cartridge: Cartridge,
+  start: Machine,
+  hold: Int,
+  met: Int,
+  frames: Int,
+) {
   require 0 <= hold <= met <= frames, is_all_the_same(cartridge, start, hold, met)
 
   claim is_all_the_same(cartridge, start, hold, frames)
