@@ -9,9 +9,12 @@
 //
 // None of that is needed on a way that the history remembers.
 
+part proofs/foresight
+
 import ./console { Cartridge, Machine, Output }
-import ./history { History, Stretch }
+import ./history { Course, History, Stretch }
 import ./lanes { Lanes }
+import ./proofs/bare
 import ./rows { Lane, LaneSet, Row, all_lanes, lane_count, lanes_where, lanes_with, row_of }
 import ./trials { Action, Choice, TrialFrames }
 
@@ -58,6 +61,9 @@ pub type Forecast {
 // Nothing in it depends on where the real game is.
 pub spec fn Forecast.is_empty(self) -> Bool { @started == 0 and @quiet_frames == 0 }
 
+// How many frames the real game has waited since its last action.
+pub spec fn Forecast.frames_waited(self) -> Int { @quiet_frames }
+
 // All that's kept is what the bare console and plain trials would give.
 pub spec fn Forecast.is_true_of(
   self,
@@ -66,28 +72,33 @@ pub spec fn Forecast.is_true_of(
   hold: Int,
   lookahead: Int,
 ) -> Bool {
+  course = @course(cartridge, hold, lookahead)
   @lanes.are_for(cartridge)
-    and (@started == 0 or (@ahead <= lookahead and @lanes_follow(cartridge, machine, hold)))
-    and (@is_empty()
-      or machine == trials.outcome(cartridge, @stretch_start, 0, hold, @quiet_frames))
+    and @history.is_true_for(Course { ..course, start: Machine {} })
+    and (@is_empty() or (@quiet_frames > 0 and @follows(course, machine)))
 }
 
-// The kept frames are those of waiting, and each trial that was started is where a plain one would
-// be.
-spec fn Forecast.lanes_follow(self, cartridge: Cartridge, machine: Machine, hold: Int) -> Bool {
-  every frame in 0..@ahead {
-    number = u8.wrap(Int(@now) + frame)
-    start = trials.outcome(cartridge, machine, 0, hold, frame)
-    waited = @waited[number % ring_size]
-    (waited.machine, waited.output) == start.after_frame(cartridge, 0)
-      and (frame >= @started or every action: Action {
-        @lanes.machine(@lane_of(number, action))
-          == trials.outcome(cartridge, start, action.pad, hold, @ahead - frame)
-      })
+// It has just found that there's nothing to choose in this frame.
+pub spec fn Forecast.may_wait(self, course: Course, machine: Machine) -> Bool {
+  (@lanes.are_for(course.cartridge)
+      and @history.is_true_for(Course { ..course, start: Machine {} }))
+    and (course.start == @stretch_start and @follows(course, machine))
+    and trials.is_all_the_same(course.cartridge, machine, course.hold, course.lookahead)
+    and if @known is some(known) { @quiet_frames < known.quiet_frames }
+}
+
+pub spec fn Forecast.course(self, cartridge: Cartridge, hold: Int, lookahead: Int) -> Course {
+  Course { cartridge, start: @stretch_start, hold, lookahead }
+}
+
+pub fn Forecast.new(cartridge: Cartridge) -> Forecast {
+  claim result.is_empty()
+  claim every hold: TrialFrames {
+    every lookahead: TrialFrames { result.is_true_of(cartridge, Machine {}, hold, lookahead) }
   }
-}
 
-pub fn Forecast.new(cartridge: Cartridge) -> Forecast { Forecast { lanes: Lanes.new(cartridge) } }
+  Forecast { lanes: Lanes.new(cartridge) }
+}
 
 // If this returns no choices, `wait` has to be called next. Otherwise the game may go any way.
 pub fn Forecast.find_choices(
@@ -98,13 +109,26 @@ pub fn Forecast.find_choices(
   lookahead: TrialFrames,
 ) -> List<Choice> {
   require hold <= lookahead
+  proved require @is_true_of(cartridge, machine, hold, lookahead)
+
+  claim if result.is_empty() {
+    @may_wait(@course(cartridge, hold, lookahead), machine) and @quiet_frames == old @quiet_frames
+  } else {
+    trials.is_the_offer(result, cartridge, machine, hold, lookahead)
+      and @is_empty()
+      and @is_true_of(cartridge, machine, hold, lookahead)
+  }
 
   if @quiet_frames == 0 {
     (@stretch_start, @known) = (machine, @history.stretch_from(machine))
   }
 
+  spec course = @course(cartridge, hold, lookahead)
+  prove @history.is_true_for(course)
+  prove @follows(course, machine)
   if @known is some(known) {
     if @quiet_frames < known.quiet_frames { return [] }
+    proof trials.the_offer_is_fair(known.choices, cartridge, machine, hold, lookahead)
     @quiet_frames = 0
     return known.choices
   }
@@ -113,7 +137,9 @@ pub fn Forecast.find_choices(
     else trials.find_choices(cartridge, machine, hold, lookahead)
 
   if not choices.is_empty() {
+    proof trials.the_offer_is_fair(choices, cartridge, machine, hold, lookahead)
     @history.note(@stretch_start, @quiet_frames, choices)
+    prove @history.is_true_for(course)
 
     // Where one menu follows another, the trials of later frames would be wasted.
     if @quiet_frames == 0 { @plain_frames = max(@plain_frames, 1) }
@@ -125,12 +151,35 @@ pub fn Forecast.find_choices(
 
 // Runs the real game for a frame with no button down.
 pub fn Forecast.wait(edit self, cartridge: Cartridge, edit machine: Machine) -> Output {
+  proved require @quiet_frames < 1 << 56
+
+  claim @quiet_frames == old @quiet_frames + 1
+  claim every hold: TrialFrames {
+    every lookahead: TrialFrames {
+      if (old self).may_wait((old self).course(cartridge, hold, lookahead), old machine) {
+        (machine, result) == bare.frame(cartridge, old machine, 0)
+          and @is_true_of(cartridge, machine, hold, lookahead)
+      }
+    }
+  }
+
   @quiet_frames += 1
   if @started == 0 { return machine.run_frame(cartridge, 0) }
 
   waited = @waited[@now % ring_size]
   machine = waited.machine
   (@now, @started, @ahead) = (@now +% 1, @started - 1, @ahead - 1)
+  prove every hold: TrialFrames {
+    every lookahead: TrialFrames {
+      course = @course(cartridge, hold, lookahead)
+      if (old self).may_wait(course, old machine) {
+        (machine, waited.output) == bare.frame(cartridge, old machine, 0) and @lanes_follow(course)
+      }
+    }
+  } by {
+    waiting_keeps_lanes(old self, self, @course(cartridge, hold, lookahead))
+  }
+
   waited.output
 }
 
@@ -142,24 +191,56 @@ simd fn Forecast.choices_from_lanes(
   hold: TrialFrames,
   lookahead: TrialFrames,
 ) -> List<Choice>? {
+  spec course = (old self).course(cartridge, hold, lookahead)
+  proved require hold <= lookahead
+    and @lanes.are_for(cartridge)
+    and machine == course.at(@quiet_frames)
+  proved require @started == 0 or @lanes_follow(course)
+
+  claim @lanes.are_for(cartridge) and (@started == 0 or @lanes_follow(course))
+  claim @has_the_past_of(old self)
+  claim if result is some(choices) {
+    if choices.is_empty() {
+      trials.is_all_the_same(cartridge, machine, hold, lookahead)
+    } else {
+      trials.is_the_offer(choices, cartridge, machine, hold, lookahead)
+    }
+  }
+
   if @plain_frames > 0 {
     @plain_frames -= 1
+    proof if @started > 0 { same_lanes_follow(old self, self, course) }
     return none
   }
 
   if @started == 0 {
     @lanes.fill(machine)
     (@ahead, @busy) = (0, LaneSet {})
+    proof filled_lanes_follow(self, course)
   }
 
   var work = 0
   loop {
+    invariant @lanes.are_for(cartridge) and @lanes_follow(course) and @has_the_past_of(old self)
+    invariant @started > 0 or (@ahead == 0 and @busy == LaneSet {})
+    invariant work >= 0
+    decreases trials.max_lookahead - @ahead
+
     undecided = @busy.within(lanes_with(@starts, @now))
-    if @ahead > 0 and undecided.is_empty() { return [] }
-    if @ahead >= lookahead { return @choices() }
+    if @ahead > 0 and undecided.is_empty() {
+      proof met_trials_are_the_same(self, course)
+      return []
+    }
+
+    if @ahead >= lookahead {
+      choices = @choices()
+      proof finished_trials_are_offered(self, course, choices)
+      return choices
+    }
+
     if work > max_tick_work { return none }
 
-    work += @run_ahead(cartridge, hold) else {
+    work += @run_ahead(cartridge, hold, proof_only(course)) else {
       (@started, @plain_frames) = (0, frames_of_rest)
       return none
     }
@@ -167,15 +248,32 @@ simd fn Forecast.choices_from_lanes(
 }
 
 // Runs the lanes for a frame, and returns the work that it took.
-inline fn Forecast.run_ahead(edit self, cartridge: Cartridge, hold: TrialFrames) -> Size? {
+inline fn Forecast.run_ahead(
+  edit self,
+  cartridge: Cartridge,
+  hold: TrialFrames,
+  course: ProofOnly<Course>,
+) -> Size? {
   require @ahead < trials.max_lookahead
+  proved require course.cartridge == cartridge and course.hold == hold and @ahead < course.lookahead
+  proved require @lanes.are_for(cartridge) and @lanes_follow(course)
+
+  claim @lanes.are_for(cartridge) and @has_the_past_of(old self)
+  claim if result is some(work) {
+    (@lanes_follow(course) and @ahead == old @ahead + 1 and @started >= old @started)
+      and (@started > 0 or old @ahead > 0 or old @busy != LaneSet {})
+      and work <= max_frame_work + lanes.max_regrouping_work
+  }
 
   frame = @now +% u8(@ahead)
 
   // Once a frame has gone without, the lanes finish what they have, and start again from there.
   free = all_lanes.without(@busy).without(LaneSet { low: 1 })
   has_trials = @started == @ahead and free.size() >= button_count
+  proof rows.has_every_lane()
   if has_trials { @start_trials(free, frame) }
+  spec middle = self
+  proof started_lanes_follow(old self, middle, course, free, has_trials)
 
   ages = row_of(lane => frame -% @starts[lane])
   var pads: Row = [0; lane_count]
@@ -192,13 +290,32 @@ inline fn Forecast.run_ahead(edit self, cartridge: Cartridge, hold: TrialFrames)
   @waited[frame % ring_size] = Waited { machine: @lanes.first_machine(), output: report.output }
   @ahead += 1
   @started += Int(has_trials)
+  prove every lane in 0..lane_count { pads[lane] == middle.pad_of(lane, hold) }
+  proof run_lanes_follow(middle, self, course, has_trials)
   report.work
 }
 
 inline fn Forecast.start_trials(edit self, free: LaneSet, frame: u8) {
+  proved require free.size() >= button_count
+
+  claim has_started(old self, self, free, frame)
+
   var rest = copy free
-  for action in Action.all[1..] {
-    lane = rest.next() else panic("there's a free lane for each button")
+  for done, action in Action.all[1..] {
+    invariant rest.size() >= button_count - done
+    invariant identical(self, Forecast { ..old self, buttons: @buttons, starts: @starts })
+    invariant every lane in 0..lane_count {
+      (free.holds(lane) or not rest.holds(lane))
+        and is_started(old self, self, lane, free.holds(lane) and not rest.holds(lane), frame)
+    }
+
+    invariant every each: Action {
+      not 1 <= Int(each) <= done or any lane in 0..lane_count {
+        free.holds(lane) and not rest.holds(lane) and @buttons[lane] == each.pad
+      }
+    }
+
+    lane = rest.next() else never
     (@buttons[lane], @starts[lane]) = (action.pad, frame)
   }
 
@@ -207,18 +324,29 @@ inline fn Forecast.start_trials(edit self, free: LaneSet, frame: u8) {
 
 // A trial that's over has met lane 0.
 fn Forecast.lane_of(self, frame: u8, action: Action) -> Lane {
+  claim @is_trying(result, frame, action)
+    or (result == 0 and every lane in 0..lane_count { not @is_trying(lane, frame, action) })
+
   @busy.within(lanes_with(@starts, frame)).within(lanes_with(@buttons, action.pad)).first() else 0
 }
 
 // The lanes have to be at the end of the lookahead.
 fn Forecast.choices(self) -> List<Choice> {
+  claim trials.lists(result, @outcomes())
+
   var choices = List<Choice>()
-  for action in Action.all {
+  for done, action in Action.all {
+    invariant trials.lists_first(choices, @outcomes(), done) and choices.size <= done
+    invariant every choice in choices { choice.merged.size <= done }
+
+    spec earlier = choices
     outcome = @lanes.machine(@lane_of(@now, action))
-    if edit choices.first_where(choice => choice.outcome == outcome) is some(choice) {
-      choice.merged.push(action)
+    if choices.find_where(choice => choice.outcome == outcome) is some(at) {
+      choices[at].merged.push(action)
+      proof merging_keeps_the_list(earlier, choices, @outcomes(), action, at)
     } else {
       choices.push(Choice { action, merged: [], outcome })
+      proof adding_keeps_the_list(earlier, choices, @outcomes(), action)
     }
   }
 

@@ -58,16 +58,20 @@ pub type Adapter {
   preview_canvas: Canvas,
 }
   // The recording replays exactly on the bare console.
-  tested claim @machine == console.replayed(@cartridge, @recording)
+  claim @machine == console.replayed(@cartridge, @recording)
 
   // An open menu has each thing that the player could make happen from here, once.
-  tested claim if @phase is :asking(menu) {
+  claim if @phase is :asking(menu) {
     trials.is_fair_offer(menu.choices, @cartridge, @machine, @settings.hold, @settings.lookahead)
+      and trials.is_the_offer(
+        menu.choices, @cartridge, @machine, @settings.hold, @settings.lookahead,
+      )
   }
 
   // What has been worked out ahead is true of the real game.
-  tested claim @forecast.is_true_of(@cartridge, @machine, @settings.hold, @settings.lookahead)
-  tested claim @phase is :watching or @forecast.is_empty()
+  claim @forecast.is_true_of(@cartridge, @machine, @settings.hold, @settings.lookahead)
+  claim @phase is :watching or @forecast.is_empty()
+  claim @forecast.frames_waited() <= @recording.size
 
   tested claim @canvas.is_drawn_with(@cartridge.tiles)
     and @canvas.picture == @machine.picture(@cartridge)
@@ -96,14 +100,7 @@ pub fn Adapter.tick(edit self, is_switch_down: Bool) -> Frame {
     @recording.last() is some(pad) and @recording == old @recording + [pad]
   }
 
-  tested claim if result.menu is none {
-    @recording.last() is some(pad)
-      and (old @machine).after_frame(@cartridge, pad)
-        == (@machine, Output { note: result.note, fault: result.fault })
-  }
-
-  // A frame of an action that the player picked is run by the bare console itself.
-  claim if old @phase is not :watching and result.menu is none {
+  claim if result.menu is none {
     @recording.last() is some(pad)
       and (old @machine).after_frame(@cartridge, pad)
         == (@machine, Output { note: result.note, fault: result.fault })
@@ -111,7 +108,7 @@ pub fn Adapter.tick(edit self, is_switch_down: Bool) -> Frame {
 
   // Outside an action that the player picked, the game goes on exactly when there's nothing to
   // choose.
-  tested claim if old @phase is :watching {
+  claim if old @phase is :watching {
     (result.menu is none)
       == trials.is_all_the_same(@cartridge, old @machine, @settings.hold, @settings.lookahead)
   }
@@ -166,6 +163,9 @@ fn Adapter.look_ahead(edit self) -> Output {
 
   choices = @forecast.find_choices(@cartridge, @machine, @settings.hold, @settings.lookahead)
   if not choices.is_empty() {
+    proof trials.the_offer_is_fair(
+      choices, @cartridge, @machine, @settings.hold, @settings.lookahead,
+    )
     @preview_canvas.show(choices[0].outcome.memory, @cartridge.tiles)
     @phase = :asking(Menu.new(choices, @settings.dwell))
     return Output {}
