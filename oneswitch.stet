@@ -73,9 +73,8 @@ pub type Adapter {
   claim @phase is :watching or @forecast.is_empty()
   claim @forecast.frames_waited() <= @recording.size
 
-  tested claim @canvas.is_drawn_with(@cartridge.tiles)
-    and @canvas.picture == @machine.picture(@cartridge)
-  tested claim @preview_canvas.is_drawn_with(@cartridge.tiles)
+  claim @canvas.is_drawn_with(@cartridge.tiles) and @canvas.picture == @machine.picture(@cartridge)
+  claim @preview_canvas.is_drawn_with(@cartridge.tiles)
 
   // An action never keeps the player from being asked for longer than the settings say.
   claim if @phase is :acting(acting) { acting.played < @settings.hold + @settings.release }
@@ -132,7 +131,7 @@ pub fn Adapter.tick(edit self, is_switch_down: Bool) -> Frame {
     }
   }
 
-  tested claim result.picture == @machine.picture(@cartridge)
+  claim result.picture == @machine.picture(@cartridge)
   claim @cartridge == old @cartridge and @settings == old @settings
 
   is_press = @switch.update(is_switch_down, @settings.debounce)
@@ -153,6 +152,10 @@ pub fn Adapter.tick(edit self, is_switch_down: Bool) -> Frame {
 
 // The picture at the end of a choice's trial.
 pub fn Adapter.preview(self, choice: Choice) -> Picture {
+  claim result == choice.outcome.picture(@cartridge)
+  claim never panics
+  claim terminates
+
   @preview_canvas.picture_of(choice.outcome.memory, @cartridge.tiles)
 }
 

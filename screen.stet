@@ -5,6 +5,8 @@
 
 pub module
 
+import ./proofs/pixels { map_color, overlaid, place_over, shows }
+
 pub const tile_size = 4
 pub const columns = 16
 pub const rows = 10
@@ -37,17 +39,33 @@ pub fn Picture.at(self, x: Int, y: Int) -> Color {
 }
 
 pub fn draw(memory: [u8; 256], tiles: Tiles) -> Picture {
+  claim shows(result, memory, tiles, sprite_count)
+  claim never panics
+  claim terminates
+
   var picture = Picture { pixels: [0; width * height] }
   for y in 0..height {
+    invariant every at in 0..y * width { picture.pixels[at] == map_color(memory, tiles, at) }
+
     for column in 0..columns {
+      spec start = y * width + column * tile_size
+
+      invariant every at in 0..start { picture.pixels[at] == map_color(memory, tiles, at) }
+
       tile = tiles[memory[y / tile_size * columns + column]]
       for x in 0..tile_size {
+        invariant every at in 0..y * width + column * tile_size + x {
+          picture.pixels[at] == map_color(memory, tiles, at)
+        }
+
         picture.pixels[y * width + column * tile_size + x] = tile[y % tile_size * tile_size + x]
       }
     }
   }
 
   for sprite in 0..sprite_count {
+    invariant shows(picture, memory, tiles, sprite)
+
     at = first_sprite + 3 * sprite
     if memory[at] != 0 {
       picture.draw_sprite(tiles[memory[at]], memory[at + 1], memory[at + 2])
@@ -59,9 +77,21 @@ pub fn draw(memory: [u8; 256], tiles: Tiles) -> Picture {
 
 // Positions wrap at 256, so that a sprite can be partly past the left or the top.
 internal fn Picture.draw_sprite(edit self, tile: Tile, left: u8, top: u8) {
+  claim pixels.is_overlaid(old self, self, tile, left, top)
+
   for at, color in tile {
+    invariant every pixel in 0..width * height {
+      under = (old @pixels)[pixel]
+      is_drawn = place_over(left, top, pixel) is some(place) and place < at
+      @pixels[pixel] == if is_drawn { overlaid(under, tile, left, top, pixel) } else { under }
+    }
+
     x = Int(left +% u8(at % tile_size))
     y = Int(top +% u8(at / tile_size))
+    prove every pixel in 0..width * height {
+      (place_over(left, top, pixel) == at) == (x < width and y < height and pixel == y * width + x)
+    }
+
     if color != 0 and x < width and y < height { @pixels[y * width + x] = color }
   }
 }
