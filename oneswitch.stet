@@ -80,6 +80,11 @@ pub type Adapter {
   claim if @phase is :acting(acting) { acting.played < @settings.hold + @settings.release }
 
 pub fn Adapter.new(take cartridge: Cartridge, settings: Settings = Settings {}) -> Adapter {
+  claim result.cartridge == cartridge and result.settings == settings
+  claim result.machine == Machine {} and result.recording.is_empty() and result.phase is :watching
+  claim never panics
+  claim terminates
+
   forecast = Forecast.new(cartridge)
   canvas = Canvas.new(Machine {}.memory, cartridge.tiles)
   Adapter { cartridge, settings, forecast, canvas, preview_canvas: canvas }
@@ -133,6 +138,8 @@ pub fn Adapter.tick(edit self, is_switch_down: Bool) -> Frame {
 
   claim result.picture == @machine.picture(@cartridge)
   claim @cartridge == old @cartridge and @settings == old @settings
+  claim never panics
+  claim terminates
 
   is_press = @switch.update(is_switch_down, @settings.debounce)
   output = match @phase {
