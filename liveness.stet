@@ -130,6 +130,18 @@ pub proof fn passes_each_back(step: Step, later: Registers) {
   }
 }
 
+// All that the rounds ask about a step, so that it's only worked out once.
+data Flow { reads: Registers, writes: Registers, may_go_on: Bool, may_jump: Bool }
+
+fn flow_of(step: Step) -> Flow {
+  Flow {
+    reads: reads(step),
+    writes: writes(step),
+    may_go_on: may_go_on(step),
+    may_jump: may_jump(step),
+  }
+}
+
 // Fills in each step's `touched` and `live`.
 pub fn mark(edit steps: [Step]) {
   claim are_marked(steps)
@@ -138,14 +150,15 @@ pub fn mark(edit steps: [Step]) {
     steps[at] == Step { ..(old steps)[at], touched: steps[at].touched, live: steps[at].live }
   }
 
-  live = live_registers(steps)
+  flows = steps.map(flow_of)
+  live = live_registers(steps, flows)
   for at in 0..steps.size {
     invariant every done in 0..at {
       step = (old steps)[done]
       steps[done] == Step { ..step, touched: reads(step) | writes(step), live: live[done] }
     }
 
-    (steps[at].touched, steps[at].live) = (reads(steps[at]) | writes(steps[at]), live[at])
+    (steps[at].touched, steps[at].live) = (flows[at].reads | flows[at].writes, live[at])
   }
 }
 
@@ -155,7 +168,10 @@ const max_rounds = 16
 // For each step, and the end of the code, the registers that may be read from there on before
 // they're written. A `ret` is taken to go back to any call. If this doesn't settle, every register
 // counts as live, which is always safe.
-fn live_registers(steps: [Step]) -> List<Registers> {
+fn live_registers(steps: [Step], flows: [Flow]) -> List<Registers> {
+  require flows.size == steps.size
+  proved require every at, flow in flows { flow == flow_of(steps[at]) }
+
   claim result.size == steps.size + 1
   claim every at in 0..steps.size { reads(steps[at]) & ~result[at] == 0 }
   claim every from in 0..steps.size {
@@ -172,10 +188,11 @@ fn live_registers(steps: [Step]) -> List<Registers> {
         every done in at..steps.size { is_settled(steps, live, after_calls, done) }
       }
 
-      onward = if may_go_on(step) { live[at + 1] } else { 0 }
-      at_target = if may_jump(step) { live[min(step.target, steps.size)] } else { 0 }
+      flow = flows[at]
+      onward = if flow.may_go_on { live[at + 1] } else { 0 }
+      at_target = if flow.may_jump { live[min(step.target, steps.size)] } else { 0 }
       later = onward | at_target | (if step.kind is :ret { after_calls } else { 0 })
-      now = reads(step) | (later & ~writes(step))
+      now = flow.reads | (later & ~flow.writes)
       returned_to = after_calls | (if step.kind is :call { live[at + 1] } else { 0 })
       if now != live[at] or returned_to != after_calls {
         (live[at], after_calls, has_changed) = (now, returned_to, true)
