@@ -42,8 +42,13 @@ type Assembler {
   drawn_tiles: Set<u8> = Set(),
   last_page_size: Size = 0,
 }
+  claim every jump in @jumps { jump.from < @cartridge.code.size }
+  claim every _, address in @labels { address <= @cartridge.code.size }
 
 pub fn assemble(source: Str) -> Cartridge fails Error {
+  claim never panics
+  claim terminates
+
   var assembler = Assembler {}
   for register in 0..console.register_count {
     assembler.names["r{register}"] = Operand { register: u8(register) }
@@ -155,11 +160,11 @@ fn Assembler.add_instruction(edit self, line: Int, operation: Operation, words: 
   var instruction = Instruction { operation }
   if has_register { instruction.register = @register(words[0]) }
   if has_value { instruction.operand = @operand(words[Int(has_register)]) }
+  if @cartridge.code.size == console.max_code_size { fail :too_much_code }
   if has_label {
     @jumps.push(Jump { line, from: @cartridge.code.size, label: words[words.size - 1] })
   }
 
-  if @cartridge.code.size == console.max_code_size { fail :too_much_code }
   @cartridge.code.push(instruction)
 }
 

@@ -8,6 +8,15 @@ import ./console { Cartridge }
 
 const source: Str = embed "games/minecart.txt"
 
-pub fn cartridge() -> Cartridge {
+// It's assembled as the package is built, so a mistake in it stops the build.
+const game: Cartridge = assembled()
+
+fn assembled() -> Cartridge {
   assembler.assemble(source) catch e { panic("the sample game doesn't assemble: {e}") }
+}
+
+pub fn cartridge() -> Cartridge {
+  claim never panics
+
+  game
 }
