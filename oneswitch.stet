@@ -6,7 +6,9 @@
 
 pub module
 
-must only panic explicitly
+must not panic
+must terminate
+must be proved
 
 import ./canvas { Canvas }
 import ./console { Cartridge, Fault, Machine, Output, Pad }
