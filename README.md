@@ -16,7 +16,7 @@ Add the package with `stet add DIR local/oneswitch`, where DIR is this folder. C
 
 ```stet
 import local/oneswitch { Adapter }
-import local/oneswitch/console
+import local/oneswitch/console { Machine }
 import local/oneswitch/minecart
 
 fn main() {
@@ -31,7 +31,9 @@ fn main() {
     }
   }
 
-  bare = console.replay(adapter.cartridge, adapter.recording)
+  // The bare console shares no code with the trials. `console.replay` gives the same, faster.
+  var bare = Machine {}
+  for pad in adapter.recording { _ = bare.run_frame(adapter.cartridge, pad) }
   Console.print("{bare == adapter.machine}")  // true
 }
 ```

@@ -2,6 +2,8 @@
 
 pub module
 
+must not panic
+
 import ./console { Cartridge, Instruction, Operand, Operation, Register, zero_register }
 import ./screen { Color, Tile }
 

@@ -163,7 +163,7 @@ pub fn Forecast.wait(edit self, cartridge: Cartridge, edit machine: Machine) -> 
     }
   }
 
-  @quiet_frames += 1
+  @quiet_frames = Size.of(@quiet_frames + 1) else never
   if @started == 0 { return machine.run_frame(cartridge, 0) }
 
   waited = @waited[@now % ring_size]

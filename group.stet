@@ -185,8 +185,6 @@ inline fn Group.refuel(edit self, edit rows: Rows) -> Parting? {
         if rest.holds(each) and not _rest.holds(each) { least <= rows.spare_fuel[each] }
       }
 
-      decreases _rest.size()
-
       least = min(least, rows.spare_fuel[lane])
     }
 
@@ -197,8 +195,6 @@ inline fn Group.refuel(edit self, edit rows: Rows) -> Parting? {
         (rest.holds(each) or not _rest.holds(each))
           and rows.spare_fuel[each] == (old rows).spare_fuel[each] - if is_done { least } else { 0 }
       }
-
-      decreases _rest.size()
 
       rows.spare_fuel[lane] = rows.spare_fuel[lane].checked_sub(least) else never
     }
@@ -361,7 +357,8 @@ inline fn Group.values(self, operand: Operand, rows: Rows) -> Row {
   claim every lane in 0..lane_count { result[lane] == value_in(@processor, rows, lane, operand) }
 
   if not @is_varying(operand) { return [@processor.value(operand); lane_count] }
-  row_of(lane => rows.registers[operand.register][lane] +% operand.offset)
+  row = rows.registers[operand.register]
+  row_of(lane => row[lane] +% operand.offset)
 }
 
 inline fn Group.bytes_at(self, address: u8, rows: Rows) -> Row {
@@ -389,16 +386,16 @@ inline fn Group.load(self, operand: Operand, rows: Rows, edit work: Size) -> Row
 
   addresses = @values(operand, rows)
   var loaded: Row = [0; lane_count], rest = @lanes
-  while rest.first() is some(first) {
+  for done in 0..lane_count {
     invariant every lane in 0..lane_count {
       if @lanes.holds(lane) and not rest.holds(lane) {
         loaded[lane] == byte_in(@processor, rows, lane, addresses[lane])
       }
     }
 
-    invariant old work <= work <= old work + (rest.first() else lane_count)
-    decreases lane_count - (rest.first() else lane_count)
+    invariant work == old work + done and done <= (rest.first() else lane_count)
 
+    first = rest.first() else break
     lanes = rest.within(lanes_with(addresses, addresses[first]))
     bytes = @bytes_at(addresses[first], rows)
     write(edit loaded, lanes, lane => bytes[lane])
@@ -435,13 +432,13 @@ inline fn Group.store(
 
   addresses = @values(operand, rows)
   var rest = @lanes
-  while rest.first() is some(first) {
+  for done in 0..lane_count {
     invariant has_stored(subject, operand, @lanes, rest, old @processor, old rows, @processor, rows)
     invariant changes_only_bytes(old self, old rows, self, rows)
     invariant every lane in 0..lane_count { @lanes.holds(lane) or not rest.holds(lane) }
-    invariant old work <= work <= old work + (rest.first() else lane_count)
-    decreases lane_count - (rest.first() else lane_count)
+    invariant work == old work + done and done <= (rest.first() else lane_count)
 
+    first = rest.first() else break
     lanes = rest.within(lanes_with(addresses, addresses[first]))
     @spread_byte(addresses[first], edit rows)
     write(edit rows.memory[addresses[first]], lanes, lane => values[lane])
@@ -480,8 +477,6 @@ inline fn Group.look_up(
         found[each] == pages[numbers[each]][offsets[each]]
       }
     }
-
-    decreases _rest.size()
 
     found[lane] = byte_of(pages, numbers[lane], offsets[lane])
   }
@@ -585,22 +580,22 @@ inline fn Group.share_bytes(edit self, edit other: Group, edit rows: Rows) {
   claim spread_only_bytes(old self, old other, old rows, self, other, rows)
 
   (ours, theirs) = (@processor, other.processor)
-  differing = bytes_where(at => {
+  var rest = bytes_where(at => {
     ((ours.machine.memory[at] ^ theirs.machine.memory[at])
         | (ours.varying_bytes[at] ^ theirs.varying_bytes[at]))
       != 0
   })
 
-  for address in differing {
+  for done in 0..256 {
+    invariant rest.starts_after(done)
     invariant keeps_bytes(old self, old rows, @processor, rows)
     invariant keeps_bytes(old other, old rows, other.processor, rows)
     invariant spread_only_bytes(old self, old other, old rows, self, other, rows)
     invariant every at in 0..256 {
-      _rest.holds(at) or share_byte(@processor, other.processor, at)
+      rest.holds(at) or share_byte(@processor, other.processor, at)
     }
 
-    decreases _rest.weight()
-
+    address = rest.next() else break
     @spread_byte(address, edit rows)
     other.spread_byte(address, edit rows)
   }

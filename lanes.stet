@@ -84,17 +84,18 @@ pub fn Lanes.machine(self, lane: Lane) -> Machine {
 
   shared = @groups[0].processor
   var machine = shared.machine
-  for at in bytes_where(at => shared.varying_bytes[at] != 0) {
+  var rest = bytes_where(at => shared.varying_bytes[at] != 0)
+  for done in 0..256 {
+    invariant rest.starts_after(done)
     invariant every each in 0..256 {
-      if _rest.holds(each) {
+      if rest.holds(each) {
         shared.varying_bytes[each] != 0
       } else {
         machine.memory[each] == byte_in(shared, @rows, lane, each)
       }
     }
 
-    decreases _rest.weight()
-
+    at = rest.next() else break
     machine.memory[at] = @rows.memory[at][lane]
   }
 
@@ -237,18 +238,19 @@ inline fn compare_rows(edit shared: Processor, varying: Rows) -> LaneSet {
 
   proof rows.has_every_lane()
   var unlike = LaneSet {}
-  for at in bytes_where(at => shared.varying_bytes[at] != 0) {
+  var rest = bytes_where(at => shared.varying_bytes[at] != 0)
+  for done in 0..256 {
+    invariant rest.starts_after(done)
     invariant are_unlike(old shared, varying, unlike)
     invariant every each in 0..256 {
-      if _rest.holds(each) {
+      if rest.holds(each) {
         (old shared).varying_bytes[each] != 0
       } else {
         is_compared(old shared, shared, varying, unlike, each)
       }
     }
 
-    decreases _rest.weight()
-
+    at = rest.next() else break
     row = varying.memory[at]
     unlike_here = all_lanes.without(lanes_with(row, row[0]))
     (shared.machine.memory[at], shared.varying_bytes[at]) = (row[0], u8(not unlike_here.is_empty()))

@@ -9,11 +9,7 @@ import ./console { Cartridge }
 const source: Str = embed "games/minecart.txt"
 
 // It's assembled as the package is built, so a mistake in it stops the build.
-const game: Cartridge = assembled()
-
-fn assembled() -> Cartridge {
-  assembler.assemble(source) catch e { panic("the sample game doesn't assemble: {e}") }
-}
+const game: Cartridge = assembler.assemble(source)
 
 pub fn cartridge() -> Cartridge {
   claim never panics

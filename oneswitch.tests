@@ -54,7 +54,8 @@ test "the sample game is won in 24 presses, and its recording wins on the bare c
 
   // All that's left is whether to play again.
   expect adapter.next_menu().choices.map(choice => choice.action) == [:wait, :a]
-  bare = console.replay(minecart.cartridge(), adapter.recording)
+  var bare = Machine {}
+  for pad in adapter.recording { _ = bare.run_frame(adapter.cartridge, pad) }
   expect bare == adapter.machine and bare.memory[177] == 3
 
   adapter.pick(:a)

@@ -58,6 +58,9 @@ pub spec fn Processor.is_past(self, earlier: Processor) -> Bool {
   @has_ended or @fuel < earlier.fuel or (@fuel == earlier.fuel and @next > earlier.next)
 }
 
+// It gets smaller with each step.
+pub fn Processor.distance_left(self) -> Size { @fuel * 0x10000 + (0xffff - Int(@next)) }
+
 pub fn Processor.start_frame(edit self) {
   @registers = [0; register_count + 1]
   (@varying_registers, @next, @depth, @fuel) = (0, 0, 0, instructions_per_frame)

@@ -100,7 +100,7 @@ pub data Step {
   touched: Registers = 0,
   // Those that may be read from here on before they're written.
   live: Registers = 0,
-}
+} where cost > 0 or kind is :enter_loop
 
 pub type Program = List<Step> where it.size <= max_code_size
 
@@ -244,7 +244,8 @@ fn first_step(code: [Instruction], page_count: Int) -> Step {
 
   head = head_of(main.operation)
   if head is :nothing {
-    return with_tail(Step { kind: :ret, cost: 0, register: main.register }, head, main) else never
+    return with_tail(Step { kind: :enter_loop, cost: 0, register: main.register }, head, main)
+      else never
   }
 
   kind = kind_of(head, :nothing) else never
@@ -323,9 +324,15 @@ table head_of(operation: Operation) -> Head {
   else   => :nothing
 }
 
-const kinds_by_parts: List<List<Kind?>> = Head.all.map(head => {
-  Tail.all.map(tail => Kind.all.first_where(kind => kind.head == head and kind.tail == tail))
-})
+type KindTable = [[Kind?; Tail.all.size]; Head.all.size]
+
+const kinds_by_parts: KindTable = kind_table()
+
+fn kind_table() -> KindTable {
+  var kinds: KindTable = [[none; Tail.all.size]; Head.all.size]
+  for kind in Kind.all { kinds[Int(kind.head)][Int(kind.tail)] = kind }
+  kinds
+}
 
 fn kind_of(head: Head, tail: Tail) -> Kind? {
   claim if result is some(kind) { kind.head == head and kind.tail == tail }

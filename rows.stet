@@ -100,6 +100,7 @@ pub LaneSet is Iterator {
     }
 
     claim @size() == (old self).size() - Int(result is not none)
+    claim result is none or @low + @high < old @low + old @high
 
     lane = try @first()
     if lane < 64 {
@@ -157,11 +158,9 @@ pub spec fn ByteSet.holds(self, address: Int) -> Bool {
   0 <= address < 256 and has_bit(@words[address / 64], address % 64)
 }
 
-// It gets smaller as addresses are taken out.
-pub spec fn ByteSet.weight(self) -> Int {
-  claim result >= 0
-
-  @words[0] + @words[1] + @words[2] + @words[3]
+// Addresses are taken out from the lowest, so a loop is over after 256 of them.
+pub spec fn ByteSet.starts_after(self, count: Int) -> Bool {
+  every address in 0..count { not @holds(address) }
 }
 
 pub inline fn bytes_where(is_in: fn(Byte) -> Bool) -> ByteSet {
@@ -179,27 +178,25 @@ pub inline fn bytes_where(is_in: fn(Byte) -> Bool) -> ByteSet {
   ByteSet { words }
 }
 
-pub ByteSet is Iterator {
-  inline fn next(edit self) -> u8? {
-    claim every each in 0..256 { @holds(each) == ((old self).holds(each) and result != each) }
-    claim if result is some(address) {
-      (old self).holds(address) and @weight() < (old self).weight()
-    } else {
-      every each in 0..256 { not @holds(each) }
-    }
-
-    while @at < 4 {
-      word = @words[@at]
-      if word != 0 {
-        @words[@at] = masks.clear_first_set_bit(word)
-        return u8(64 * @at + word.trailing_zeros())
-      }
-
-      @at += 1
-    }
-
-    none
+pub inline fn ByteSet.next(edit self) -> u8? {
+  claim every each in 0..256 { @holds(each) == ((old self).holds(each) and result != each) }
+  claim if result is some(address) {
+    (old self).holds(address) and (old self).starts_after(address)
+  } else {
+    every each in 0..256 { not @holds(each) }
   }
+
+  while @at < 4 {
+    word = @words[@at]
+    if word != 0 {
+      @words[@at] = masks.clear_first_set_bit(word)
+      return u8(64 * @at + word.trailing_zeros())
+    }
+
+    @at += 1
+  }
+
+  none
 }
 
 pub inline fn ByteSet.has_any(self, other: ByteSet) -> Bool {

@@ -88,11 +88,18 @@ pub fn Runner.run_frame(edit self, edit processor: Processor, cartridge: Cartrid
   spec wanted = bare.frame(cartridge, processor.machine, pad)
   processor.start_frame()
   proof sharing.frame_starts(@program, cartridge, processor, @stack(), Own { pad })
+  var last_distance = Int.max_value()
   while not processor.has_ended {
     invariant @program == old @program and @is_sound(pages)
     invariant processor.is_sound() and processor.is_single()
     invariant view(processor, @stack(), Own { pad }).ending(@program, pages) == some(wanted)
-    decreases (Int(not processor.has_ended), processor.fuel, 0xffff - processor.next)
+    invariant processor.has_ended or processor.distance_left() < last_distance
+
+    // An importer's `must terminate` can't use our claims, but can see from this that the loop
+    // ends.
+    distance = processor.distance_left()
+    if distance >= last_distance { never }
+    last_distance = distance
 
     halt = @run_single(edit processor, pages, pad)
     prove view(processor, @stack(), Own { pad }).ending(@program, pages) == some(wanted)
