@@ -45,6 +45,9 @@ type Phase = watching | asking(Menu) | acting(Acting)
 // An action that the player picked, and how many of its frames have been played.
 data Acting { action: Action, played: Size }
 
+// A choice, and the machine and the length of the recording when it was picked.
+data Pick { choice: Choice, start: Machine, frame: Size }
+
 pub type Adapter {
   pub readonly cartridge: Cartridge,
   pub readonly settings: Settings,
@@ -58,6 +61,9 @@ pub type Adapter {
   // The real game's picture, and that of the last choice to be highlighted.
   canvas: Canvas,
   preview_canvas: Canvas,
+  // Where the switch was in each tick, and the last choice that was picked.
+  positions: ProofOnly<List<Bool>> = proof_only([]),
+  pick: ProofOnly<Pick?> = proof_only(none),
 }
   // The recording replays exactly on the bare console.
   claim @machine == console.replayed(@cartridge, @recording)
@@ -78,12 +84,33 @@ pub type Adapter {
   claim @canvas.is_drawn_with(@cartridge.tiles) and @canvas.picture == @machine.picture(@cartridge)
   claim @preview_canvas.is_drawn_with(@cartridge.tiles)
 
+  // The real game reaches the outcome that the menu showed, unless another choice is picked first.
+  claim if @pick is some(pick) and @recording.size == pick.frame + @settings.lookahead {
+    @machine == pick.choice.outcome
+  }
+
+  // That's because it does just what the choice's trial did.
+  claim if @pick is some(pick) {
+    (hold, pad, played) = (@settings.hold, pick.choice.action.pad, @recording.size - pick.frame)
+    @machine == trials.outcome(@cartridge, pick.start, pad, hold, played)
+      and pick.choice.outcome
+        == trials.outcome(@cartridge, pick.start, pad, hold, @settings.lookahead)
+      and if @phase is :acting(acting) {
+        acting.action == pick.choice.action and acting.played == played
+      } else {
+        played >= hold + @settings.release
+      }
+  }
+
+  claim @switch.follows(@positions, @settings.debounce)
+
   // An action never keeps the player from being asked for longer than the settings say.
   claim if @phase is :acting(acting) { acting.played < @settings.hold + @settings.release }
 
 pub fn Adapter.new(take cartridge: Cartridge, settings: Settings = Settings {}) -> Adapter {
   claim result.cartridge == cartridge and result.settings == settings
   claim result.machine == Machine {} and result.recording.is_empty() and result.phase is :watching
+  claim result.positions.is_empty() and result.pick is none
   claim never panics
   claim terminates
 
@@ -97,7 +124,10 @@ pub fn Adapter.new(take cartridge: Cartridge, settings: Settings = Settings {}) 
 pub fn Adapter.tick(edit self, is_switch_down: Bool) -> Frame {
   // A paused game doesn't change, whatever was tried, and makes no sound.
   claim if result.menu is not none {
-    @machine == old @machine and @recording == old @recording and result.note is none
+    @machine == old @machine
+      and @recording == old @recording
+      and result.note is none
+      and result.fault is none
   }
 
   // Otherwise one frame is recorded, and all that's heard is what the bare console gives out for
@@ -123,18 +153,34 @@ pub fn Adapter.tick(edit self, is_switch_down: Bool) -> Frame {
     @phase is :watching and @recording.last() == 0
   }
 
-  claim if old @phase is :acting(before) and @phase is :acting(after) {
-    after.played == before.played + 1
-  }
+  // A press counts if the switch has been up for long enough, whatever was showing in that time.
+  spec is_new_press = is_switch_down and scanning.has_rested(old @positions, old @settings.debounce)
+  claim @positions == old @positions + [is_switch_down]
 
   // The menu that's shown is the one that the next tick answers. Only a press closes it, and that
-  // plays the highlighted choice.
+  // starts the highlighted choice.
   claim result.menu == if @phase is :asking(menu) { some(menu) } else { none }
-  claim if old @phase is :asking(menu) {
-    if is_switch_down and (old @switch).is_rested() {
-      result.menu is none and @recording.last() == menu.choice().action.pad
-    } else {
-      result.menu is some(next) and next.choices == menu.choices
+  claim if old @phase is :asking(menu) and is_new_press {
+    @has_played(menu.choices[menu.highlighted].action, 0)
+      and @pick == Pick {
+        choice: menu.choices[menu.highlighted],
+        start: old @machine,
+        frame: old @recording.size,
+      }
+  } else {
+    @pick == old @pick
+  }
+
+  claim if old @phase is :acting(acting) { @has_played(acting.action, acting.played) }
+
+  // Until then it has the same choices, and highlights each in turn, from the first.
+  claim if old @phase is :watching and result.menu is some(menu) {
+    menu.is_aged(0, @settings.dwell)
+  }
+
+  claim if old @phase is :asking(menu) and not is_new_press {
+    result.menu is some(next) and next.choices == menu.choices and every age: Size {
+      if menu.is_aged(age, @settings.dwell) { next.is_aged(age + 1, @settings.dwell) }
     }
   }
 
@@ -144,6 +190,7 @@ pub fn Adapter.tick(edit self, is_switch_down: Bool) -> Frame {
   claim terminates
 
   is_press = @switch.update(is_switch_down, @settings.debounce)
+  @positions = proof_only(@positions + [is_switch_down])
   output = match @phase {
     :watching => @look_ahead()
     :asking(menu) if is_press => @act(menu.choice().action, 0)
@@ -157,6 +204,17 @@ pub fn Adapter.tick(edit self, is_switch_down: Bool) -> Frame {
     fault: output.fault,
     menu: if @phase is :asking(menu) { menu } else { none },
   }
+}
+
+// The last frame was this one of an action. Its button is down for `hold` frames, and then none is
+// for `release`, and after that the adapter looks ahead again.
+spec fn Adapter.has_played(self, action: Action, frame: Int) -> Bool {
+  @recording.last() == (if frame < @settings.hold { action.pad } else { 0 })
+    and if frame + 1 < @settings.hold + @settings.release {
+      @phase is :acting(acting) and acting.action == action and acting.played == frame + 1
+    } else {
+      @phase is :watching
+    }
 }
 
 // The picture at the end of a choice's trial.
@@ -202,7 +260,19 @@ fn Adapter.keep_asking(edit self) -> Output {
 }
 
 fn Adapter.act(edit self, action: Action, played: Size) -> Output {
-  proved require @phase is not :watching
+  proved require match @phase {
+    :watching => false
+    :asking(menu) => action == menu.choice().action and played == 0
+    :acting(acting) => action == acting.action and played == acting.played
+  }
+
+  @pick = proof_only(
+    if @phase is :asking(menu) {
+      Pick { choice: menu.choice(), start: @machine, frame: @recording.size }
+    } else {
+      @pick
+    }
+  )
 
   is_last = played + 1 >= @settings.hold + @settings.release
   @phase = if is_last { :watching } else { :acting(Acting { action, played: played + 1 }) }
