@@ -26,6 +26,7 @@ const button_count = 8
 // that plain trials do.
 const max_frame_work = 40_000
 const max_tick_work = 72_000
+const most_lane_work = max_tick_work + max_frame_work + lanes.max_overrun
 
 // How many frames are left to plain trials after the lanes have given up.
 const frames_of_rest = 30
@@ -63,6 +64,8 @@ pub spec fn Forecast.is_empty(self) -> Bool { @started == 0 and @quiet_frames ==
 
 // How many frames the real game has waited since its last action.
 pub spec fn Forecast.frames_waited(self) -> Int { @quiet_frames }
+
+pub spec fn Forecast.lane_work(self) -> Int { @lanes.work_done() }
 
 // All that's kept is what the bare console and plain trials would give.
 pub spec fn Forecast.is_true_of(
@@ -119,6 +122,9 @@ pub fn Forecast.find_choices(
       and @is_true_of(cartridge, machine, hold, lookahead)
   }
 
+  claim Machine.run_frame.calls.size <= trials.action_count * lookahead
+  claim @lane_work() <= (old self).lane_work() + most_lane_work
+
   if @quiet_frames == 0 {
     (@stretch_start, @known) = (machine, @history.stretch_from(machine))
   }
@@ -153,7 +159,7 @@ pub fn Forecast.find_choices(
 pub fn Forecast.wait(edit self, cartridge: Cartridge, edit machine: Machine) -> Output {
   proved require @quiet_frames < 1 << 56
 
-  claim @quiet_frames == old @quiet_frames + 1
+  claim @quiet_frames == old @quiet_frames + 1 and @lane_work() == (old self).lane_work()
   claim every hold: TrialFrames {
     every lookahead: TrialFrames {
       if (old self).may_wait((old self).course(cartridge, hold, lookahead), old machine) {
@@ -198,7 +204,7 @@ simd fn Forecast.choices_from_lanes(
   proved require @started == 0 or @lanes_follow(course)
 
   claim @lanes.are_for(cartridge) and (@started == 0 or @lanes_follow(course))
-  claim @has_the_past_of(old self)
+  claim @has_the_past_of(old self) and @lane_work() <= (old self).lane_work() + most_lane_work
   claim if result is some(choices) {
     if choices.is_empty() {
       trials.is_all_the_same(cartridge, machine, hold, lookahead)
@@ -223,7 +229,7 @@ simd fn Forecast.choices_from_lanes(
   loop {
     invariant @lanes.are_for(cartridge) and @lanes_follow(course) and @has_the_past_of(old self)
     invariant @started > 0 or (@ahead == 0 and @busy == LaneSet {})
-    invariant work >= 0
+    invariant 0 <= work <= most_lane_work and @lane_work() == (old self).lane_work() + work
     decreases trials.max_lookahead - @ahead
 
     undecided = @busy.within(lanes_with(@starts, @now))
@@ -262,8 +268,10 @@ inline fn Forecast.run_ahead(
   claim if result is some(work) {
     (@lanes_follow(course) and @ahead == old @ahead + 1 and @started >= old @started)
       and (@started > 0 or old @ahead > 0 or old @busy != LaneSet {})
-      and work <= max_frame_work + lanes.max_regrouping_work
+      and @lane_work() == (old self).lane_work() + work
   }
+
+  claim @lane_work() <= (old self).lane_work() + max_frame_work + lanes.max_overrun
 
   frame = @now +% u8(@ahead)
 

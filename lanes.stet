@@ -27,14 +27,22 @@ pub type Lanes {
   groups: Groups,
   rows: Box<Rows>,
   runner: Runner,
+  all_work: ProofOnly<Total> = proof_only(Total { work: 0 }),
 }
+
+spec data Total { work: Int }
+
+// The work of all their frames, including those that were given up.
+pub spec fn Lanes.work_done(self) -> Int { @all_work.work }
 
 // What a frame did. The output is lane 0's.
 pub data Report { output: Output, unlike_first: LaneSet, work: Size }
 
 // Work is counted in plain instructions, and this is about what a split or a join takes.
 const regrouping_work = 8
-pub const max_regrouping_work = regrouping_work + lane_count / 8
+
+// How far a frame can get past its limit before it's given up.
+pub const max_overrun = group.max_overrun
 
 pub fn Lanes.new(cartridge: Cartridge) -> Lanes {
   claim result.are_for(cartridge)
@@ -69,7 +77,7 @@ pub spec fn Lanes.machine_in(self, lane: Lane) -> Machine {
 
 // Puts the same machine in every lane.
 pub fn Lanes.fill(edit self, machine: Machine) {
-  claim @are_ready() and @runner == old @runner
+  claim @are_ready() and @runner == old @runner and @all_work == old @all_work
   claim every lane in 0..lane_count { @machine_in(lane) == machine }
 
   proof rows.has_every_lane()
@@ -118,7 +126,8 @@ pub simd fn Lanes.run_frame(edit self, cartridge: Cartridge, pads: Row, max_work
       }
   }
 
-  claim if result is some(report) { report.work <= max_work + max_regrouping_work }
+  claim 0 <= @work_done() - (old self).work_done() <= max_work + max_overrun
+  claim if result is some(report) { @work_done() == (old self).work_done() + report.work }
 
   pages = cartridge.pages[..]
   spec goals = goals_of(self, cartridge, pads)
@@ -129,6 +138,7 @@ pub simd fn Lanes.run_frame(edit self, cartridge: Cartridge, pads: Row, max_work
   var work: Size = 0
   while work <= max_work {
     invariant @are_for(cartridge) and @are_bound_for(goals, pages, pads)
+    invariant work <= max_work + max_overrun and @all_work == old @all_work
     decreases max_work + 1 - min(work, max_work + 1)
 
     spec before = self
@@ -144,6 +154,7 @@ pub simd fn Lanes.run_frame(edit self, cartridge: Cartridge, pads: Row, max_work
       output = @groups[0].processor.output()
       proof frame_ends(self, goals, pages, pads)
       unlike_first = @compare_with_first()
+      @all_work = proof_only(Total { work: @all_work.work + work })
       return Report { output, unlike_first, work }
     } else {
       found = @groups[behind].run(edit @runner, pages, pads, edit @rows, stop, edit work, max_work)
@@ -153,6 +164,7 @@ pub simd fn Lanes.run_frame(edit self, cartridge: Cartridge, pads: Row, max_work
     }
   }
 
+  @all_work = proof_only(Total { work: @all_work.work + work })
   none
 }
 

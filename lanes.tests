@@ -117,3 +117,18 @@ test "a frame gives up when it passes its limit on work" {
   pads = rows.row_of(lane => u8(lane))
   expect lanes.run_frame(cartridge, pads, 100) is none
 }
+
+fn work_of(source: Str) -> Int {
+  cartridge = assembler.assemble(source)
+  var lanes = Lanes.new(cartridge)
+  report = lanes.run_frame(cartridge, rows.row_of(lane => u8(lane)), u32.max_value())
+  (report else panic("it gave up")).work
+}
+
+// The limit on a tick's work is proved by the lanes' own count, so this checks the count.
+test "the work counts shared instructions, steps on rows, varying addresses and regrouping" {
+  expect work_of("tone 1\n".repeat(1000)) >= 1000
+  expect work_of("pad r0\n{"tone r0\n".repeat(1000)}") >= 6 * 1000
+  expect work_of("pad r0\n{each("load r1 r0\n", "store r0 r0\n").repeat(100)}") >= lane_count * 100
+  expect work_of(detour) >= 2 * regrouping_work * (lane_count - 1)
+}

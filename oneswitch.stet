@@ -186,6 +186,11 @@ pub fn Adapter.tick(edit self, is_switch_down: Bool) -> Frame {
 
   claim result.picture == @machine.picture(@cartridge)
   claim @cartridge == old @cartridge and @settings == old @settings
+
+  // Whatever the game does, a tick's work is limited: nine trials of 30 frames and the real one,
+  // after about a fifth as many instructions in the lanes.
+  claim Machine.run_frame.calls.size <= 271
+  claim @forecast.lane_work() <= (old @forecast).lane_work() + 115_000
   claim never panics
   claim terminates
 

@@ -176,9 +176,12 @@ pub fn find_choices(
       and is_the_offer(result, cartridge, machine, hold, lookahead)
   }
 
+  claim Machine.run_frame.calls.size <= action_count * lookahead
+
   var trials = Trials { copies: [machine; action_count], leaders: [0, 1, 2, 3, 4, 5, 6, 7, 8] }
   for slot in 0..action_count {
     invariant every each in 0..action_count { trials.leaders[each] == each }
+    invariant Machine.run_frame.calls.size <= slot * hold
 
     press(edit trials.copies[slot], cartridge, Action.all[slot].pad, hold)
   }
@@ -187,6 +190,7 @@ pub fn find_choices(
   for frame in hold..lookahead {
     // Each action's leader is where that action's own trial would be by now.
     invariant trials.is_tidy() and trials.is_merged()
+    invariant Machine.run_frame.calls.size <= action_count * frame
     invariant every slot in 0..action_count {
       trials.copies[trials.leaders[slot]]
         == outcome(cartridge, machine, Action.all[slot].pad, hold, frame)
@@ -210,6 +214,7 @@ pub fn find_choices(
 
 fn press(edit machine: Machine, cartridge: Cartridge, pad: Pad, hold: TrialFrames) {
   claim machine == outcome(cartridge, old machine, pad, hold, hold)
+  claim Machine.run_frame.calls.size <= hold
 
   for frame in 0..hold {
     invariant machine == outcome(cartridge, old machine, pad, hold, frame)
@@ -223,6 +228,7 @@ fn Trials.have_all_met(self) -> Bool { @leaders.all(leader => leader == 0) }
 // Runs each leader for a frame with no button down.
 fn Trials.coast(edit self, cartridge: Cartridge) {
   claim @leaders == old @leaders
+  claim Machine.run_frame.calls.size <= action_count
   claim every slot in 0..action_count {
     if @leaders[slot] == slot {
       @copies[slot] == (old @copies)[slot].after_frame(cartridge, 0).0
