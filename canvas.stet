@@ -30,14 +30,10 @@ pub simd fn Canvas.show(edit self, memory: [u8; 256], tiles: Tiles) {
 
   claim @is_drawn_with(tiles) and @picture == screen.draw(memory, tiles)
 
-  if @is_showing(memory) {
-    proof same_front_is_shown(@picture, @shown, memory, tiles)
-    return
-  }
+  if @is_showing(memory) { return }
 
   redraw(edit @picture, @shown, memory, tiles)
   @shown = memory
-  proof same_front_is_shown(@picture, memory, memory, tiles)
 }
 
 // Draws other memory, and leaves the canvas as it is.
@@ -47,27 +43,9 @@ pub simd fn Canvas.picture_of(self, memory: [u8; 256], tiles: Tiles) -> Picture 
   claim result == screen.draw(memory, tiles)
 
   var picture = @picture
-  if @is_showing(memory) {
-    proof same_front_is_shown(picture, @shown, memory, tiles)
-  } else {
-    redraw(edit picture, @shown, memory, tiles)
-    proof same_front_is_shown(picture, memory, memory, tiles)
-  }
+  if not @is_showing(memory) { redraw(edit picture, @shown, memory, tiles) }
 
   picture
-}
-
-proof fn same_front_is_shown(picture: Picture, shown: [u8; 256], memory: [u8; 256], tiles: Tiles) {
-  require shows(picture, shown, tiles, sprite_count),
-    every at in 0..shown_size { shown[at] == memory[at] }
-
-  claim picture == screen.draw(memory, tiles)
-
-  prove every pixel in 0..pixel_count {
-    picture.pixels[pixel] == screen.draw(memory, tiles).pixels[pixel]
-  } by {
-    pixels.only_the_front_shows(shown, memory, tiles, sprite_count, pixel)
-  }
 }
 
 inline fn Canvas.is_showing(self, memory: [u8; 256]) -> Bool {
@@ -76,13 +54,7 @@ inline fn Canvas.is_showing(self, memory: [u8; 256]) -> Bool {
   }
 
   var difference: u8 = 0
-  for at in 0..shown_size {
-    invariant if difference == 0 {
-      every done in 0..at { @shown[done] == memory[done] }
-    }
-
-    difference |= @shown[at] ^ memory[at]
-  }
+  for at in 0..shown_size { difference |= @shown[at] ^ memory[at] }
 
   difference == 0
 }
@@ -105,12 +77,6 @@ simd fn redraw(edit picture: Picture, before: [u8; 256], memory: [u8; 256], tile
     if before[at] != 0 {
       erase_sprite(edit picture, before[at + 1], before[at + 2], memory, tiles)
     }
-  }
-
-  prove every pixel in 0..pixel_count {
-    picture.pixels[pixel] == map_color(memory, tiles, pixel)
-  } by {
-    pixels.uncovered_shows_the_map(before, tiles, sprite_count, pixel)
   }
 
   for sprite in 0..sprite_count {
@@ -203,12 +169,6 @@ inline fn erase_sprite(edit picture: Picture, left: u8, top: u8, memory: [u8; 25
   draw_cell_at(edit picture, right, top, memory, tiles)
   draw_cell_at(edit picture, left, bottom, memory, tiles)
   draw_cell_at(edit picture, right, bottom, memory, tiles)
-  prove every pixel in 0..pixel_count {
-    if place_over(left, top, pixel) is not none {
-      (is_by(left, pixel % width) or is_by(right, pixel % width))
-        and (is_by(top, pixel / width) or is_by(bottom, pixel / width))
-    }
-  }
 }
 
 spec fn is_by(a: Int, b: Int) -> Bool { a / tile_size == b / tile_size }
@@ -244,9 +204,6 @@ inline fn draw_cell(edit picture: Picture, cell: Cell, memory: [u8; 256], tiles:
     }
 
     at = corner + y * width
-    prove every pixel in 0..pixel_count {
-      (at <= pixel < at + tile_size) == (cell_of(pixel) == cell and pixel / width % tile_size == y)
-    }
 
     picture.pixels[at..at + tile_size].copy_from(tile[y * tile_size..(y + 1) * tile_size])
   }
@@ -276,12 +233,6 @@ inline fn draw_sprite(edit picture: Picture, tile: Tile, left: u8, top: u8) {
     under[at] = if tile[at] != 0 { tile[at] } else { under[at] }
   }
 
-  prove every pixel in 0..pixel_count {
-    if place_over(left, top, pixel) is some(place) {
-      under[place] == pixels.overlaid(picture.pixels[pixel], tile, left, top, pixel)
-    }
-  }
-
   for y in 0..tile_size {
     invariant every pixel in 0..pixel_count {
       picture.pixels[pixel]
@@ -290,15 +241,6 @@ inline fn draw_sprite(edit picture: Picture, tile: Tile, left: u8, top: u8) {
         } else {
           (old picture).pixels[pixel]
         }
-    }
-
-    prove every pixel in 0..pixel_count {
-      across = pixel - (corner + y * width)
-      if 0 <= across < tile_size {
-        place_over(left, top, pixel) == y * tile_size + across
-      } else {
-        not (place_over(left, top, pixel) is some(place) and place / tile_size == y)
-      }
     }
 
     picture.pixels[corner + y * width..corner + y * width + tile_size].copy_from(

@@ -152,12 +152,7 @@ pub fn replay(cartridge: Cartridge, recording: [Pad]) -> Machine {
   if recording.size <= cartridge.code.size / 8 { return plain_replay(cartridge, recording) }
 
   var runner = Runner.new(cartridge), processor = Processor {}
-  for done, pad in recording {
-    invariant runner.is_for(cartridge) and processor.is_single()
-    invariant processor.machine == replayed(cartridge, recording[..done])
-
-    runner.run_frame(edit processor, cartridge, pad)
-  }
+  for pad in recording { runner.run_frame(edit processor, cartridge, pad) }
 
   processor.machine
 }

@@ -215,7 +215,6 @@ simd fn Forecast.choices_from_lanes(
 
   if @plain_frames > 0 {
     @plain_frames -= 1
-    proof if @started > 0 { same_lanes_follow(old self, self, course) }
     return none
   }
 
@@ -227,6 +226,7 @@ simd fn Forecast.choices_from_lanes(
 
   var work = 0
   loop {
+    // Each trial that was started is where a plain one would be, or has met lane 0.
     invariant @lanes.are_for(cartridge) and @lanes_follow(course) and @has_the_past_of(old self)
     invariant @started > 0 or (@ahead == 0 and @busy == LaneSet {})
     invariant 0 <= work <= most_lane_work and @lane_work() == (old self).lane_work() + work
@@ -298,7 +298,6 @@ inline fn Forecast.run_ahead(
   @waited[frame % ring_size] = Waited { machine: @lanes.first_machine(), output: report.output }
   @ahead += 1
   @started += Int(has_trials)
-  prove every lane in 0..lane_count { pads[lane] == middle.pad_of(lane, hold) }
   proof run_lanes_follow(middle, self, course, has_trials)
   report.work
 }
@@ -311,7 +310,6 @@ inline fn Forecast.start_trials(edit self, free: LaneSet, frame: u8) {
   var rest = copy free
   for done, action in Action.all[1..] {
     invariant rest.size() >= button_count - done
-    invariant identical(self, Forecast { ..old self, buttons: @buttons, starts: @starts })
     invariant every lane in 0..lane_count {
       (free.holds(lane) or not rest.holds(lane))
         and is_started(old self, self, lane, free.holds(lane) and not rest.holds(lane), frame)
@@ -345,7 +343,6 @@ fn Forecast.choices(self) -> List<Choice> {
   var choices = List<Choice>()
   for done, action in Action.all {
     invariant trials.lists_first(choices, @outcomes(), done) and choices.size <= done
-    invariant every choice in choices { choice.merged.size <= done }
 
     spec earlier = choices
     outcome = @lanes.machine(@lane_of(@now, action))

@@ -93,10 +93,6 @@ pub inline fn Group.run(
 
     invariant keeps_lanes(steps, pages, @lanes, old @processor, start, @processor, here, none)
     invariant @is_sound(rows) and not @processor.has_ended
-    invariant @lanes == old @lanes and leaves_others(@lanes, old rows, rows)
-    invariant runner.program == steps and runner.is_sound(pages)
-    invariant processor.spares_the_others(start.stack, runner.stack(), stop)
-    invariant old work <= work <= max(old work, max_work + max_overrun)
     decreases max_work + max_overrun - work
 
     spec (first, scene) = (@processor, Scene { rows, stack: runner.stack(), pads })
@@ -109,7 +105,6 @@ pub inline fn Group.run(
     if @processor.place() >= stop { return none }
     proof columns.forgetting_keeps_lanes(steps, pages, @lanes, first, scene)
     @processor.varying_registers &= step.live
-    prove keeps_lanes(steps, pages, @lanes, old @processor, start, @processor, scene, none)
 
     var halt = Halt.needs_lanes
     if step.touched & @processor.varying_registers == 0 or @processor.fuel < step.cost {
@@ -160,8 +155,6 @@ pub inline fn Group.run(
     } else if not parting.lanes.is_empty() {
       proof lane_sets.part_leaves_some(parting.lanes, @lanes)
       return parting
-    } else {
-      prove keeps_lanes(steps, pages, @lanes, old @processor, start, @processor, after, none)
     }
   }
 
@@ -180,7 +173,6 @@ inline fn Group.refuel(edit self, edit rows: Rows) -> Parting? {
   if rest.first() is some(first) {
     var least = rows.spare_fuel[first]
     for lane in copy rest {
-      invariant least <= rows.spare_fuel[first]
       invariant every each in 0..lane_count {
         if rest.holds(each) and not _rest.holds(each) { least <= rows.spare_fuel[each] }
       }
@@ -189,7 +181,6 @@ inline fn Group.refuel(edit self, edit rows: Rows) -> Parting? {
     }
 
     for lane in copy rest {
-      invariant rows == Rows { ..old rows, spare_fuel: rows.spare_fuel }
       invariant every each in 0..lane_count {
         is_done = rest.holds(each) and not _rest.holds(each)
         (rest.holds(each) or not _rest.holds(each))
@@ -234,22 +225,7 @@ inline fn Group.step(
   }
 
   @take_head(step, pages, pads, edit rows, edit work)
-  spec (middle, between) = (@processor, rows)
-  parting = @take_tail(step, edit rows, edit work)
-  proof head_and_tail_are_a_step(
-    step,
-    pages,
-    pads,
-    @lanes,
-    old @processor,
-    old rows,
-    middle,
-    between,
-    @processor,
-    rows,
-    parting,
-  )
-  parting
+  @take_tail(step, edit rows, edit work)
 }
 
 inline fn Group.take_head(
@@ -284,12 +260,6 @@ inline fn Group.take_head(
     :tone | :nothing => {
       @processor.note = right[@first]
       return
-    }
-  }
-
-  prove every lane in 0..lane_count {
-    if @lanes.holds(lane) {
-      result[lane] == result_in(step, pages, pads, @processor, rows, lane)
     }
   }
 
@@ -328,8 +298,6 @@ inline fn Group.take_tail(edit self, step: Step, edit rows: Rows, edit work: Siz
 inline fn lanes_in(values: Row, window: Window) -> LaneSet {
   claim every lane in 0..lane_count { result.holds(lane) == window.has(values[lane]) }
 
-  proof lane_sets.has_every_lane()
-
   size = u8.of(window.size) else return all_lanes
   lanes_where(lane => values[lane] -% window.first < size)
 }
@@ -338,8 +306,6 @@ inline fn lanes_without_page(numbers: Row, page_count: Int) -> LaneSet {
   proved require page_count >= 0
 
   claim every lane in 0..lane_count { result.holds(lane) == (numbers[lane] >= page_count) }
-
-  proof lane_sets.has_every_lane()
 
   count = u8.of(page_count) else return LaneSet {}
   lanes_where(lane => numbers[lane] >= count)
@@ -434,7 +400,6 @@ inline fn Group.store(
   var rest = @lanes
   for done in 0..lane_count {
     invariant has_stored(subject, operand, @lanes, rest, old @processor, old rows, @processor, rows)
-    invariant changes_only_bytes(old self, old rows, self, rows)
     invariant every lane in 0..lane_count { @lanes.holds(lane) or not rest.holds(lane) }
     invariant work == old work + done and done <= (rest.first() else lane_count)
 
@@ -588,9 +553,10 @@ inline fn Group.share_bytes(edit self, edit other: Group, edit rows: Rows) {
 
   for done in 0..256 {
     invariant rest.starts_after(done)
+
+    // Spreading a byte changes how it's kept, and not its value in any lane.
     invariant keeps_bytes(old self, old rows, @processor, rows)
     invariant keeps_bytes(old other, old rows, other.processor, rows)
-    invariant spread_only_bytes(old self, old other, old rows, self, other, rows)
     invariant every at in 0..256 {
       rest.holds(at) or share_byte(@processor, other.processor, at)
     }
@@ -613,9 +579,9 @@ inline fn Group.share_registers(edit self, edit other: Group, live: Registers, e
   var registers =
     (unequal | @processor.varying_registers | other.processor.varying_registers) & live
   while registers != 0 {
+    // Nor does spreading a register.
     invariant keeps_registers(old self, old rows, @processor, rows, live)
     invariant keeps_registers(old other, old rows, other.processor, rows, live)
-    invariant spread_only_registers(old self, old other, old rows, self, other, rows)
     invariant every at in 0..register_count {
       if has_bit(live, at) and not has_bit(registers, at) {
         share_register(@processor, other.processor, at)

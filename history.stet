@@ -108,13 +108,6 @@ pub fn History.note(edit self, start: Machine, quiet_frames: Size, choices: [Cho
       packed.is_true_of(course)
     }
   } by {
-    unfold trials.is_the_offer(
-      choices,
-      course.cartridge,
-      course.at(quiet_frames),
-      course.hold,
-      course.lookahead,
-    )
     listed_choices_are_packed(packed, start, choices, course.outcomes(quiet_frames))
   }
 
@@ -127,6 +120,7 @@ fn pack(start: Machine, quiet_frames: Size, choices: [Choice]) -> Packed {
 
   var played = [Action.wait; trials.action_count], changes = List<Change>()
   for done, choice in choices {
+    // The choices so far have been packed.
     invariant packs(played, changes, start, choices, done) and changes.size <= 256 * done
 
     spec (earlier_played, earlier_changes) = (played, changes)
@@ -164,14 +158,6 @@ fn Packed.unpack(self, start: Machine) -> Stretch {
   }
 
   choices = @choices(start)
-  prove every course: Course {
-    if course.start == start and @is_true_of(course) {
-      course.is_quiet_for(@quiet_frames) and course.offers(choices, @quiet_frames)
-    }
-  } by {
-    unfold @is_true_of(course)
-    prove trials.lists(choices, course.outcomes(@quiet_frames)) and choices.size >= 2
-  }
 
   Stretch { quiet_frames: @quiet_frames, choices }
 }
@@ -183,17 +169,7 @@ fn Packed.choices(self, start: Machine) -> List<Choice> {
 
   var choices = List<Choice>()
   for slot, action in Action.all {
-    invariant choices.size <= slot
     invariant every choice in choices { Int(choice.action) < slot and @unpacks_to(choice, start) }
-    invariant every j in 0..choices.size {
-      every i in 0..j { Int(choices[i].action) < Int(choices[j].action) }
-    }
-
-    invariant every each: Action {
-      if Int(each) < slot and @played[Int(each)] == each {
-        any choice in choices { choice.action == each }
-      }
-    }
 
     if @played[slot] == action { choices.push(@choice_for(action, start)) }
   }

@@ -80,7 +80,6 @@ pub fn Lanes.fill(edit self, machine: Machine) {
   claim @are_ready() and @runner == old @runner and @all_work == old @all_work
   claim every lane in 0..lane_count { @machine_in(lane) == machine }
 
-  proof rows.has_every_lane()
   @groups.truncate(1)
   @groups[0] = Group { processor: Processor { machine }, lanes: all_lanes, first: 0 }
 }
@@ -137,8 +136,8 @@ pub simd fn Lanes.run_frame(edit self, cartridge: Cartridge, pads: Row, max_work
 
   var work: Size = 0
   while work <= max_work {
+    // Each lane is in one group, and will end its frame as the bare console would.
     invariant @are_for(cartridge) and @are_bound_for(goals, pages, pads)
-    invariant work <= max_work + max_overrun and @all_work == old @all_work
     decreases max_work + 1 - min(work, max_work + 1)
 
     spec before = self
@@ -178,8 +177,6 @@ inline fn Lanes.order(self) -> (Size, Size, Place) {
   var least = @groups[0].processor.place()
   var stop: Place = past_every_place
   for at in 1..@groups.size {
-    invariant @is_order(at, behind, runner_up, stop) and least == @groups[behind].processor.place()
-
     place = @groups[at].processor.place()
     if place < least {
       (runner_up, stop) = (behind, least)
@@ -231,17 +228,7 @@ inline fn Lanes.compare_with_first(edit self) -> LaneSet {
       and result.holds(lane) == (@machine_in(lane) != @machine_in(0))
   }
 
-  unlike = compare_rows(edit @groups[0].processor, @rows)
-  prove every lane in 0..lane_count {
-    @machine_in(lane) == (old self).machine_in(lane)
-      and unlike.holds(lane) == (@machine_in(lane) != @machine_in(0))
-  } by {
-    unfold @machine_in(lane)
-    unfold @machine_in(0)
-    unfold (old self).machine_in(lane)
-  }
-
-  unlike
+  compare_rows(edit @groups[0].processor, @rows)
 }
 
 inline fn compare_rows(edit shared: Processor, varying: Rows) -> LaneSet {
@@ -253,7 +240,6 @@ inline fn compare_rows(edit shared: Processor, varying: Rows) -> LaneSet {
   var rest = bytes_where(at => shared.varying_bytes[at] != 0)
   for done in 0..256 {
     invariant rest.starts_after(done)
-    invariant are_unlike(old shared, varying, unlike)
     invariant every each in 0..256 {
       if rest.holds(each) {
         (old shared).varying_bytes[each] != 0

@@ -181,12 +181,10 @@ pub inline fn Processor.run(
 
   spec var before = start
   loop {
-    invariant next <= 0xffff and 0 <= fuel <= old @fuel and halt is :ended
     invariant before == @reached(next, fuel, shared.returns, trace)
     invariant @is_sound() and not @has_ended and @varying_registers == old @varying_registers
     invariant allowed == steps_before(steps, stop, @depth)
     invariant keeps_all(steps, pages, pad_for(mode, pad), start, before)
-    invariant spares_the_others((old shared).returns, shared.returns, stop)
     invariant before.processor.is_past(old self)
       or (next, fuel, @depth) == (old @next, old @fuel, old @depth)
     invariant if (old self).is_single() { @is_single() }

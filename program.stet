@@ -144,19 +144,13 @@ pub fn translate(cartridge: Cartridge) -> Program {
       steps.push(Step { kind: :enter_loop, cost: 0, target: labels[at].loop_end })
       spec origins = origins + [at]
       loop_count += 1
-      prove are_joined(steps, origins, cartridge, labels, at)
     }
 
     // Nothing may jump into the middle of a step.
     var end = at + 1
-    while end < min(at + 3, code.size) and not labels[end].is_target {
-      invariant every inner in at + 1..end { not labels[inner].is_target }
-
-      end += 1
-    }
+    while end < min(at + 3, code.size) and not labels[end].is_target { end += 1 }
 
     step = first_step(code[at..end], cartridge.pages.size)
-    prove stands_for(step, cartridge, at)
     steps.push(step)
     at += step.cost
     spec origins = origins + [at]
@@ -181,13 +175,7 @@ fn aim(edit steps: [Step], addresses: [Address]) {
     steps[at] == Step { ..(old steps)[at], target: aimed(old steps, addresses, at) }
   }
 
-  for from in 0..steps.size {
-    invariant every done in 0..from {
-      steps[done] == Step { ..(old steps)[done], target: aimed(old steps, addresses, done) }
-    }
-
-    steps[from].target = aimed(steps, addresses, from)
-  }
+  for from in 0..steps.size { steps[from].target = aimed(steps, addresses, from) }
 }
 
 // A jump back goes past the step that enters the loop.
@@ -207,8 +195,6 @@ fn find_labels(code: Code) -> List<Label> {
 
   var labels = List.filled(code.size, Label {})
   for at, instruction in code {
-    invariant are_labels(labels, code, at)
-
     if instruction.operation is not :jump | :jeq | :jne | :jlt | :jge | :call { continue }
     if instruction.target >= labels.size { continue }
     labels[instruction.target].is_target = true

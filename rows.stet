@@ -27,14 +27,6 @@ pub proof fn part_leaves_some(part: LaneSet, whole: LaneSet) {
   require part != whole, every lane in 0..lane_count { whole.holds(lane) or not part.holds(lane) }
 
   claim not whole.without(part).is_empty()
-
-  prove every k in 0..64 { has_bit(whole.low, k) or not has_bit(part.low, k) } by {
-    prove whole.holds(k) or not part.holds(k)
-  }
-
-  prove every k in 0..64 { has_bit(whole.high, k) or not has_bit(part.high, k) } by {
-    prove whole.holds(64 + k) or not part.holds(64 + k)
-  }
 }
 
 pub inline fn lanes_where(is_in: fn(Lane) -> Bool) -> LaneSet {
@@ -167,13 +159,7 @@ pub inline fn bytes_where(is_in: fn(Byte) -> Bool) -> ByteSet {
   claim every address in 0..256 { result.holds(address) == is_in(address) }
 
   var words = [u64(0); 4]
-  for at in 0..4 {
-    invariant every address in 0..64 * at {
-      has_bit(words[address / 64], address % 64) == is_in(address)
-    }
-
-    words[at] = masks.bitmask_x64(k => is_in(64 * at + k))
-  }
+  for at in 0..4 { words[at] = masks.bitmask_x64(k => is_in(64 * at + k)) }
 
   ByteSet { words }
 }
@@ -215,10 +201,6 @@ pub inline fn ByteSet.write(self, edit bytes: [u8; 256], value_at: fn(Byte) -> u
 
   for word in 0..4 {
     for k in 0..64 {
-      invariant every at in 0..256 {
-        bytes[at] == if at < 64 * word + k and @holds(at) { value_at(at) } else { (old bytes)[at] }
-      }
-
       at = 64 * word + k
       bytes[at] = if (@words[word] >> k) & 1 == 1 { value_at(at) } else { bytes[at] }
     }

@@ -90,7 +90,6 @@ pub fn Runner.run_frame(edit self, edit processor: Processor, cartridge: Cartrid
   proof sharing.frame_starts(@program, cartridge, processor, @stack(), Own { pad })
   var last_distance = Int.max_value()
   while not processor.has_ended {
-    invariant @program == old @program and @is_sound(pages)
     invariant processor.is_sound() and processor.is_single()
     invariant view(processor, @stack(), Own { pad }).ending(@program, pages) == some(wanted)
     invariant processor.has_ended or processor.distance_left() < last_distance
@@ -112,9 +111,6 @@ pub fn Runner.run_frame(edit self, edit processor: Processor, cartridge: Cartrid
       :ended | :caught_up | :needs_lanes => {}
     }
   }
-
-  proof unfold view(processor, @stack(), Own { pad }).ending(@program, pages)
-  prove view(processor, @stack(), Own { pad }).memory == processor.machine.memory
 }
 
 fn Runner.run_single(edit self, edit processor: Processor, pages: [[u8; 256]], pad: Pad) -> Halt {
@@ -142,17 +138,7 @@ pub fn Runner.run_group(
   }
 
   halt = processor.run(:group, @program, pages, 0, edit @shared, stop)
-  spec middle = @reached(processor)
-  if halt is :at_loop {
-    @run_loop(edit processor, pages, stop)
-    proof sharing.keeps_all_twice(
-      @program,
-      pages,
-      (old self).reached(old processor),
-      middle,
-      @reached(processor),
-    )
-  }
+  if halt is :at_loop { @run_loop(edit processor, pages, stop) }
 
   if processor.has_ended { :ended } else { halt }
 }

@@ -48,16 +48,8 @@ pub fn draw(memory: [u8; 256], tiles: Tiles) -> Picture {
     invariant every at in 0..y * width { picture.pixels[at] == map_color(memory, tiles, at) }
 
     for column in 0..columns {
-      spec start = y * width + column * tile_size
-
-      invariant every at in 0..start { picture.pixels[at] == map_color(memory, tiles, at) }
-
       tile = tiles[memory[y / tile_size * columns + column]]
       for x in 0..tile_size {
-        invariant every at in 0..y * width + column * tile_size + x {
-          picture.pixels[at] == map_color(memory, tiles, at)
-        }
-
         picture.pixels[y * width + column * tile_size + x] = tile[y % tile_size * tile_size + x]
       }
     }
@@ -88,9 +80,6 @@ internal fn Picture.draw_sprite(edit self, tile: Tile, left: u8, top: u8) {
 
     x = Int(left +% u8(at % tile_size))
     y = Int(top +% u8(at / tile_size))
-    prove every pixel in 0..width * height {
-      (place_over(left, top, pixel) == at) == (x < width and y < height and pixel == y * width + x)
-    }
 
     if color != 0 and x < width and y < height { @pixels[y * width + x] = color }
   }

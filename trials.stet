@@ -148,7 +148,6 @@ pub proof fn the_offer_is_fair(
   claim not is_all_the_same(cartridge, start, hold, frames)
   claim choices.size <= action_count
 
-  unfold is_the_offer(choices, cartridge, start, hold, frames)
   prove every at in 0..choices.size { Int(choices[at].action) >= at }
 }
 

@@ -197,8 +197,6 @@ pub proof fn head_and_tail_keep(
 
   claim keeps(steps, pages, before, after)
 
-  unfold before.ending(steps, pages)
-  prove are_same(before.after(step, pages), middle.after_tail(step))
   model.alike_end_alike(steps, pages, before.after(step, pages), after)
 }
 
@@ -235,11 +233,6 @@ pub proof fn forgetting_keeps_lanes(
   spec now = Processor { ..was, varying_registers: was.varying_registers & steps[was.next].live }
   claim keeps_lanes(steps, pages, lanes, was, scene, now, scene, none)
 
-  prove every at in 0..register_count {
-    has_bit(now.varying_registers, at)
-      == (has_bit(was.varying_registers, at) and has_bit(steps[was.next].live, at))
-  }
-
   prove every lane in 0..lane_count {
     keeps(steps, pages, core_in(was, scene, lane), core_in(now, scene, lane))
   } by {
@@ -258,13 +251,6 @@ pub proof fn ending_keeps_lanes(
 
   spec now = Processor { ..was, has_ended: true }
   claim keeps_lanes(steps, pages, lanes, was, scene, now, scene, none)
-
-  prove every lane in 0..lane_count {
-    keeps(steps, pages, core_in(was, scene, lane), core_in(now, scene, lane))
-  } by {
-    unfold core_in(was, scene, lane).ending(steps, pages)
-    unfold core_in(now, scene, lane).ending(steps, pages)
-  }
 }
 
 // A lane that stops at its next step may as well leave with that fault.
@@ -282,7 +268,4 @@ pub proof fn faulting_keeps(
     after.is_heard == before.is_heard
 
   claim keeps(steps, pages, before, after.go(:fault(fault)))
-
-  unfold before.ending(steps, pages)
-  unfold after.go(:fault(fault)).ending(steps, pages)
 }

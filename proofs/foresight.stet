@@ -102,16 +102,6 @@ proof fn met_trial_stays_met(course: Course, from: Int, pad: u8, met: Int, frame
   if frames > met { met_trial_stays_met(course, from, pad, met, frames - 1) }
 }
 
-proof fn same_lanes_follow(before: Forecast, after: Forecast, course: Course) {
-  require before.lanes_follow(course),
-    identical(after, Forecast { ..before, plain_frames: after.plain_frames })
-
-  claim after.lanes_follow(course)
-
-  unfold before.lanes_follow(course)
-  unfold after.lanes_follow(course)
-}
-
 proof fn filled_lanes_follow(filled: Forecast, course: Course) {
   require 1 <= course.hold <= course.lookahead <= trials.max_lookahead
   require filled.ahead == 0, filled.busy == LaneSet {}, filled.lanes.are_ready()
@@ -120,8 +110,6 @@ proof fn filled_lanes_follow(filled: Forecast, course: Course) {
   }
 
   claim filled.lanes_follow(course)
-
-  rows.has_every_lane()
 }
 
 spec fn is_started(before: Forecast, after: Forecast, lane: Lane, is_new: Bool, frame: u8) -> Bool {
@@ -178,12 +166,6 @@ proof fn started_lanes_follow(
 
   prove every lane in 0..lane_count {
     if after.busy.holds(lane) { after.is_on_trial(course, lane) }
-  } by {
-    if before.busy.holds(lane) {
-      prove before.is_on_trial(course, lane)
-    } else {
-      prove after.age(lane) == 0
-    }
   }
 
   prove every age in 0..after.ahead + 1 {
@@ -210,33 +192,6 @@ spec fn has_run(before: Forecast, after: Forecast, course: Course) -> Bool {
     }
 }
 
-proof fn run_lane_follows(before: Forecast, after: Forecast, course: Course, lane: Lane) {
-  require before.has_its_machines(course), has_run(before, after, course)
-  require 1 <= course.hold <= course.lookahead <= trials.max_lookahead,
-    before.ahead < course.lookahead
-
-  spec age = before.age(lane) + 1
-  claim if before.busy.holds(lane) {
-    after.age(lane) == age
-      and after.lanes.machine_in(lane)
-        == trial(course, after.time() - age, after.buttons[lane], age)
-  }
-
-  claim if after.busy.holds(lane) {
-    after.is_on_trial(course, lane) and lane != 0
-  } else {
-    after.lanes.machine_in(lane) == course.at(after.time())
-      and (not before.busy.holds(lane) or age >= course.hold)
-  }
-
-  prove after.lanes.machine_in(0) == course.at(after.time())
-  if before.busy.holds(lane) {
-    prove before.is_on_trial(course, lane)
-    prove age <= course.lookahead
-    prove after.age(lane) == age
-  }
-}
-
 proof fn run_lanes_follow(before: Forecast, after: Forecast, course: Course, has_trials: Bool) {
   require before.is_ahead(course, before.started + Int(has_trials)), before.ahead < course.lookahead
   require has_run(before, after, course), after.started == before.started + Int(has_trials)
@@ -251,15 +206,12 @@ proof fn run_lanes_follow(before: Forecast, after: Forecast, course: Course, has
 
   claim after.lanes_follow(course)
 
-  run_lane_follows(before, after, course, 0)
   prove every lane in 0..lane_count {
     if after.busy.holds(lane) {
       after.is_on_trial(course, lane)
     } else {
       after.lanes.machine_in(lane) == course.at(after.time())
     }
-  } by {
-    run_lane_follows(before, after, course, lane)
   }
 
   prove every age in after.ahead - after.started + 1..after.ahead + 1 {
@@ -267,8 +219,6 @@ proof fn run_lanes_follow(before: Forecast, after: Forecast, course: Course, has
   } by {
     run_keeps_trial(before, after, course, age - 1, action)
   }
-
-  prove after.has_its_frames(course)
 }
 
 proof fn run_keeps_trial(
@@ -284,14 +234,6 @@ proof fn run_keeps_trial(
   require before.has_trial(course, age, action), 0 <= age <= before.ahead
 
   claim after.has_trial(course, age + 1, action)
-
-  prove every lane in 0..lane_count {
-    if before.busy.holds(lane) and before.age(lane) == age and before.buttons[lane] == action.pad {
-      after.has_trial(course, age + 1, action)
-    }
-  } by {
-    run_lane_follows(before, after, course, lane)
-  }
 }
 
 proof fn waiting_keeps_lanes(before: Forecast, after: Forecast, course: Course) {
@@ -317,13 +259,10 @@ proof fn waiting_keeps_lanes(before: Forecast, after: Forecast, course: Course) 
   unfold before.lanes_follow(course)
   waiting_is_the_course(course, before.quiet_frames, course.lookahead)
   prove every lane in 0..lane_count { after.age(lane) == before.age(lane) }
-  prove after.has_its_machines(course)
   prove after.has_trials_for(course, after.started)
   prove every frame in 0..after.ahead {
     (after.now + frame) % ring_size == (before.now + frame + 1) % ring_size
   }
-
-  prove after.has_its_frames(course)
 }
 
 spec fn Forecast.is_trying(self, lane: Lane, frame: u8, action: Action) -> Bool {
@@ -339,12 +278,10 @@ proof fn met_trials_are_the_same(forecast: Forecast, course: Course) {
   spec from = forecast.quiet_frames
   claim trials.is_all_the_same(course.cartridge, course.at(from), course.hold, course.lookahead)
 
-  unfold forecast.lanes_follow(course)
   waiting_is_the_course(course, from, course.lookahead)
   prove every action: Action {
     trial(course, from, action.pad, course.lookahead) == course.at(from + course.lookahead)
   } by {
-    prove forecast.has_trial(course, forecast.ahead, action)
     if action is not :wait {
       met_trial_stays_met(course, from, action.pad, forecast.ahead, course.lookahead)
     }
@@ -389,12 +326,6 @@ proof fn finished_trials_are_offered(forecast: Forecast, course: Course, choices
     prove forecast.has_trial(course, forecast.ahead, action)
   }
 
-  prove every slot in 0..trials.action_count { forecast.outcomes()[slot] == outcomes[slot] } by {
-    prove forecast.outcomes()[Int(Action.all[slot])] == outcomes[Int(Action.all[slot])]
-  }
-
-  prove forecast.outcomes() == outcomes
-  prove any action: Action { outcomes[Int(action)] != outcomes[Int(Action.wait)] }
   prove choices.size >= 2
 }
 
@@ -414,11 +345,6 @@ proof fn merging_keeps_the_list(
   require every other in 0..before.size { other == at or after[other] == before[other] }
 
   claim trials.lists_first(after, outcomes, Int(action) + 1)
-
-  prove every other in 0..before.size { after[other].gathers(outcomes, Int(action) + 1) } by {
-    prove before[other].gathers(outcomes, Int(action)) and before[at].gathers(outcomes, Int(action))
-    prove other == at or before[other].outcome != before[at].outcome
-  }
 }
 
 proof fn adding_keeps_the_list(

@@ -53,25 +53,6 @@ proof fn refueling_keeps_lanes(
     after == Scene { ..before, rows: after.rows }
 
   claim keeps_lanes(steps, pages, lanes, was, before, now, after, found)
-
-  prove every lane in 0..lane_count {
-    if lanes.holds(lane) {
-      keeps(
-        steps,
-        pages,
-        core_in(was, before, lane),
-        parted(core_in(now, after, lane), found, lane),
-      )
-    }
-  } by {
-    (core, refueled) = (core_in(was, before, lane), core_in(now, after, lane))
-    prove refueled.memory == core.memory
-    if found is some(parting) and parting.lanes.holds(lane) {
-      columns.faulting_keeps(steps, pages, core, refueled, :out_of_time)
-    } else {
-      model.alike_end_alike(steps, pages, core, refueled)
-    }
-  }
 }
 
 spec fn has_its_pages(
@@ -232,28 +213,6 @@ spec fn has_taken_both(
 
   has_taken_head(step, pages, pads, lanes, was, before, middle, between)
     and has_taken_tail(step, lanes, middle, between, now, after, found)
-}
-
-proof fn head_and_tail_are_a_step(
-  step: Step,
-  pages: Pages,
-  pads: Row,
-  lanes: LaneSet,
-  was: Processor,
-  before: Rows,
-  middle: Processor,
-  between: Rows,
-  now: Processor,
-  after: Rows,
-  found: Parting?,
-) {
-  require has_its_pages(step, pages, lanes, was, before)
-  require has_taken_head(step, pages, pads, lanes, was, before, middle, between)
-  require has_taken_tail(step, lanes, middle, between, now, after, found)
-
-  claim is_stepped(step, pages, pads, lanes, was, before, now, after, found)
-
-  prove has_taken_both(step, pages, pads, lanes, was, before, middle, between, now, after, found)
 }
 
 proof fn stepping_keeps_lanes(
@@ -468,7 +427,6 @@ proof fn all_go_together(
 
   claim keeps_lanes(steps, pages, parting.lanes, was, before, now, after, none)
 
-  unfold keeps_lanes(steps, pages, parting.lanes, was, before, whole, after, parting)
   prove every lane in 0..lane_count {
     core_in(now, after, lane) == core_in(whole, after, lane).go(parting.way)
   }
@@ -491,18 +449,6 @@ pub proof fn absorbed_lane_is_alike(
     == core_in(was.processor, before, lane).ending(steps, pages)
 
   (a, b) = (core_in(was.processor, before, lane), core_in(now, after, lane))
-  prove every at in 0..256 { a.memory[at] == b.memory[at] } by {
-    prove byte_in(now, after.rows, lane, at) == byte_in(was.processor, before.rows, lane, at)
-  }
-
-  if not now.has_ended {
-    prove every at in 0..register_count {
-      if liveness.is_live(steps, a.next, at) { a.registers[at] == b.registers[at] }
-    } by {
-      prove register_in(now, after.rows, lane, at)
-        == register_in(was.processor, before.rows, lane, at)
-    }
-  }
 
   model.alike_end_alike(steps, pages, a, b)
 }

@@ -99,16 +99,6 @@ proof fn repeat_keeps_all(
   )
 
   unfold memo.is_true(steps, pages, was.next)
-  prove every at in 0..register_count {
-    has_bit(now.varying_registers, at)
-      == (has_bit(was.varying_registers, at) and not has_bit(memo.output_registers, at))
-  }
-
-  prove every own: Own {
-    keeps(steps, pages, view(was, stack, own), view(now, stack, own))
-  } by {
-    prove memo.leads(was.next, view(was, stack, own), view(now, stack, own))
-  }
 }
 
 proof fn traced_memo_is_true(
@@ -134,13 +124,11 @@ proof fn traced_memo_is_true(
 
   claim memo.is_true(steps, pages, start.next)
 
-  unfold tracing.is_traced(steps, pages, start, reached)
   prove every before: Core {
     every after: Core {
       if memo.leads(start.next, before, after) { keeps(steps, pages, before, after) }
     }
   } by {
-    prove tracing.starts_like(before, start, reached)
     model.alike_end_alike(steps, pages, tracing.patched(before, start, reached), after)
   }
 }

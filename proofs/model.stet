@@ -228,8 +228,6 @@ pub proof fn step_has_its_effect(step: Step, pages: Pages, core: Core) {
   require not core.stops_at(step, pages), 0 <= core.depth <= max_call_depth, 0 <= core.next < 0xffff
 
   claim has_effect(step, core.effect(step, pages), core, core.after(step, pages))
-
-  unfold core.effect(step, pages)
 }
 
 pub proof fn effect_is_by_what_is_read(step: Step, pages: Pages, a: Core, b: Core) {
@@ -239,9 +237,6 @@ pub proof fn effect_is_by_what_is_read(step: Step, pages: Pages, a: Core, b: Cor
   claim if step.kind.head is :rom {
     value_of(a.registers, step.left) == value_of(b.registers, step.left)
   }
-
-  unfold a.effect(step, pages)
-  unfold b.effect(step, pages)
 }
 
 pub proof fn alike_end_alike(steps: [Step], pages: Pages, a: Core, b: Core) {
@@ -251,13 +246,10 @@ pub proof fn alike_end_alike(steps: [Step], pages: Pages, a: Core, b: Core) {
   claim a.ending(steps, pages) == b.ending(steps, pages)
 
   unfold a.ending(steps, pages)
-  unfold b.ending(steps, pages)
-  prove a.memory == b.memory
   if a.has_ended or not 0 <= a.next < steps.size { return }
 
   step = steps[a.next]
   prove is_marked(step)
-  effect_is_by_what_is_read(step, pages, a, b)
   if a.stops_at(step, pages) or a.is_lost(steps, step) { return }
 
   alike_stay_alike(steps, pages, a, b)
@@ -271,22 +263,14 @@ proof fn alike_stay_alike(steps: [Step], pages: Pages, a: Core, b: Core) {
   claim are_alike(steps, a.after(steps[a.next], pages), b.after(steps[a.next], pages))
 
   step = steps[a.next]
-  prove is_marked(step)
   effect_is_by_what_is_read(step, pages, a, b)
   step_has_its_effect(step, pages, a)
-  step_has_its_effect(step, pages, b)
   to = a.after(step, pages).next
-  if 0 <= to < steps.size {
-    prove liveness.may_follow(steps, a.next, to)
-    liveness.passes_each_back(step, steps[to].live)
-  }
+  if 0 <= to < steps.size { liveness.passes_each_back(step, steps[to].live) }
 }
 
 pub proof fn runs_out(steps: [Step], pages: Pages, core: Core) {
   require not core.has_ended, 0 <= core.next < steps.size, core.fuel < steps[core.next].cost
 
   claim core.go(:fault(:out_of_time)).ending(steps, pages) == core.ending(steps, pages)
-
-  unfold core.ending(steps, pages)
-  unfold core.go(:fault(:out_of_time)).ending(steps, pages)
 }

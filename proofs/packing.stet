@@ -138,13 +138,6 @@ proof fn unpacked_choice_gathers(
   require packed.has(start, outcomes), packed.unpacks_to(choice, start)
 
   claim choice.gathers(outcomes, trials.action_count)
-
-  unfold packed.unpacks_to(choice, start)
-  prove every address in 0..256 {
-    choice.outcome.memory[address] == outcomes[Int(choice.action)].memory[address]
-  }
-
-  prove choice.outcome == outcomes[Int(choice.action)]
 }
 
 proof fn unpacked_choices_are_listed(
@@ -173,6 +166,4 @@ proof fn unpacked_choices_are_listed(
   prove every action: Action {
     packed.played[Int(packed.played[Int(action)])] == packed.played[Int(action)]
   }
-
-  prove packed.played[0] == :wait
 }

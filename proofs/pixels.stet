@@ -69,10 +69,7 @@ pub proof fn uncovered_shows_the_map(memory: [u8; 256], tiles: Tiles, count: Int
 
   claim color_of(memory, tiles, count, pixel) == map_color(memory, tiles, pixel)
 
-  if count > 0 {
-    prove not is_under(memory, count - 1, pixel)
-    uncovered_shows_the_map(memory, tiles, count - 1, pixel)
-  }
+  if count > 0 { uncovered_shows_the_map(memory, tiles, count - 1, pixel) }
 }
 
 pub proof fn only_the_front_shows(

@@ -90,13 +90,10 @@ proof fn frame_starts(before: Lanes, after: Lanes, cartridge: Cartridge, pads: R
   spec goals = goals_of(before, cartridge, pads)
   claim after.are_bound_for(goals, cartridge.pages, pads)
 
-  unfold before.are_ready()
   (steps, scene) = (after.runner.program, after.scene(pads))
   prove every lane in 0..lane_count {
     core_in(started, scene, lane).ending(steps, cartridge.pages) == some(goals[lane])
   } by {
-    unfold before.machine_in(lane)
-    prove core_in(started, scene, lane).memory == before.machine_in(lane).memory
     sharing.frame_starts(
       steps,
       cartridge,
@@ -118,15 +115,6 @@ proof fn frame_ends(lanes: Lanes, goals: Goals, pages: Pages, pads: Row) {
 
   claim lanes.are_ready() and goals.size == lane_count and ended.output() == goals[0].1
   claim every lane in 0..lane_count { lanes.machine_in(lane) == goals[lane].0 }
-
-  (steps, scene) = (lanes.runner.program, lanes.scene(pads))
-  unfold is_bound_for(lanes.groups[0], goals, steps, pages, scene)
-  unfold core_in(ended, scene, 0).ending(steps, pages)
-  prove every lane in 0..lane_count { lanes.machine_in(lane) == goals[lane].0 } by {
-    prove lanes.groups[0].lanes.holds(lane)
-    unfold lanes.machine_in(lane)
-    unfold core_in(ended, scene, lane).ending(steps, pages)
-  }
 }
 
 // Of the first `count` groups, `behind` is the first that's furthest behind, and `runner_up` is the
@@ -166,7 +154,6 @@ proof fn untouched_keeps_goals(
 
   claim is_bound_for(group, goals, steps, pages, after)
 
-  unfold is_bound_for(group, goals, steps, pages, before)
   prove every lane in 0..lane_count {
     if group.lanes.holds(lane) {
       core_in(group.processor, after, lane).ending(steps, pages) == some(goals[lane])
@@ -217,10 +204,6 @@ proof fn split_shares_out(
 
   prove every lane in 0..lane_count {
     any each in 0..after.size { after[each].lanes.holds(lane) }
-  } by {
-    if before[at].lanes.holds(lane) {
-      prove after[at].lanes.holds(lane) or after[before.size].lanes.holds(lane)
-    }
   }
 }
 
@@ -279,7 +262,6 @@ proof fn running_keeps_goals(
         and is_bound_for(ran.groups[other], goals, steps, pages, scene))
   } by {
     if other != at {
-      prove are_apart(was.lanes, before.groups[other].lanes)
       untouched_keeps_goals(before.groups[other], goals, steps, pages, before.scene(pads), scene)
     }
   }
@@ -301,8 +283,6 @@ proof fn running_keeps_goals(
     split_shares_out(ran.groups, at, parting, after.groups, ran.rows)
     prove is_bound_for(after.groups[at], goals, steps, pages, scene)
     prove is_bound_for(after.groups[before.groups.size], goals, steps, pages, scene)
-  } else {
-    prove is_bound_for(now, goals, steps, pages, scene)
   }
 }
 
@@ -355,9 +335,6 @@ proof fn joining_keeps_goals(
   }
 
   join_shares_out(before.groups, kept, absorbed, after.groups)
-  prove are_apart(before.groups[0].lanes, theirs.lanes)
-  unfold is_bound_for(ours, goals, steps, pages, was)
-  unfold is_bound_for(theirs, goals, steps, pages, was)
   prove every lane in 0..lane_count {
     if both.lanes.holds(lane) {
       core_in(both.processor, scene, lane).ending(steps, pages) == some(goals[lane])
@@ -369,8 +346,6 @@ proof fn joining_keeps_goals(
       group.absorbed_lane_is_alike(steps, pages, theirs, was, both.processor, scene, lane)
     }
   }
-
-  prove is_bound_for(both, goals, steps, pages, scene)
 }
 
 proof fn join_shares_out(before: [Group], kept: Int, absorbed: Int, after: [Group]) {

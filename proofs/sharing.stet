@@ -212,9 +212,6 @@ pub proof fn steps_with(steps: [Step], pages: Pages, pad: Pad, was: Processor, c
   claim model.has_effect(step, effect, core, core.after(step, pages))
 
   model.effect_is_by_what_is_read(step, pages, values_of(was, pad), core)
-  unfold values_of(was, pad).effect(step, pages)
-  model.step_has_its_effect(step, pages, core)
-  unfold core.ending(steps, pages)
 }
 
 pub proof fn step_keeps_all(
@@ -242,7 +239,6 @@ pub proof fn step_keeps_all(
       )
     }
   } by {
-    unfold keeps_all(steps, pages, pad_for(mode, pad), start, before)
     step_keeps_one(steps, pages, pad, mode, before, after, own)
   }
 }
@@ -314,26 +310,12 @@ pub proof fn ending_keeps_all(
 
   claim keeps_all(steps, pages, pad, start, after)
 
-  if was.next < steps.size {
-    prove is_marked(steps[was.next])
-    apart(steps[was.next].touched, was.varying_registers)
-  }
+  if was.next < steps.size { apart(steps[was.next].touched, was.varying_registers) }
 
   prove every own: Own {
     view(was, before.stack, own).ending(steps, pages)
       == view(now, after.stack, own).ending(steps, pages)
-  } by {
-    unfold view(was, before.stack, own).ending(steps, pages)
-    unfold view(now, after.stack, own).ending(steps, pages)
   }
-
-  unfold keeps_all(steps, pages, pad, start, before)
-}
-
-pub proof fn keeps_all_twice(steps: [Step], pages: Pages, a: Reached, b: Reached, c: Reached) {
-  require keeps_all(steps, pages, none, a, b), keeps_all(steps, pages, none, b, c)
-
-  claim keeps_all(steps, pages, none, a, c)
 }
 
 pub proof fn entering_keeps_all(steps: [Step], pages: Pages, before: Reached) {
@@ -345,8 +327,6 @@ pub proof fn entering_keeps_all(steps: [Step], pages: Pages, before: Reached) {
   spec after = Reached { ..before, processor: Processor { ..was, next: was.next + 1 } }
   claim keeps_all(steps, pages, none, before, after)
 
-  prove is_marked(steps[was.next])
-  unfold values_of(was, 0).effect(steps[was.next], pages)
   step_keeps_all(steps, pages, 0, :group, before, before, after)
 }
 
@@ -365,7 +345,6 @@ pub proof fn frame_starts(
   spec wanted = bare.frame(cartridge, Machine { memory: core.memory }, own.pad)
   claim core.ending(steps, cartridge.pages) == some(translation.heard(wanted, own.is_heard))
 
-  unfold translation.runs_as(steps, cartridge)
   fresh = Core { memory: core.memory, pad: own.pad, is_heard: own.is_heard }
   model.alike_end_alike(steps, cartridge.pages, core, fresh)
 }

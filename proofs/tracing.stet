@@ -116,14 +116,6 @@ pub proof fn step_is_traced(
 
   claim is_traced(steps, pages, start, after)
 
-  step = steps[was.next]
-  unfold is_traced(steps, pages, start, before)
-  prove has_all_changes(start, after) by {
-    prove is_marked(step)
-    unfold changes_values(step, pages, pad, :traced, was, after.processor)
-    noted_registers(step, before.trace, after.trace)
-  }
-
   prove every core: Core {
     if starts_like(core, start, after) { keeps(steps, pages, core, patched(core, start, after)) }
   } by {

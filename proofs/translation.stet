@@ -207,15 +207,10 @@ pub proof fn aimed_steps_are_placed(
   } by {
     prove is_joined(joined[at], origins[at], origins[at + 1], cartridge, labels)
     unfold stands_for(joined[at], cartridge, origins[at])
-    unfold stands_for(steps[at], cartridge, origins[at])
     label = min(joined[at].target, size)
     to = addresses[label]
     if joined[at].kind.tail is :test | :compare | :call | :enter_loop {
-      prove to <= steps.size and origins[to] == label
       if to <= at { origins_rise(joined, origins, cartridge, labels, to, at) }
-      if to < at {
-        prove is_joined(joined[to], origins[to], origins[to + 1], cartridge, labels)
-      }
     }
   }
 }
@@ -280,7 +275,6 @@ proof fn ends_as_bare(
     == some(heard(now.ending(cartridge, core.pad, core.fuel), core.is_heard))
 
   pages = cartridge.pages
-  unfold core.ending(steps, pages)
   if core.next == steps.size { return }
 
   (step, at) = (steps[core.next], origins[core.next])
@@ -290,7 +284,6 @@ proof fn ends_as_bare(
     return
   }
 
-  unfold stands_for(step, cartridge, at)
   prove not core.is_lost(steps, step)
   (middle, after) = (core.after_head(step, pages), core.after(step, pages))
   stack_after = pushed(step, core.depth, stack, at)
@@ -299,10 +292,6 @@ proof fn ends_as_bare(
     tail_runs_as_bare(step, cartridge, middle, stack, at)
   }
 
-  model.step_has_its_effect(step, pages, core)
-  prove return_alike(steps, origins, after, stack_after)
-  prove 0 <= after.next <= steps.size
-  prove origins[after.next] == next_after(step, cartridge, middle, stack, at)
   ends_as_bare(steps, origins, cartridge, after, stack_after)
 }
 
@@ -353,14 +342,9 @@ proof fn head_runs_as_bare(
     == middle.ending(cartridge, core.pad, core.fuel - head_cost(step))
 
   (code, pages, now) = (cartridge.code, cartridge.pages, bare_of(core, stack, at))
-  if head_cost(step) == 1 {
-    prove now.after(code[at], pages, core.pad) == middle
-  } else if head_cost(step) == 2 {
+  if head_cost(step) == 1 {} else if head_cost(step) == 2 {
     set = now.after(code[at], pages, core.pad)
-    prove now.ending(cartridge, core.pad, core.fuel)
-      == set.ending(cartridge, core.pad, core.fuel - 1)
     prove set.after(code[at + 1], pages, core.pad).registers == middle.registers
-    prove set.after(code[at + 1], pages, core.pad) == middle
   }
 }
 
@@ -384,19 +368,6 @@ proof fn tail_runs_as_bare(
   )
   claim before.ending(cartridge, middle.pad, middle.fuel - head_cost(step))
     == after.ending(cartridge, middle.pad, middle.fuel - step.cost)
-
-  unfold stands_for(step, cartridge, at)
-  last = cartridge.code[at + step.cost - 1]
-  if step.kind.tail is :test | :compare {
-    value = bare.value_of(middle.registers, last.operand)
-    prove middle.jumps(step)
-      == bare.is_taken(last.operation, middle.registers[last.register], value)
-  }
-
-  reached = before.after(last, cartridge.pages, middle.pad)
-  prove Bare { ..reached, next: after.next } == after
-  prove reached.next == after.next
-    or (reached.next > after.next and after.next == cartridge.code.size)
 }
 
 // A step that there's no time to finish changes nothing that lasts.
@@ -411,7 +382,4 @@ proof fn stops_as_bare(
 
   claim heard(bare_of(core, stack, at).ending(cartridge, core.pad, core.fuel), core.is_heard)
     == core.outcome(core.fault_at(step, cartridge.pages))
-
-  unfold stands_for(step, cartridge, at)
-  unfold bare_of(core, stack, at).ending(cartridge, core.pad, core.fuel) 3
 }
