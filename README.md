@@ -102,21 +102,49 @@ None of this changes an answer. `Machine.run_frame`, `screen.draw` and trials.st
 
 ## What's proved, and what's tested
 
-Proved, for every cartridge, all settings and any use of the switch:
-- While a menu is open, the game and the recording don't change, and there's no sound. Every other tick adds one pad to the recording.
-- A menu stays open, with the same choices, while the switch is up. When a press closes it, the highlighted choice's button is played.
-- Each frame of an action that the player picked gives the bare console's state and note. Any other frame is recorded with no button down.
-- The plain trials find nothing to choose exactly when all nine actions lead to the same state at the end of the lookahead. Otherwise they give exactly one choice for each state that an action leads to. That the adapter agrees with them is only tested.
-- `Machine.run_frame` always ends, and never panics or allocates.
+These are proved of the code that a host calls, for every cartridge, all settings and any use of the switch. "The bare console" is `Machine.run_frame` and `screen.draw`. The claims are on `Adapter` and its methods in oneswitch.stet, and on `replay` in console.stet.
 
-These rest on the fast code, and are only tested, by comparing it with the plain versions on both games and on random programs:
-- The recording, replayed on the bare console, gives exactly the real game's state.
-- A frame of waiting gives the bare console's state and note, so that no trial alters the game or is heard.
-- The game goes on without asking exactly when all nine actions lead to the same state, and a menu has each outcome once.
+**The game**
+- The recording, played on the bare console, gives exactly the real game's state. `console.replay` gives what the frames give one by one.
+- While a menu is open, the game and the recording don't change, and there's no sound. Every other tick adds one pad to the recording, and gives the bare console's state, note and fault for that pad. So no trial alters the game or is heard.
 - Each picture and preview is the one that the bare console draws.
-- A tick and a replay always end, and don't panic.
 
-Also only tested: what each instruction does, the drawing, the assembler, the sample game and the demo; which presses count; how the highlight moves; which pads an action's later frames play; and each choice's `merged` list.
+**The menus**
+- Outside an action that the player picked, the game goes on, with no button down, exactly when all nine actions lead to the same state at the end of the lookahead.
+- A menu has one choice for each state that an action leads to, and at least two. Each choice plays the first action that leads to its `outcome`, and `merged` has all the others that do. Both are in the order of `Action.all`.
+- A menu keeps its choices until a press. It highlights each in turn for `dwell` frames, from the first, and goes round again.
+
+**The switch**
+- A press counts exactly when the switch is down, and wasn't in any of the `debounce` ticks before. It picks the choice that the last frame highlighted, and does nothing if there was no menu.
+- That choice's button is held for `hold` frames, and then none is for `release`. At the end of the lookahead the real game is at the choice's `outcome`, unless another choice was picked first.
+
+**The work**
+- `Adapter.new`, `tick`, `preview`, `console.replay` and `assembler.assemble` always end, and never panic, unless memory runs out. `Machine.run_frame` doesn't allocate either.
+- A tick runs at most 271 frames of the bare console, and at most 115,000 units of work in the lanes. A unit is about one instruction.
+
+The proofs stop here, and these are only tested:
+- That each instruction, each action's pad and the drawing are as this page says. The proofs take the bare console and the table of actions as they are.
+- That the lanes' count of their work is a fair one. How long a tick takes is only measured, by bench/main.stet, which the gate doesn't run.
+- That the lanes and the remembered loops and menus get used. Code that always fell back on the plain versions would meet every claim.
+- The limits on what the history keeps.
+- What the assembler makes of a text, the sample game and the demo.
+
+The tests also compare the adapter with a model that shares none of its trials, on drawn games with loops, calls and lingering buttons, at lookaheads up to 30.
+
+Each `never` in the code is proved not to be reached, though it's still checked at run time. A program that imports the package can say `must terminate`. For panics, it should put `claim never panics` on its own function, since its `must not panic` doesn't use this package's claims.
+
+### Reading the proofs
+
+proofs/ has the models and the lemmas, and none of it is compiled. Each layer is tied to the one before it.
+
+| Code | Files in proofs/ | What's shown |
+|-|-|-|
+| console.stet | bare | A frame, one instruction at a time |
+| program.stet, liveness.stet | model, translation | The joined steps end each frame in the same way, whatever is in dead registers |
+| processor.stet, runner.stet | sharing, tracing, memos | A shared step or a skipped loop is right for each machine that a processor stands for |
+| group.stet, lanes.stet | columns, groups, regrouping | So is each step on rows, each split and each join |
+| forecast.stet, history.stet | foresight, packing | The lanes and the history give what plain trials would |
+| screen.stet, canvas.stet | pixels | A redrawn picture has each pixel of a fresh one |
 
 ## Speed
 
