@@ -22,3 +22,16 @@ test "the space bar picks the highlighted way at the first fork" {
   _ = run_for(0, edit session, edit demo)
   expect session.has_quit()
 }
+
+test "a space bar that's held picks once, where the keyboard waits a second to repeat it" {
+  var demo = Demo.new(), session = ui.Session.new((64, 24))
+  _ = run_for(200, edit session, edit demo)
+
+  session.send_keys(" ")
+  _ = run_for(60, edit session, edit demo)
+  session.send_keys(" ")
+  _ = run_for(10, edit session, edit demo)
+
+  // The cart went up at the first fork, and is still at the second.
+  expect demo.adapter.recording[41] == 1 and demo.adapter.recording.size == 65
+}
