@@ -35,3 +35,46 @@ test "a space bar that's held picks once, where the keyboard waits a second to r
   // The cart went up at the first fork, and is still at the second.
   expect demo.adapter.recording[41] == 1 and demo.adapter.recording.size == 65
 }
+
+// Sends a space after each of these numbers of frames. Then returns the recording at the next fork.
+fn recording_after(gaps: [Int]) -> List<console.Pad> {
+  // With no room to draw in, the frames are quicker.
+  var demo = Demo.new(), session = ui.Session.new((1, 1))
+  for gap in gaps {
+    _ = run_for(gap, edit session, edit demo)
+    session.send_keys(" ")
+  }
+
+  _ = run_for(2, edit session, edit demo)
+  while demo.frame.menu is none { _ = run_for(1, edit session, edit demo) }
+  demo.adapter.recording
+}
+
+// Up to two seconds, which is the longest that a keyboard's settings offer.
+type RepeatGap = Int where 1 <= it <= 120
+type Repeats = List<RepeatGap> where it.size <= 3
+
+test "holding the space bar does just what a tap does" (start: u8, repeats: Repeats) {
+  set_time_limit(120s)
+  tap = [Int(start)].list()
+  expect recording_after(tap + repeats.map(gap => Int(gap))) == recording_after(tap)
+}
+
+test "a tap picks whatever is highlighted, however soon after the last" {
+  var demo = Demo.new(), session = ui.Session.new((64, 24)), labels = Set<Text>()
+  _ = run_for(200, edit session, edit demo)
+  session.send_keys(" ")
+  for _ in 0..300 {
+    label = Text(ui.highlighted_text(run_for(1, edit session, edit demo)).trim())
+    if label.is_empty() { continue }
+    labels.add(label)
+
+    var tapped = copy demo, tapping = ui.Session.new((64, 24))
+    tapping.send_keys(" ")
+    _ = run_for(1, edit tapping, edit tapped)
+    pad: console.Pad = if label == "left" { 4 } else { 0 }
+    expect tapped.adapter.recording == demo.adapter.recording + [pad]
+  }
+
+  expect labels == Set.of(["no button", "left"])
+}
