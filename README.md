@@ -8,7 +8,7 @@ Before each frame, it tries every button on copies of the machine, a short way a
 
     stet build demo/main.stet -o tmp/demo && tmp/demo
 
-Minecart has three mines, and can be won in 24 presses. Gather every gem before the lamp's oil runs out. The space bar is the switch, and q quits. At a fork, a faint cart shows where the highlighted choice leads. The demo needs a color terminal of 64 by 24, and shows a ♪ in place of sound.
+Minecart has three mines, and can be won in 24 presses. Gather every gem before the lamp's oil runs out. The space bar is the switch, and q quits. A terminal can't tell a second press from a held key's repeat, so a fork waits until the space bar has been quiet for just over two seconds. At a fork, a faint cart shows where the highlighted choice leads. The demo needs a color terminal of 64 by 24, and shows a ♪ in place of sound.
 
 ## Use it
 

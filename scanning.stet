@@ -43,7 +43,7 @@ internal fn Menu.advance(edit self, dwell: Frames) {
 }
 
 // Turns the switch's position into presses. It has to rest before it can be pressed again, so a
-// long hold, a bounce, a tremor and a keyboard's repeats are each one press.
+// long hold, a bounce and a tremor are each one press.
 pub type Switch { rest_needed: Int = 0 } where rest_needed >= 0
 
 // After these positions, in which true is down, the switch has been up for the last `debounce`

@@ -5,30 +5,47 @@ import extra/term_ui as ui
 import extra/tui
 import ../console
 import ../minecart
-import ../oneswitch { Adapter, Frame, Menu }
+import ../oneswitch { Adapter, Frame, Menu, Settings }
 import ../screen
 
 const frame_time = 1s / console.frames_per_second
 
-// A terminal doesn't say when a key is let go, so each key that it sends is down for one frame.
-type Demo { adapter: Adapter, frame: Frame, is_switch_down: Bool = false }
+// A terminal doesn't say when a key is let go, and a keyboard may wait two seconds to repeat one
+// that's held. So the space bar counts as held until it has sent nothing for a little longer.
+const held_frames = 2 * console.frames_per_second + 10
+
+type Demo { adapter: Adapter, frame: Frame, has_key: Bool = false, held_frames_left: Size = 0 }
 
 fn Demo.new() -> Demo {
-  var adapter = Adapter.new(minecart.cartridge())
+  // The demo does its own debouncing.
+  var adapter = Adapter.new(minecart.cartridge(), Settings { debounce: 1 })
   frame = adapter.tick(false)
   Demo { adapter, frame }
 }
 
+// A menu waits out of sight while the key counts as held, so that any highlight can be picked.
+fn Demo.is_resting(self) -> Bool { @frame.menu is not none and @held_frames_left > 0 }
+
+fn Demo.shown_menu(self) -> Menu? {
+  if @is_resting() { none } else { @frame.menu }
+}
+
+fn Demo.advance(edit self) {
+  is_press = @has_key and @held_frames_left == 0
+  @held_frames_left = if @has_key { held_frames } else { max(@held_frames_left - 1, 0) }
+  @has_key = false
+  if is_press or not @is_resting() { @frame = @adapter.tick(is_press) }
+}
+
 fn view(edit demo: Demo) {
-  if ui.is_pressed(:char(' '), help: "pick") { demo.is_switch_down = true }
+  if ui.is_pressed(:char(' '), help: "pick") { demo.has_key = true }
   if ui.is_pressed(:char('q'), help: "quit") { ui.quit() }
-  if ui.every("frame", frame_time) {
-    demo.frame = demo.adapter.tick(replace(edit demo.is_switch_down, false))
-  }
+  if ui.every("frame", frame_time) { demo.advance() }
 
   ui.canvas(height: :fixed(screen.height / 2), draw: (edit canvas) => draw_game(demo, edit canvas))
   ui.canvas(height: :fixed(2), draw: (edit canvas) => {
-    if demo.frame.menu is some(menu) { draw_menu(menu, demo.adapter.settings.dwell, edit canvas) }
+    if demo.shown_menu() is some(menu) { draw_menu(menu, demo.adapter.settings.dwell, edit canvas) }
+    if demo.is_resting() { canvas.put(2, 0, "Rest your hand a moment.", tui.Style {}) }
     if demo.frame.note is not none { canvas.put(0, 0, "♪", tui.Style {}) }
   })
 
@@ -40,7 +57,7 @@ fn view(edit demo: Demo) {
 // faintly, so that the player can see where the cart would be.
 fn draw_game(demo: Demo, edit canvas: tui.Frame) {
   now = demo.frame.picture
-  later = if demo.frame.menu is some(menu) { demo.adapter.preview(menu.choice()) } else { now }
+  later = if demo.shown_menu() is some(menu) { demo.adapter.preview(menu.choice()) } else { now }
   for y in 0..screen.height by 2 {
     for x in 0..screen.width {
       color = blend(now.at(x, y), later.at(x, y))
