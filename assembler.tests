@@ -64,6 +64,11 @@ test complaint {
   "tile 1 0000 0000 0000 000g" => "line 1: expected tile NUMBER, and four rows of four hex digits"
 }
 
+test "a space or a semicolon can be a character" {
+  cartridge = assemble("set r0 ' '\nset r1 ';'")
+  expect cartridge.code.map(instruction => instruction.operand.offset) == [32, 59]
+}
+
 test "a tile is drawn only once" {
   expect complaint("tile 1 0000 0000 0000 0000\n".repeat(2)) == "line 2: tile 1 is already defined"
 }
