@@ -69,6 +69,29 @@ test "a space or a semicolon can be a character" {
   expect cartridge.code.map(instruction => instruction.operand.offset) == [32, 59]
 }
 
+test "each character means its number wherever a value can go, whatever follows it" {
+  byte = u8(each(0..128))
+  if byte == '\n' { return }
+
+  for ending in ["", " ", ";", "\t; it's ';' or ' '", "\r"] {
+    source = [
+      "define name @",
+      "tile @ 0123 4567 89ab cdef",
+      "page p",
+      "bytes @ @ \"a\" @",
+      "top:",
+      "set r0 name",
+      "tone @",
+      "jeq r0 @ top",
+      "store r0 @",
+      "",
+    ].join("{ending}\n")
+
+    expect assemble(source.replace("@", "'{Char(byte)}'"))
+      == assemble(source.replace("@", "{byte}"))
+  }
+}
+
 test "a tile is drawn only once" {
   expect complaint("tile 1 0000 0000 0000 0000\n".repeat(2)) == "line 2: tile 1 is already defined"
 }
@@ -102,7 +125,8 @@ test "any text is assembled or refused" (source: Text) { check_any_text(source) 
 const pieces: List<Text> = [
   "define", "page", "bytes", "tile", "set", "store", "rom", "pad", "tone", "jump", "jlt", "call",
   "ret", "a", "a:", ":", "r0", "r15", "r16", "r0+a", "+", "0", "255", "256", "-1", "0000", "é00",
-  "'", "'+'", "'é'", "\"", "\"é\"", ";", "\r", "\n", "\n", "\n", "99999999999999999999",
+  "'", "'+'", "' '", "';'", "'é'", "\"", "\"é\"", ";", "\r", "\n", "\n", "\n",
+  "99999999999999999999",
 ]
 
 test "so is any mix of the language's own words" (picks: List<(u8, Bool)>) {
