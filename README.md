@@ -72,7 +72,7 @@ not_right:
   store r1 sprite+1
 ```
 
-R is a register. V is a number, a name, a sum such as `r1+sprite+2`, or a character such as `'#'`. Arithmetic wraps at 256.
+R is a register. V is a number, a name, a sum such as `r1+sprite+2`, or an ASCII character such as `'#'` or `' '`. Arithmetic wraps at 256.
 
 | Line | What it does |
 |-|-|

@@ -58,9 +58,7 @@ pub fn assemble(source: Str) -> Cartridge fails Error {
 
   for index, text in source.lines() {
     line = index + 1
-    assembler.read_line(line, text.cut(';').0.words().list()) catch problem {
-      fail Error { line, problem }
-    }
+    assembler.read_line(line, words_of(text)) catch problem { fail Error { line, problem } }
   }
 
   for jump in assembler.jumps {
@@ -70,6 +68,22 @@ pub fn assemble(source: Str) -> Cartridge fails Error {
   }
 
   assembler.cartridge
+}
+
+const word_ends = ascii_set_where(byte => byte.is_space() or byte == ';')
+
+// A line's words, up to its comment.
+fn words_of(line: Str) -> List<Str> {
+  var words = List<Str>(), rest = line.trim_start()
+  while rest.get(0) is some(first) and first != ';' {
+    // The character in ' ' or ';' doesn't end its word.
+    from = if rest.bytes is ['\'', _, '\'', ..] { 2 } else { 1 }
+    size = if rest.bytes[from..].find_in(word_ends) is some(at) { from + at } else { rest.size }
+    words.push(rest[..size])
+    rest = rest[size..].trim_start()
+  }
+
+  words
 }
 
 fn Assembler.read_line(edit self, line: Int, words: [Str]) fails Problem {
