@@ -142,3 +142,26 @@ const circuit = """
 test "the forecast agrees with plain trials where the game has been before" {
   expect compare_with_trials(assembler.assemble(circuit), 1, 10, 280) == 40
 }
+
+test "the third time that the game comes the same way, it's known, and no lanes are run" {
+  cartridge = assembler.assemble(circuit)
+  var forecast = Forecast.new(cartridge)
+  for time in 1..=3 {
+    var machine = Machine {}
+    while forecast.find_choices(cartridge, machine, 1, 10).is_empty() {
+      expect (forecast.known is not none) == (time == 3)
+      if time == 3 { expect forecast.started == 0 }
+      _ = forecast.wait(cartridge, edit machine)
+    }
+  }
+}
+
+test "the trials of later frames are kept while the game waits" {
+  cartridge = lingering(14, "")
+  var forecast = Forecast.new(cartridge), machine = Machine {}
+  for _ in 0..40 {
+    expect forecast.find_choices(cartridge, machine, 1, 20).is_empty()
+    _ = forecast.wait(cartridge, edit machine)
+    expect forecast.started == 13
+  }
+}

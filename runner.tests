@@ -81,6 +81,18 @@ test "a loop that has run before is skipped" {
   expect runner.memos.size == 1 and runner.shared.trace == Trace {}
 }
 
+test "a group of lanes skips it too" {
+  cartridge = assembler.assemble(summing)
+  var runner = Runner.new(cartridge), processor = Processor {}
+  for _ in 0..2 {
+    runner.shared.trace = Trace {}
+    processor.start_frame()
+    while not processor.has_ended { _ = runner.run_group(edit processor, [], last_place) }
+  }
+
+  expect runner.memos.size == 1 and runner.shared.trace == Trace {}
+}
+
 test "a loop is run again if anything that it depends on has changed" {
   start = each(
     "store r0 5",
