@@ -2,7 +2,7 @@
 
 An adapter that lets someone with sore hands play a toy console with one switch.
 
-Before each frame, it tries every button on copies of the machine, a short way ahead. If they all lead to the same state, the game goes on by itself. Otherwise it pauses, and highlights each different choice in turn until the switch is pressed. There's no hurry, since a menu never times out. The game needn't know about any of this, and what comes out is an ordinary recording, with one byte of buttons for each frame.
+Before each frame that the player hasn't already chosen, it tries every button on copies of the machine, a short way ahead. If they all lead to the same state, the game goes on by itself. Otherwise it pauses, and highlights each different choice in turn until the switch is pressed. There's no hurry, since a menu never times out. The game needn't know about any of this, and what comes out is an ordinary recording, with one byte of buttons for each frame.
 
 ## Play the sample game
 
@@ -49,6 +49,13 @@ An *action* is one of the eight buttons, or waiting. Each choice in a menu has t
 | `lookahead` | 24 | How far each action is tried, from `hold + release` up to 30. An effect that has worn off by then isn't offered. |
 | `dwell` | 120 | How long each choice is highlighted. |
 | `debounce` | 45 | How long the switch has to be up before another press counts. |
+
+A host that only hears of key repeats, and not of a key's release, has to bridge the gaps between them, as demo/main.stet does.
+
+Not every game can be won this way, and the adapter can't tell when one can't. It never offers:
+- two buttons at once
+- a button whose effect wears off within `lookahead`, even if it opens a door for a second button, or would do something if it were held for longer
+- a move that only works during the `hold + release` frames of the last pick, even if that was to wait
 
 ## Write a game
 
@@ -122,7 +129,7 @@ These are proved of the code that a host calls, for every cartridge, all setting
 - `Adapter.new`, `tick`, `preview`, `console.replay` and `assembler.assemble` always end, and never panic, unless memory runs out. `Machine.run_frame` doesn't allocate either.
 - A tick runs at most 271 frames of the bare console, and at most 115,000 units of work in the lanes. A unit is about one instruction.
 
-The proofs stop here, and these are only tested:
+The proofs stop here. They don't say that a game can be won with these actions, and these are only tested:
 - That each instruction, each action's pad and the drawing are as this page says. The proofs take the bare console and the table of actions as they are.
 - That the lanes' count of their work is a fair one. How long a tick takes is only measured, by bench/main.stet, which the gate doesn't run.
 - That the lanes and the remembered loops and menus get used. Code that always fell back on the plain versions would meet every claim.
