@@ -12,7 +12,8 @@ fn Adapter.next_menu(edit self) -> Menu {
 }
 
 fn Adapter.pick(edit self, action: Action) {
-  for _ in 0..100 {
+  for _ in 0..@settings.debounce { _ = @next_menu() }
+  for _ in 0..Action.all.size * @settings.dwell {
     if @next_menu().choice().action == action {
       expect @tick(true).menu is none
       return
@@ -57,6 +58,7 @@ test "the sample game is won in 24 presses, and its recording wins on the bare c
   var bare = Machine {}
   for pad in adapter.recording { _ = bare.run_frame(adapter.cartridge, pad) }
   expect bare == adapter.machine and bare.memory[177] == 3
+  expect adapter.recording.size == 1287
 
   adapter.pick(:a)
   _ = adapter.next_menu()
@@ -103,6 +105,96 @@ test "a fault is reported from the real game, and not from a trial" {
   var adapter = Adapter.new(assembler.assemble(source), quick)
   for _ in 0..3 { expect adapter.tick(false).fault is none }
   expect adapter.tick(true).fault == :out_of_time
+}
+
+// In each sweep of 64 frames, A scores 9 in one frame, and 1 in the frames on either side.
+const sweep = """
+  load r1 200
+  add r1 1
+  mask r1 63
+  store r1 200
+  pad r0
+  jne r0 16 end
+  jlt r1 30 end
+  jge r1 33 end
+  set r2 1
+  jne r1 31 put
+  set r2 9
+  put:
+  store r2 201
+  end:
+  """
+
+// Start always does something, and A only works in the fourth frame.
+const window = """
+  load r1 200
+  add r1 1
+  store r1 200
+  pad r0
+  jne r0 128 no_start
+  store r1 202
+  no_start:
+  jne r0 16 end
+  jne r1 4 end
+  store r0 201
+  end:
+  """
+
+// The next menu's actions, and how many frames have been played when it opens.
+fn Adapter.next_offer(edit self) -> (Int, List<Action>) {
+  actions = @next_menu().choices.map(choice => choice.action)
+  (@recording.size, actions)
+}
+
+test "a player who waits is asked at each chance, whatever `hold` and `release` are" {
+  (settings, frames) = each(
+    (Settings {}, [29, 30, 31, 93].list()),
+    (Settings { hold: 3, release: 2 }, [27, 28, 29, 30, 31, 91].list()),
+  )
+
+  var adapter = Adapter.new(assembler.assemble(sweep), settings)
+  for frame in frames {
+    expect adapter.next_offer() == (frame, [:wait, :a])
+    adapter.pick(:wait)
+  }
+}
+
+test "the best score can be had by waiting for it" {
+  var adapter = Adapter.new(assembler.assemble(sweep))
+  adapter.pick(:wait)
+  adapter.pick(:a)
+  _ = adapter.next_menu()
+  expect adapter.machine.memory[201] == 9
+  expect adapter.recording == List.filled(30, u8(0)) + [16] + List.filled(62, u8(0))
+}
+
+test "a picked button runs to its end, past a chance in its release" {
+  var adapter = Adapter.new(assembler.assemble(sweep))
+  adapter.pick(:a)
+  expect adapter.next_offer() == (94, [:wait, :a])
+  expect adapter.machine.memory[201] == 1 and adapter.recording[29] == 16
+}
+
+test "a window of one frame can be waited for, where another button always matters" {
+  var adapter = Adapter.new(assembler.assemble(window))
+  for frame in 0..3 {
+    expect adapter.next_offer() == (frame, [:wait, :start])
+    adapter.pick(:wait)
+  }
+
+  expect adapter.next_offer() == (3, [:wait, :a, :start])
+  adapter.pick(:a)
+  _ = adapter.next_menu()
+  expect adapter.machine.memory[201] == 16 and adapter.recording == [0, 0, 0, 16, 0]
+}
+
+test "a menu that opens straight after a wait starts afresh, and needs a new press" {
+  var adapter = Adapter.new(assembler.assemble(window))
+  for _ in 0..50 { _ = adapter.next_menu() }
+  expect adapter.tick(true).menu is none
+  for age in 0..1000 { expect adapter.tick(true).menu?.highlighted == age / 120 % 2 }
+
+  expect adapter.recording == [0]
 }
 
 // The model runs a bare console beside the adapter, and works out each frame from whole trials.
