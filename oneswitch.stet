@@ -104,8 +104,10 @@ pub type Adapter {
 
   claim @switch.follows(@positions, @settings.debounce)
 
-  // An action never keeps the player from being asked for longer than the settings say.
-  claim if @phase is :acting(acting) { acting.played < @settings.hold + @settings.release }
+  // Only a pick keeps the player from being asked, and for no longer than the settings say.
+  claim if @phase is :acting(acting) {
+    @pick is not none and acting.played < @settings.hold + @settings.release
+  }
 
 pub fn Adapter.new(take cartridge: Cartridge, settings: Settings = Settings {}) -> Adapter {
   claim result.cartridge == cartridge and result.settings == settings
@@ -151,6 +153,16 @@ pub fn Adapter.tick(edit self, is_switch_down: Bool) -> Frame {
 
   claim if old @phase is :watching and result.menu is none {
     @phase is :watching and @recording.last() == 0
+  }
+
+  // No real choice is skipped. A frame is only played if the player has just answered a menu, if
+  // it's part of a button's move that they picked, or if there's nothing to choose.
+  claim if result.menu is none {
+    (old @phase is :asking(_) and is_switch_down)
+      or (old @pick is some(pick)
+        and pick.choice.action is not :wait
+        and old @recording.size < pick.frame + @settings.hold + @settings.release)
+      or trials.is_all_the_same(@cartridge, old @machine, @settings.hold, @settings.lookahead)
   }
 
   // A press counts if the switch has been up for long enough, whatever was showing in that time.

@@ -209,7 +209,7 @@ fn compare_with_rules(cartridge: Cartridge, settings: Settings, ticks: Int, seed
     is_down = rng.below(4) == 0
     if is_down and now - last_down > debounce and shown is some(pad) {
       picks += 1
-      queued = List.filled(hold, pad) + List.filled(release, u8(0))
+      queued = if pad == 0 { [0] } else { List.filled(hold, pad) + List.filled(release, u8(0)) }
     }
 
     if is_down { last_down = now }
