@@ -40,12 +40,14 @@ fn main() {
 
 An *action* is one of the eight buttons, or waiting. Each choice in a menu has the `action` that it plays and those that were `merged` with it, and `adapter.preview(choice)` draws where it leads. A picture's pixels are places in `screen.palette`, and a note is a MIDI number.
 
+Picking "wait" plays one frame with no button down, whatever the settings are and whatever was merged with it. So the next menu may open straight away. It starts from its first choice, and needs a new press.
+
 `Adapter.new` also takes `Settings`, which are all in frames:
 
 | Setting | Default | Meaning |
 |-|-|-|
-| `hold` | 1 | How long an action holds its button. Raise it for a game that moves while a button is down, to get more from each press. |
-| `release` | 1 | How long the action then lets go, so that a game sees the next one as a new press. No menu opens until the action is over. |
+| `hold` | 1 | How long a picked button is held. Raise it for a game that moves while a button is down, to get more from each press. |
+| `release` | 1 | How long it's then let go, so that a game sees the next one as a new press. No menu opens until that's over. |
 | `lookahead` | 24 | How far each action is tried, from `hold + release` up to 30. An effect that has worn off by then isn't offered. |
 | `dwell` | 120 | How long each choice is highlighted. |
 | `debounce` | 45 | How long the switch has to be up before another press counts. |
@@ -55,7 +57,7 @@ A host that only hears of key repeats, and not of a key's release, has to bridge
 Not every game can be won this way, and the adapter can't tell when one can't. It never offers:
 - two buttons at once
 - a button whose effect wears off within `lookahead`, even if it opens a door for a second button, or would do something if it were held for longer
-- a move that only works during the `hold + release` frames of the last pick, even if that was to wait
+- a move that only works during the `hold + release` frames of a button that was picked
 
 ## Write a game
 
@@ -117,13 +119,13 @@ These are proved of the code that a host calls, for every cartridge, all setting
 - Each picture and preview is the one that the bare console draws.
 
 **The menus**
-- Outside an action that the player picked, the game goes on, with no button down, exactly when all nine actions lead to the same state at the end of the lookahead.
+- Outside the `hold + release` frames of a picked button and the one frame of a picked wait, the game goes on, with no button down, exactly when all nine actions lead to the same state at the end of the lookahead.
 - A menu has one choice for each state that an action leads to, and at least two. Each choice plays the first action that leads to its `outcome`, and `merged` has all the others that do. Both are in the order of `Action.all`.
 - A menu keeps its choices until a press. It highlights each in turn for `dwell` frames, from the first, and goes round again.
 
 **The switch**
 - A press counts exactly when the switch is down, and wasn't in any of the `debounce` ticks before. It picks the choice that the last frame highlighted, and does nothing if there was no menu.
-- That choice's button is held for `hold` frames, and then none is for `release`. At the end of the lookahead the real game is at the choice's `outcome`, unless another choice was picked first.
+- That choice's button is held for `hold` frames, and then none is for `release`. If it's to wait, just one frame is played, with no button down. At the end of the lookahead the real game is at the choice's `outcome`, unless another choice was picked first.
 
 **The work**
 - `Adapter.new`, `tick`, `preview`, `console.replay` and `assembler.assemble` always end, and never panic, unless memory runs out. `Machine.run_frame` doesn't allocate either.

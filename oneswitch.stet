@@ -25,8 +25,8 @@ pub type Menu = scanning.Menu
 
 // Each of these is a number of frames, of which there are 60 in a second.
 pub data Settings {
-  // An action holds its button for `hold` frames, and then lets go for `release`, so that a game
-  // sees two actions as two presses. No menu opens in that time, even if the action is to wait.
+  // A picked button is held for `hold` frames, and then let go for `release`, so that a game sees
+  // two picks as two presses. No menu opens in that time. A wait is always one frame.
   hold: TrialFrames = 1,
   release: Size = 1,
   // How far each action is tried, from its start. It's at most 30.
@@ -37,12 +37,17 @@ pub data Settings {
   debounce: Frames = 45,
 } where hold + release <= lookahead
 
+// How long an action lasts once it's picked. A wait only passes up one moment.
+spec fn Settings.frames_of(self, action: Action) -> Int {
+  if action is :wait { 1 } else { @hold + @release }
+}
+
 // What to show and sound for one frame. While there's a menu, the game is paused and silent.
 pub data Frame { picture: Picture, note: u8? = none, fault: Fault? = none, menu: Menu? = none }
 
 type Phase = watching | asking(Menu) | acting(Acting)
 
-// An action that the player picked, and how many of its frames have been played.
+// A button that the player picked, and how many of its frames have been played.
 data Acting { action: Action, played: Size }
 
 // A choice, and the machine and the length of the recording when it was picked.
@@ -98,15 +103,18 @@ pub type Adapter {
       and if @phase is :acting(acting) {
         acting.action == pick.choice.action and acting.played == played
       } else {
-        played >= hold + @settings.release
+        played >= @settings.frames_of(pick.choice.action)
       }
   }
 
   claim @switch.follows(@positions, @settings.debounce)
 
-  // Only a pick keeps the player from being asked, and for no longer than the settings say.
+  // Only a picked button keeps the player from being asked, and for no longer than the settings
+  // say.
   claim if @phase is :acting(acting) {
-    @pick is not none and acting.played < @settings.hold + @settings.release
+    @pick is not none
+      and acting.action is not :wait
+      and acting.played < @settings.hold + @settings.release
   }
 
 pub fn Adapter.new(take cartridge: Cartridge, settings: Settings = Settings {}) -> Adapter {
@@ -223,11 +231,11 @@ pub fn Adapter.tick(edit self, is_switch_down: Bool) -> Frame {
   }
 }
 
-// The last frame was this one of an action. Its button is down for `hold` frames, and then none is
-// for `release`, and after that the adapter looks ahead again.
+// The last frame was this one of an action. Any button is down for the first `hold` of its frames,
+// and after the last of them the adapter looks ahead again.
 spec fn Adapter.has_played(self, action: Action, frame: Int) -> Bool {
   @recording.last() == (if frame < @settings.hold { action.pad } else { 0 })
-    and if frame + 1 < @settings.hold + @settings.release {
+    and if frame + 1 < @settings.frames_of(action) {
       @phase is :acting(acting) and acting.action == action and acting.played == frame + 1
     } else {
       @phase is :watching
@@ -291,7 +299,7 @@ fn Adapter.act(edit self, action: Action, played: Size) -> Output {
     }
   )
 
-  is_last = played + 1 >= @settings.hold + @settings.release
+  is_last = action is :wait or played + 1 >= @settings.hold + @settings.release
   @phase = if is_last { :watching } else { :acting(Acting { action, played: played + 1 }) }
   pad = if played < @settings.hold { action.pad } else { 0 }
   output = @machine.run_frame(@cartridge, pad)

@@ -83,7 +83,7 @@ test "a switch that's held or bounces picks once" {
   var adapter = Adapter.new(assembler.assemble(restless))
   _ = adapter.next_menu()
   for frame in 0..600 { _ = adapter.tick(not is_bouncing or frame % 45 == 0) }
-  expect adapter.recording.size == 2
+  expect adapter.recording == [0]
 }
 
 test "a press from before a menu opened picks nothing" {
