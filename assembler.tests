@@ -64,6 +64,17 @@ test complaint {
   "tile 1 0000 0000 0000 000g" => "line 1: expected tile NUMBER, and four rows of four hex digits"
 }
 
+test "a string can't hold a double quote" {
+  word = each(`"ab","cd"`, `"ab""cd"`, `"a"b"`)
+  expect complaint("page p\nbytes {word}")
+    == `line 2: expected a string with no double quote (") inside it`
+}
+
+test "a double quote can be a character between strings" {
+  cartridge = assemble("page p\n" + `bytes "ab" '"' "" "cd"`)
+  expect cartridge.pages[0][..6] == [97, 98, 34, 99, 100, 0]
+}
+
 test "a space or a semicolon can be a character" {
   cartridge = assemble("set r0 ' '\nset r1 ';'")
   expect cartridge.code.map(instruction => instruction.operand.offset) == [32, 59]
