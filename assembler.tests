@@ -103,6 +103,46 @@ test "each character means its number wherever a value can go, whatever follows 
   }
 }
 
+// What the rest of a `bytes` line means, or none if it's malformed. Unlike the assembler, this
+// doesn't cut the line into words, and reads each item from left to right until it closes.
+fn bytes_meant(line: [u8]) -> List<u8>? {
+  if line is [] | [';', ..] { return List<u8>() }
+  if line is [' ', ..] { return bytes_meant(line[1..]) }
+
+  (item, size) = match line {
+    ['\'', character, '\'', ..] => ([character].list(), 3)
+    ['"', ..] => {
+      text = line[1..1 + try line[1..].find('"')]
+      if text.has(' ') or text.has(';') { return none }
+      (copy text, text.size + 2)
+    }
+    else => {
+      digits = line[..line.find_where(byte => not byte.is_digit()) else line.size]
+      ([try u8.of(try digits.to_int())].list(), digits.size)
+    }
+  }
+
+  if line.get(size) is some(next) and next != ' ' and next != ';' { return none }
+  item + try bytes_meant(line[size..])
+}
+
+test "each short `bytes` line gives just the bytes that it spells out, or is refused" {
+  var lines: List<Text> = [""]
+  for _ in 0..each(0..=6) {
+    lines = lines.flat_map(line => `"',; 1`.char_list().map(next => "{line}{next}"))
+  }
+
+  for line in lines {
+    // The last byte shows where the line's own have ended.
+    source = "page p\nbytes {line}\nbytes 255"
+    if bytes_meant(line) is some(meant) {
+      expect assemble(source).pages[0][..=meant.size] == meant + [255]
+    } else {
+      expect assemble(source) fails Error { line: 2, .. }
+    }
+  }
+}
+
 test "a tile is drawn only once" {
   expect complaint("tile 1 0000 0000 0000 0000\n".repeat(2)) == "line 2: tile 1 is already defined"
 }
