@@ -95,7 +95,7 @@ R is a register. V is a number, a name, a sum such as `r1+sprite+2`, or an ASCII
 | `jeq`, `jne`, `jlt` or `jge R V LABEL` | Jumps if R is equal to, not equal to, less than or at least V |
 | `call LABEL`, `ret` | Calls and returns. The outermost `ret`, or the program's end, ends the frame |
 | `define NAME V` | Names a value or a register, for the lines below |
-| `page NAME`, then `bytes 1 'x' "text"` | Starts a read-only page of 256 bytes, and adds to it. A string can't hold a space or a `;` |
+| `page NAME`, then `bytes 1 'x' "text"` | Starts a read-only page of 256 bytes, and adds to it. A string can't hold a space, a `;` or a `"`, so write those as characters, as in `'"'` |
 | `tile V ROW ROW ROW ROW` | Draws a tile, with a hex digit for each pixel's color. Color 0 is transparent in a sprite |
 
 A cartridge holds 65,535 instructions and 256 pages. A frame ends early, with a `fault`, if it runs past 2,048 instructions, nests over 16 calls or reads a page that isn't there. games/minecart.txt is a whole game.

@@ -127,7 +127,12 @@ fn Assembler.define(edit self, name: Str, value: Operand) fails Problem {
 
 fn Assembler.add_bytes(edit self, word: Str) fails Problem {
   if word.strip_prefix("\"") is some(opened) {
-    text = opened.strip_suffix("\"") else fail :expected("a string with no spaces or semicolons")
+    (text, after) = opened.cut('"')
+    if after is none { fail :expected("a string with no spaces or semicolons") }
+    if after != "" {
+      fail :expected(`a string with no double quote (") inside it`)
+    }
+
     for byte in text.bytes { @add_byte(byte) }
   } else {
     @add_byte(@number(word))
