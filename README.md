@@ -59,6 +59,8 @@ Not every game can be won this way, and the adapter can't tell when one can't. I
 - a button whose effect wears off within `lookahead`, even if it opens a door for a second button, or would do something if it were held for longer
 - a move that only works during the `hold + release` frames of a button that was picked
 
+A shorter `lookahead` offers a button that wears off, but also those that are only for show, which costs presses. With `hold: 1, release: 0` every frame is examined, but that can double the presses, and a game that waits for a fresh press then needs a "wait" between two presses of one button.
+
 ## Write a game
 
 The console's whole state is 256 bytes of memory. Bytes 0 to 159 are a map of 16 by 10 tiles, each 4 pixels square. Bytes 160 to 171 are four sprites, each a tile (0 hides it), an x and a y. The rest are yours. Each frame runs the program from the top, with the byte registers r0 to r15 cleared.
