@@ -1,3 +1,5 @@
+import ../assembler
+
 fn run_for(frames: Int, edit session: ui.Session, edit demo: Demo) -> tui.Frame {
   for _ in 0..frames {
     _ = session.render((edit provider) => with ui.View = edit provider { view(edit demo) })
@@ -77,4 +79,20 @@ test "a tap picks whatever is highlighted, however soon after the last" {
   }
 
   expect labels == Set.of(["no button", "left"])
+}
+
+test "a held space bar answers one menu, though the next opens straight away" {
+  // Every button matters in every frame.
+  restless = assembler.assemble("pad r0\nload r1 0\nadd r1 r0\nstore r1 0")
+  var demo = Demo.new(), session = ui.Session.new((1, 1))
+  demo.adapter = Adapter.new(restless, demo.adapter.settings)
+  _ = run_for(5, edit session, edit demo)
+
+  for _ in 0..100 {
+    session.send_keys(" ")
+    _ = run_for(2, edit session, edit demo)
+  }
+
+  _ = run_for(held_frames, edit session, edit demo)
+  expect demo.adapter.recording == [0] and demo.shown_menu()?.highlighted == 0
 }
