@@ -17,6 +17,8 @@ import ./scanning { Switch }
 import ./screen { Picture }
 import ./trials
 
+pub type Entry = scanning.Entry
+
 pub type Frames = scanning.Frames
 pub type TrialFrames = trials.TrialFrames
 pub type Action = trials.Action
@@ -262,7 +264,7 @@ fn Adapter.look_ahead(edit self) -> Output {
       choices, @cartridge, @machine, @settings.hold, @settings.lookahead,
     )
     @preview_canvas.show(choices[0].outcome.memory, @cartridge.tiles)
-    @phase = :asking(Menu.new(choices, @settings.dwell))
+    @phase = :asking(Menu.new(choices, :plain, @settings.dwell))
     return Output {}
   }
 

@@ -1,35 +1,64 @@
-// Picking from a menu with one switch: the choices are highlighted in turn, and a press picks one.
+// Picking from a menu with one switch: its entries are highlighted in turn, and a press picks one.
 
-import ./trials { Choice }
+import ./trials { Action, Choice }
 
 pub type Frames = Int where it >= 1
 
+// What a press does: play an action, or play it and make it the standing order.
+pub type Entry = play(Action) | keep(Action)
+
+// A plain menu only plays its choices. One with orders goes through them again, to keep them.
+pub type Kind = plain | with_orders
+
 pub type Menu {
   pub readonly choices: List<Choice>,
+  kind: Kind,
+  // The place in `choices` of the highlighted entry's choice, and whether that's its second entry.
   pub readonly highlighted: Size,
+  is_second: Bool,
   // How many more frames will show this highlight.
   pub readonly frames_left: Int,
-} where highlighted < choices.size, frames_left >= 0
+} where highlighted < choices.size, frames_left >= 0, not is_second or kind is not :plain
 
-internal fn Menu.new(take choices: List<Choice>, dwell: Frames) -> Menu {
+internal fn Menu.new(take choices: List<Choice>, kind: Kind, dwell: Frames) -> Menu {
   require not choices.is_empty()
 
-  claim result.choices == choices and result.is_aged(0, dwell)
+  claim result.choices == choices and result.kind == kind and result.is_aged(0, dwell)
 
-  Menu { choices, highlighted: 0, frames_left: dwell - 1 }
+  Menu { choices, kind, highlighted: 0, is_second: false, frames_left: dwell - 1 }
 }
 
-// The menu has been open for `age` frames, in which it has highlighted each choice in turn for
+// The menu has been open for `age` frames, in which it has highlighted each entry in turn for
 // `dwell`, and then started again from the first.
 pub spec fn Menu.is_aged(self, age: Int, dwell: Frames) -> Bool {
-  @highlighted == age / dwell % @choices.size and @frames_left == dwell - 1 - age % dwell
+  @highlighted_entry() == age / dwell % @entry_count() and @frames_left == dwell - 1 - age % dwell
+}
+
+pub spec fn Menu.entry_count(self) -> Int {
+  if @kind is :plain { @choices.size } else { 2 * @choices.size }
+}
+
+// All that a press can do, in the order that it's highlighted.
+pub fn Menu.entries(self) -> List<Entry> {
+  firsts = @choices.map(choice => Entry.play(choice.action))
+  if @kind is :plain { firsts } else { firsts + @choices.map(choice => Entry.keep(choice.action)) }
+}
+
+// The place in `entries()` of the highlighted one.
+pub fn Menu.highlighted_entry(self) -> Int {
+  if @is_second { @choices.size + @highlighted } else { @highlighted }
+}
+
+// The highlighted entry, and its choice.
+pub fn Menu.entry(self) -> Entry {
+  if @is_second { :keep(@choice().action) } else { :play(@choice().action) }
 }
 
 pub fn Menu.choice(self) -> read Choice { @choices[@highlighted] }
 
 // Lets one frame go by.
 internal fn Menu.advance(edit self, dwell: Frames) {
-  claim @choices == old @choices
+  claim @choices == old @choices and @kind == old @kind
   claim every age: Size {
     if (old self).is_aged(age, dwell) { @is_aged(age + 1, dwell) }
   }
@@ -38,6 +67,7 @@ internal fn Menu.advance(edit self, dwell: Frames) {
     @frames_left -= 1
   } else {
     @highlighted = (@highlighted + 1) % @choices.size
+    if @highlighted == 0 and @kind is not :plain { @is_second = not @is_second }
     @frames_left = dwell - 1
   }
 }

@@ -17,12 +17,12 @@ test presses {
   "#.#..#.##..#", 3 => "^..........."
 }
 
-fn highlights(dwell: Frames) -> Text {
-  choices = [trials.Action.wait, :up, :a].map(action => {
-    Choice { action, merged: [], outcome: console.Machine {} }
-  })
+fn three_choices() -> List<Choice> {
+  [Action.wait, :up, :a].map(action => Choice { action, merged: [], outcome: console.Machine {} })
+}
 
-  var menu = Menu.new(choices, dwell), shown = ""
+fn highlights(dwell: Frames) -> Text {
+  var menu = Menu.new(three_choices(), :plain, dwell), shown = ""
   for _ in 0..8 {
     shown.add(menu.choice().action.name[..1])
     menu.advance(dwell)
@@ -35,4 +35,22 @@ test highlights {
   1               => "wuawuawu"
   2               => "wwuuaaww"
   Int.max_value() => "wwwwwwww"
+}
+
+test "a plain menu's entries are its choices" {
+  expect Menu.new(three_choices(), :plain, 1).entries() == [:play(:wait), :play(:up), :play(:a)]
+}
+
+test "with orders, a keep entry for each choice follows, and each entry has a full dwell" {
+  dwell = each(1, 3)
+  var menu = Menu.new(three_choices(), :with_orders, dwell)
+  entries = menu.entries()
+  expect entries == [:play(:wait), :play(:up), :play(:a), :keep(:wait), :keep(:up), :keep(:a)]
+
+  for age in 0..14 * dwell {
+    at = age / dwell % 6
+    expect menu.highlighted_entry() == at and menu.entry() == entries[at]
+    expect menu.highlighted == at % 3 and menu.choice() == three_choices()[at % 3]
+    menu.advance(dwell)
+  }
 }
