@@ -2,7 +2,7 @@
 //
 // Before each frame, the adapter tries every action on copies of the machine. If they all lead to
 // the same state, the game goes on. Otherwise it pauses, and offers the choices in turn until the
-// switch is pressed.
+// switch is pressed. A standing order, if the player has given one, answers some menus for them.
 
 pub module
 
@@ -13,19 +13,20 @@ must be proved
 import ./canvas { Canvas }
 import ./console { Cartridge, Fault, Machine, Output, Pad }
 import ./forecast { Forecast }
+import ./orders { Order }
 import ./scanning { Switch }
 import ./screen { Picture }
 import ./trials
-
-pub type Entry = scanning.Entry
 
 pub type Frames = scanning.Frames
 pub type TrialFrames = trials.TrialFrames
 pub type Action = trials.Action
 pub type Choice = trials.Choice
 pub type Menu = scanning.Menu
+pub type Entry = scanning.Entry
+pub type Pace = Int where it >= 0
 
-// Each of these is a number of frames, of which there are 60 in a second.
+// Each number is a count of frames, of which there are 60 in a second.
 pub data Settings {
   // A picked button is held for `hold` frames, and then let go for `release`, so that a game sees
   // two picks as two presses. No menu opens in that time. A wait is always one frame.
@@ -37,6 +38,10 @@ pub data Settings {
   dwell: Frames = 120,
   // How long the switch has to be up before another press counts.
   debounce: Frames = 45,
+  // Whether menus offer to keep an action going, as a standing order.
+  orders: Bool = false,
+  // How long the game pauses before an order answers a menu, so that the player can stop it.
+  pace: Pace = 6,
 } where hold + release <= lookahead
 
 // How long an action lasts once it's picked. A wait only passes up one moment.
@@ -45,11 +50,21 @@ spec fn Settings.frames_of(self, action: Action) -> Int {
 }
 
 // What to show and sound for one frame. While there's a menu, the game is paused and silent.
-pub data Frame { picture: Picture, note: u8? = none, fault: Fault? = none, menu: Menu? = none }
+pub data Frame {
+  picture: Picture,
+  note: u8? = none,
+  fault: Fault? = none,
+  menu: Menu? = none,
+  // The action of the order that stands after this frame.
+  order: Action? = none,
+}
 
-type Phase = watching | asking(Menu) | acting(Acting)
+type Phase = watching | asking(Menu) | pausing(Pause) | acting(Acting)
 
-// A button that the player picked, and how many of its frames have been played.
+// A menu that the order is about to answer, and how many more ticks will go by before it does.
+data Pause { choices: List<Choice>, ticks_left: Pace }
+
+// A button that the player or their order picked, and how many of its frames have been played.
 data Acting { action: Action, played: Size }
 
 // A choice, and the machine and the length of the recording when it was picked.
@@ -63,6 +78,7 @@ pub type Adapter {
   // A pad for each frame that the real game has run, as `console.replay` takes them.
   pub readonly recording: List<Pad> = [],
   phase: Phase = :watching,
+  order: Order? = none,
   switch: Switch = Switch.new(),
   forecast: Forecast,
   // The real game's picture, and that of the last choice to be highlighted.
@@ -132,7 +148,7 @@ pub fn Adapter.new(take cartridge: Cartridge, settings: Settings = Settings {}) 
 }
 
 // Call this once for each frame of the display, with whether the switch is down. A press picks the
-// choice that the previous frame highlighted, and does nothing if that frame had no menu.
+// entry that the previous frame highlighted. If that frame had no menu, it only ends any order.
 pub fn Adapter.tick(edit self, is_switch_down: Bool) -> Frame {
   // A paused game doesn't change, whatever was tried, and makes no sound.
   claim if result.menu is not none {
@@ -218,10 +234,15 @@ pub fn Adapter.tick(edit self, is_switch_down: Bool) -> Frame {
 
   is_press = @switch.update(is_switch_down, @settings.debounce)
   @positions = proof_only(@positions + [is_switch_down])
+  if is_press and @phase is not :asking(_) { @order = none }
   output = match @phase {
     :watching => @look_ahead()
-    :asking(menu) if is_press => @act(menu.choice().action, 0)
+    :asking(menu) if is_press => {
+      if menu.entry() is :keep(action) { @order = Order.new(action, menu.choices) }
+      @act(menu.choice().action, 0)
+    }
     :asking(_) => @keep_asking()
+    :pausing(_) => @keep_pausing()
     :acting(acting) => @act(acting.action, acting.played)
   }
 
@@ -230,6 +251,7 @@ pub fn Adapter.tick(edit self, is_switch_down: Bool) -> Frame {
     note: output.note,
     fault: output.fault,
     menu: if @phase is :asking(menu) { menu } else { none },
+    order: @order?.action,
   }
 }
 
@@ -263,15 +285,42 @@ fn Adapter.look_ahead(edit self) -> Output {
     proof trials.the_offer_is_fair(
       choices, @cartridge, @machine, @settings.hold, @settings.lookahead,
     )
-    @preview_canvas.show(choices[0].outcome.memory, @cartridge.tiles)
-    @phase = :asking(Menu.new(choices, :plain, @settings.dwell))
-    return Output {}
+    return @meet(choices)
   }
 
   output = @forecast.wait(@cartridge, edit @machine)
   @recording.push(Action.wait.pad)
   @canvas.show(@machine.memory, @cartridge.tiles)
   output
+}
+
+// Has the order answer a menu, or else opens it.
+fn Adapter.meet(edit self, take choices: List<Choice>) -> Output {
+  if edit @order is some(order) and order.meet(choices) {
+    @phase = :pausing(Pause { choices, ticks_left: @settings.pace })
+    return @keep_pausing()
+  }
+
+  @order = none
+  @ask(choices)
+}
+
+fn Adapter.ask(edit self, take choices: List<Choice>) -> Output {
+  @preview_canvas.show(choices[0].outcome.memory, @cartridge.tiles)
+  kind: scanning.Kind = if @settings.orders { :with_orders } else { :plain }
+  @phase = :asking(Menu.new(choices, kind, @settings.dwell))
+  Output {}
+}
+
+// If the order has just been stopped, this opens the menu that it was going to answer.
+fn Adapter.keep_pausing(edit self) -> Output {
+  if edit @phase is :pausing(pause) {
+    order = @order else return @ask(pause.choices)
+    if pause.ticks_left == 0 { return @act(order.action, 0) }
+    pause.ticks_left -= 1
+  }
+
+  Output {}
 }
 
 fn Adapter.keep_asking(edit self) -> Output {
@@ -290,6 +339,7 @@ fn Adapter.act(edit self, action: Action, played: Size) -> Output {
   proved require match @phase {
     :watching => false
     :asking(menu) => action == menu.choice().action and played == 0
+    :pausing(_) => action == @order?.action and played == 0
     :acting(acting) => action == acting.action and played == acting.played
   }
 

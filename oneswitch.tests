@@ -197,10 +197,178 @@ test "a menu that opens straight after a wait starts afresh, and needs a new pre
   expect adapter.recording == [0]
 }
 
+// Left and right walk along a corridor, which has a door at 20.
+const corridor = """
+  load r1 200
+  pad r0
+  jne r0 4 not_left
+  jeq r1 0 not_left
+  sub r1 1
+  not_left:
+  jne r0 8 not_right
+  jeq r1 60 not_right
+  add r1 1
+  not_right:
+  store r1 200
+  jne r1 20 end
+  jne r0 1 end
+  store r0 201
+  end:
+  """
+
+// Right starts a stride of eight frames, five times over.
+const strides = """
+  load r1 200
+  set r2 r1
+  mask r2 7
+  jne r2 0 step
+  pad r0
+  jne r0 8 end
+  jeq r1 40 end
+  step:
+  add r1 1
+  store r1 200
+  end:
+  """
+
+const with_orders = Settings { orders: true }
+
+// An adapter, its last frame, and how many ticks and presses it has had.
+type Session { adapter: Adapter, frame: Frame, now: Int = 1, presses: Int = 0 }
+
+fn Session.new(take cartridge: Cartridge, settings: Settings = with_orders) -> Session {
+  var adapter = Adapter.new(cartridge, settings)
+  frame = adapter.tick(false)
+  Session { adapter, frame }
+}
+
+fn Session.tick(edit self, is_down: Bool = false) {
+  @frame = @adapter.tick(is_down)
+  @now += 1
+  @presses += Int(is_down)
+}
+
+fn Session.run_through(edit self, last: Int) {
+  expect @now <= last
+  while @now < last { @tick() }
+}
+
+fn Session.press_in(edit self, tick: Int) {
+  @run_through(tick - 1)
+  @tick(true)
+}
+
+// Goes on until a menu is showing. Returns the tick, the recording's size and the menu's actions.
+fn Session.next_offer(edit self) -> (Int, Int, List<Action>) {
+  for _ in 0..10_000 {
+    if @frame.menu is some(menu) {
+      return (@now, @adapter.recording.size, menu.choices.map(choice => choice.action))
+    }
+
+    @tick()
+  }
+
+  panic("no menu opened")
+}
+
+fn Session.menu(self) -> Menu { @frame.menu else panic("no menu is showing") }
+
+// Presses in the tick after an entry is first highlighted, and returns that tick.
+fn Session.pick(edit self, entry: Entry) -> Int {
+  _ = @next_offer()
+  expect @menu().entries().has(entry)
+  while @menu().entry() != entry { @tick() }
+  @tick(true)
+  @now
+}
+
+test "one press walks the corridor to its door, and another to its end" {
+  (pace, at_door, at_end) = each((6, 516, 1554), (0, 402, 1206))
+  var session = Session.new(assembler.assemble(corridor), Settings { orders: true, pace })
+  expect session.menu().entries() == [:play(:wait), :play(:right), :keep(:wait), :keep(:right)]
+  expect session.pick(:keep(:right)) == 362 and session.frame.order == :right
+  expect session.next_offer() == (at_door, 40, [:wait, :up, :left, :right])
+  expect session.frame.order is none
+
+  _ = session.pick(:play(:up))
+  expect session.next_offer().1 == 42
+  _ = session.pick(:keep(:right))
+  expect session.next_offer() == (at_end, 122, [:wait, :left]) and session.frame.order is none
+  expect session.adapter.machine.memory[200..202] == [60, 1] and session.presses == 3
+
+  var by_hand = Adapter.new(assembler.assemble(corridor))
+  for press in 0..61 {
+    by_hand.pick(if press == 20 { :up } else { :right })
+  }
+
+  _ = by_hand.next_menu()
+  expect by_hand.recording == session.adapter.recording
+}
+
+test "an order pauses in silence before it answers" {
+  var session = Session.new(assembler.assemble("tone 60\n{corridor}"))
+  _ = session.pick(:keep(:right))
+  expect session.adapter.recording == [8]
+  session.tick()
+  for tick in 364..=369 {
+    session.run_through(tick)
+    expect session.frame.menu is none and session.frame.note is none
+    expect session.adapter.recording == [8, 0] and session.frame.order == :right
+  }
+
+  session.tick()
+  expect session.adapter.recording == [8, 0, 8] and session.frame.note == 60
+}
+
+test "a press stops an order in a move, in a pause, and in the tick that would start the next" {
+  (press, opening) = each((411, 412), (412, 412), (414, 414), (418, 418))
+  var session = Session.new(assembler.assemble(corridor))
+  _ = session.pick(:keep(:right))
+  session.press_in(press)
+  expect session.frame.order is none
+  expect session.next_offer() == (opening, 14, [:wait, :left, :right])
+  expect session.menu().entry() == :play(:wait)
+
+  session.run_through(opening + 2000)
+  expect session.frame.menu is not none and session.frame.order is none
+  expect session.adapter.recording.size == 14 and session.adapter.machine.memory[200] == 7
+}
+
+test "a switch that hasn't rested doesn't stop an order" {
+  var session = Session.new(assembler.assemble(corridor))
+  _ = session.pick(:keep(:right))
+  session.press_in(380)
+  expect session.next_offer() == (516, 40, [:wait, :up, :left, :right])
+}
+
+test "the longest pause can be stopped" {
+  settings = Settings { orders: true, pace: Int.max_value() }
+  var session = Session.new(assembler.assemble(corridor), settings)
+  _ = session.pick(:keep(:right))
+  session.press_in(5000)
+  expect session.next_offer() == (5000, 2, [:wait, :left, :right])
+}
+
+test "an order for a button stands while the game goes on by itself" {
+  var session = Session.new(assembler.assemble(strides))
+  expect session.pick(:keep(:right)) == 362
+  while session.now < 1000 {
+    session.tick()
+    expect session.frame.menu is none
+  }
+
+  expect session.adapter.machine.memory[200] == 40 and session.frame.order == :right
+  expect session.adapter.recording
+    == List.filled_by(615, at => u8(if at is 0 | 8 | 16 | 24 | 32 { 8 } else { 0 }))
+
+  session.tick(true)
+  expect session.frame.order is none and session.adapter.recording.size == 616
+}
+
 // The model runs a bare console beside the adapter, and works out each frame from whole trials.
 // Returns how many menus were answered.
 fn compare_with_rules(cartridge: Cartridge, settings: Settings, ticks: Int, seed: u64) -> Int {
-  Settings { hold, release, lookahead, dwell, debounce } = settings
+  Settings { hold, release, lookahead, dwell, debounce, .. } = settings
   var adapter = Adapter.new(cartridge, settings), picks = 0
   var bare = Machine {}, recording = List<Pad>(), rng = random.new(seed)
   var queued = List<Pad>(), shown: Pad? = none, paused_for = 0, last_down = -9
