@@ -237,10 +237,18 @@ pub fn Adapter.tick(edit self, is_switch_down: Bool) -> Frame {
   if is_press and @phase is not :asking(_) { @order = none }
   output = match @phase {
     :watching => @look_ahead()
-    :asking(menu) if is_press => {
-      if menu.entry() is :keep(action) { @order = Order.new(action, menu.choices) }
-      @act(menu.choice().action, 0)
+    :asking(menu) if is_press => match menu.entry() {
+      :play(action) => @act(action, 0)
+      :keep(action) => {
+        @order = Order.new(action, menu.choices, @recording.size)
+        @act(action, 0)
+      }
+      :stop => {
+        @order = none
+        @ask(menu.choices)
+      }
     }
+    :asking(menu) if menu.is_running_out() => @obey()
     :asking(_) => @keep_asking()
     :pausing(_) => @keep_pausing()
     :acting(acting) => @act(acting.action, acting.played)
@@ -294,20 +302,27 @@ fn Adapter.look_ahead(edit self) -> Output {
   output
 }
 
-// Has the order answer a menu, or else opens it.
+// Has the order answer a menu, or else opens it. Only an order to wait outlasts that.
 fn Adapter.meet(edit self, take choices: List<Choice>) -> Output {
-  if edit @order is some(order) and order.meet(choices) {
+  if edit @order is some(order) and order.meet(choices, @recording.size) {
     @phase = :pausing(Pause { choices, ticks_left: @settings.pace })
     return @keep_pausing()
   }
 
-  @order = none
+  if @order?.action != :wait { @order = none }
   @ask(choices)
 }
 
 fn Adapter.ask(edit self, take choices: List<Choice>) -> Output {
   @preview_canvas.show(choices[0].outcome.memory, @cartridge.tiles)
-  kind: scanning.Kind = if @settings.orders { :with_orders } else { :plain }
+  kind: scanning.Kind = if @order is not none {
+    :one_round
+  } else if @settings.orders {
+    :with_orders
+  } else {
+    :plain
+  }
+
   @phase = :asking(Menu.new(choices, kind, @settings.dwell))
   Output {}
 }
@@ -315,12 +330,19 @@ fn Adapter.ask(edit self, take choices: List<Choice>) -> Output {
 // If the order has just been stopped, this opens the menu that it was going to answer.
 fn Adapter.keep_pausing(edit self) -> Output {
   if edit @phase is :pausing(pause) {
-    order = @order else return @ask(pause.choices)
-    if pause.ticks_left == 0 { return @act(order.action, 0) }
+    if @order is none { return @ask(pause.choices) }
+    if pause.ticks_left == 0 { return @obey() }
     pause.ticks_left -= 1
   }
 
   Output {}
+}
+
+// Starts the order's action, just as if the player had picked it.
+fn Adapter.obey(edit self) -> Output {
+  edit order = @order else never
+  order.played_at = @recording.size
+  @act(order.action, 0)
 }
 
 fn Adapter.keep_asking(edit self) -> Output {

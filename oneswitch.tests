@@ -41,17 +41,19 @@ test "with a short lookahead, the whistle is a choice too" {
   expect adapter.next_menu().choices.map(choice => choice.action) == [:wait, :a]
 }
 
-test "the sample game is won in 24 presses, and its recording wins on the bare console" {
-  var adapter = Adapter.new(minecart.cartridge(), quick)
+fn winning_route() -> List<Action> {
   routes = [
     "up wait wait wait",
     "up left wait wait wait right wait wait",
     "up wait left up wait up wait up wait wait right wait",
   ]
 
-  for word in routes.join(" ").words() {
-    adapter.pick(Action.from_name(word) else panic("{word} isn't an action"))
-  }
+  routes.join(" ").words().map(word => Action.from_name(word) else panic("{word} isn't an action"))
+}
+
+test "the sample game is won in 24 presses, and its recording wins on the bare console" {
+  var adapter = Adapter.new(minecart.cartridge(), quick)
+  for action in winning_route() { adapter.pick(action) }
 
   // All that's left is whether to play again.
   expect adapter.next_menu().choices.map(choice => choice.action) == [:wait, :a]
@@ -363,6 +365,105 @@ test "an order for a button stands while the game goes on by itself" {
 
   session.tick(true)
   expect session.frame.order is none and session.adapter.recording.size == 616
+}
+
+// The window game under an order to wait, at the first menu that's shown.
+fn at_the_window() -> Session {
+  var session = Session.new(assembler.assemble(window))
+  expect not session.menu().will_run_out()
+  expect session.pick(:keep(:wait)) == 242
+  expect session.next_offer() == (257, 3, [:wait, :a, :start])
+  expect session.menu().will_run_out() and session.frame.order == :wait
+  expect session.menu().entries()
+    == [:play(:wait), :play(:a), :play(:start), :stop, :keep(:a), :keep(:start)]
+
+  session
+}
+
+// Expects a menu in each tick before `last`, and that tick to play a wait.
+fn Session.expect_to_run_out_in(edit self, last: Int) {
+  recording = @adapter.recording
+  while @now < last {
+    expect @menu().will_run_out() and @adapter.recording == recording
+    @tick()
+  }
+
+  expect @frame.menu is none and @frame.order == :wait and @adapter.recording == recording + [0]
+}
+
+fn Session.expect_no_menu_through(edit self, last: Int) {
+  while @now < last {
+    @tick()
+    expect @frame.menu is none
+  }
+}
+
+test "an order to wait shows what's new, and outlasts a plain pick" {
+  var session = at_the_window()
+  _ = session.pick(:play(:a))
+  expect session.adapter.machine.memory[201] == 16
+  expect session.next_offer() == (380, 5, [:wait, :start])
+  session.expect_to_run_out_in(860)
+  session.expect_no_menu_through(2000)
+  expect session.adapter.recording.size == 168 and session.frame.order == :wait
+}
+
+test "a menu that's left alone runs out, and the order goes on from there" {
+  var session = at_the_window()
+  session.expect_to_run_out_in(977)
+  session.expect_no_menu_through(1200)
+}
+
+test "a press in the tick that a menu would run out picks its last entry" {
+  var session = at_the_window()
+  session.press_in(977)
+  expect session.frame.order == :start and session.adapter.recording == [0, 0, 0, 128]
+}
+
+test "stop ends the order, and starts the menu again as a usual one" {
+  var session = at_the_window()
+  expect session.pick(:stop) == 618 and session.frame.order is none
+  expect session.menu().entry() == :play(:wait) and session.menu().frames_left == 119
+  expect session.menu().entries()[3] == :keep(:wait) and not session.menu().will_run_out()
+
+  session.run_through(2618)
+  expect session.frame.menu is not none and session.adapter.recording.size == 3
+}
+
+test "a plain wait isn't the order's, so the menu after it is shown" {
+  var session = at_the_window()
+  session.press_in(300)
+  expect session.next_offer() == (301, 4, [:wait, :start])
+  session.expect_to_run_out_in(781)
+}
+
+test "a press in a pause ends an order to wait, and the menu doesn't run out" {
+  var session = at_the_window()
+  session.press_in(980)
+  expect session.next_offer() == (980, 4, [:wait, :start]) and not session.menu().will_run_out()
+  session.run_through(3000)
+  expect session.frame.order is none and session.adapter.recording.size == 4
+}
+
+test "with an order to wait, the sample game is won in 11 presses, with the same recording" {
+  var session = Session.new(minecart.cartridge())
+  var by_hand = Adapter.new(minecart.cartridge(), quick)
+  for at, action in winning_route() {
+    by_hand.pick(action)
+    (opening, frame, _) = session.next_offer()
+    if at <= 1 { expect frame == [41, 65][at] }
+    if action is not :wait {
+      _ = session.pick(:play(action))
+    } else if at == 1 {
+      _ = session.pick(:keep(:wait))
+    } else {
+      session.expect_to_run_out_in(opening + 120 * session.menu().entries().size)
+    }
+  }
+
+  expect session.next_offer() == (9699, 1287, [:wait, :a]) and session.presses == 11
+  _ = by_hand.next_menu()
+  expect session.adapter.recording == by_hand.recording
 }
 
 // The model runs a bare console beside the adapter, and works out each frame from whole trials.

@@ -10,8 +10,8 @@ fn menu(words: Str) -> List<Choice> {
 }
 
 fn answers(action: Action, given_at: Str, next: Str) -> Bool {
-  var order = Order.new(action, menu(given_at))
-  order.meet(menu(next))
+  var order = Order.new(action, menu(given_at), 0)
+  order.meet(menu(next), 1)
 }
 
 test answers {
@@ -25,6 +25,9 @@ test answers {
   :right, "wait right", "wait left right" => true
   :right, "wait right", "wait left"       => false
   :right, "wait right", "wait up right"   => false
+  :wait, "wait a b", "wait a"             => true
+  :wait, "wait a", "wait a b"             => false
+  :wait, "wait right", "wait left"        => false
 }
 
 test "only the opposite of a direction is never new" {
@@ -35,7 +38,13 @@ test "only the opposite of a direction is never new" {
 }
 
 test "an action that went away is new when it comes back" {
-  var order = Order.new(:a, menu("wait a b"))
-  expect order.meet(menu("wait a"))
-  expect not order.meet(menu("wait a b"))
+  var order = Order.new(:a, menu("wait a b"), 0)
+  expect order.meet(menu("wait a"), 2)
+  expect not order.meet(menu("wait a b"), 4)
+}
+
+test "only an order to wait needs the menu to come straight after it played" {
+  (action, frame) = (each(Action.wait, :a), each(6, 7, 100))
+  var order = Order.new(action, menu("wait a"), 5)
+  expect order.meet(menu("wait a"), frame) == (action is :a or frame == 6)
 }

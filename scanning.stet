@@ -4,11 +4,12 @@ import ./trials { Action, Choice }
 
 pub type Frames = Int where it >= 1
 
-// What a press does: play an action, or play it and make it the standing order.
-pub type Entry = play(Action) | keep(Action)
+// What a press does: play an action, play it and make it the standing order, or end the order.
+pub type Entry = play(Action) | keep(Action) | stop
 
 // A plain menu only plays its choices. One with orders goes through them again, to keep them.
-pub type Kind = plain | with_orders
+// Under an order to wait it only has one round, in which "stop" takes the place of "keep wait".
+pub type Kind = plain | with_orders | one_round
 
 pub type Menu {
   pub readonly choices: List<Choice>,
@@ -41,7 +42,7 @@ pub spec fn Menu.entry_count(self) -> Int {
 // All that a press can do, in the order that it's highlighted.
 pub fn Menu.entries(self) -> List<Entry> {
   firsts = @choices.map(choice => Entry.play(choice.action))
-  if @kind is :plain { firsts } else { firsts + @choices.map(choice => Entry.keep(choice.action)) }
+  if @kind is :plain { firsts } else { firsts + @choices.map(choice => @second_entry(choice)) }
 }
 
 // The place in `entries()` of the highlighted one.
@@ -51,10 +52,22 @@ pub fn Menu.highlighted_entry(self) -> Int {
 
 // The highlighted entry, and its choice.
 pub fn Menu.entry(self) -> Entry {
-  if @is_second { :keep(@choice().action) } else { :play(@choice().action) }
+  if @is_second { @second_entry(@choice()) } else { :play(@choice().action) }
 }
 
 pub fn Menu.choice(self) -> read Choice { @choices[@highlighted] }
+
+fn Menu.second_entry(self, choice: Choice) -> Entry {
+  if @will_run_out() and choice.action is :wait { :stop } else { :keep(choice.action) }
+}
+
+// Whether the order to wait will answer this menu, if a round of its entries goes by with no press.
+pub fn Menu.will_run_out(self) -> Bool { @kind is :one_round }
+
+// The last frame of its only round has been shown.
+internal fn Menu.is_running_out(self) -> Bool {
+  @will_run_out() and @is_second and @highlighted == @choices.size - 1 and @frames_left == 0
+}
 
 // Lets one frame go by.
 internal fn Menu.advance(edit self, dwell: Frames) {
