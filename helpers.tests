@@ -173,3 +173,35 @@ fn drawn_line(edit rng: random.Rng) -> Text {
     else => "{["add", "mask", "merge", "flip", "shr"][rng.below(5)]} {register} {value}"
   }
 }
+
+// Makes a game in which the buttons that work change every few frames. Some of them do the same as
+// others, and in some frames none works.
+pub fn shifting_game(seed: u64) -> Cartridge {
+  var rng = random.new(seed), working = rng.below(256), source = "page working\n"
+  for _ in 0..32 {
+    if rng.below(3) == 0 { working ^= 1 << rng.below(8) }
+    if rng.below(8) == 0 { working &= rng.below(256) }
+    source.add("bytes {if rng.below(6) == 0 { 0 } else { working }}\n")
+  }
+
+  source.add("""
+    load r1 0
+    add r1 1
+    mask r1 31
+    store r1 0
+    set r2 working
+    rom r2 r1
+    pad r0
+    mask r0 r2
+    jlt r1 {rng.below(40)} apart
+    jlt r0 8 apart
+    set r0 8
+    apart:
+    load r3 1
+    add r3 r0
+    store r3 1
+    tone r1
+    """)
+
+  assembler.assemble(source) catch e { panic("it doesn't assemble: {e}") }
+}

@@ -1,6 +1,8 @@
 import random
 import ./assembler
-import ./helpers { drawn_game, looping_cartridge, plain_outcomes, random_cartridge, wild_cartridge }
+import ./helpers {
+  drawn_game, looping_cartridge, plain_outcomes, random_cartridge, shifting_game, wild_cartridge,
+}
 import ./minecart
 
 fn Adapter.next_menu(edit self) -> Menu {
@@ -466,53 +468,141 @@ test "with an order to wait, the sample game is won in 11 presses, with the same
   expect session.adapter.recording == by_hand.recording
 }
 
+// What the model saw happen. The first three are the entries that a press can pick.
+type Event = played | kept | stop_picked | interrupted | answered | ended | ran_out
+
+// Has the rules for menus and orders, and no trials. An action is its place in `Action.all`.
+type Model {
+  settings: Settings,
+  // The pads of a move that haven't been played yet.
+  queued: List<Pad> = [],
+  // How many ticks have shown this menu, or have paused in its place.
+  shown_for: Int = 0,
+  paused_for: Int = 0,
+  order: Int? = none,
+  menu_before: List<Int> = [],
+  has_order_waited: Bool = false,
+  events: List<Event> = [],
+}
+
+fn Model.entries(self, listed: [Int]) -> List<Entry> {
+  var entries = listed.map(at => Entry.play(Action.all[at]))
+  if @settings.orders { entries.append(listed.map(at => Entry.keep(Action.all[at]))) }
+  if @order == 0 { entries[listed.size] = :stop }
+  entries
+}
+
+fn Model.start(edit self, action: Int, event: Event) {
+  pad = u8((1 << action) >> 1)
+  @queued = List.filled(@settings.hold, pad) + List.filled(@settings.release, u8(0))
+  if action == 0 { @queued = [0] }
+  (@shown_for, @paused_for, @has_order_waited) = (0, 0, action == 0 and event is not :played)
+  @events.push(event)
+}
+
+fn Model.answers(self, listed: [Int]) -> Bool {
+  order = @order else return false
+  way_back = [-1, 2, 1, 4, 3, -1, -1, -1, -1][order]
+  is_new = listed.any(at => at != way_back and not @menu_before.has(at))
+  not is_new and if order == 0 { @has_order_waited } else { listed.has(order) }
+}
+
+// Takes the actions that a menu would list here, and returns the pad that's played, if any is.
+fn Model.tick(edit self, is_press: Bool, listed: [Int]) -> Pad? {
+  if @shown_for > 0 {
+    entries = @entries(listed)
+    if is_press {
+      match entries[(@shown_for - 1) / @settings.dwell % entries.size] {
+        :play(action) => @start(Int(action), :played)
+        :keep(action) => {
+          @order = Int(action)
+          @start(Int(action), :kept)
+        }
+        :stop => {
+          (@order, @shown_for) = (none, 1)
+          @events.push(:stop_picked)
+        }
+      }
+    } else if @order == 0 and @shown_for == entries.size * @settings.dwell {
+      @start(0, :ran_out)
+    } else {
+      @shown_for += 1
+    }
+  } else {
+    if is_press and @order.take() is not none { @events.push(:interrupted) }
+    if @queued.is_empty() { @go_on(listed) }
+  }
+
+  if @queued.is_empty() { none } else { @queued.remove(0) }
+}
+
+fn Model.go_on(edit self, listed: [Int]) {
+  if listed.size == 1 {
+    (@queued, @has_order_waited) = ([0], false)
+  } else if not @answers(listed) {
+    if @order != 0 and @order.take() is not none { @events.push(:ended) }
+    (@shown_for, @menu_before) = (1, listed.list())
+  } else if @paused_for < @settings.pace {
+    @paused_for += 1
+  } else {
+    @menu_before = listed.list()
+    @start(@order else panic("only an order answers"), :answered)
+  }
+}
+
 // The model runs a bare console beside the adapter, and works out each frame from whole trials.
-// Returns how many menus were answered.
-fn compare_with_rules(cartridge: Cartridge, settings: Settings, ticks: Int, seed: u64) -> Int {
-  Settings { hold, release, lookahead, dwell, debounce, .. } = settings
-  var adapter = Adapter.new(cartridge, settings), picks = 0
-  var bare = Machine {}, recording = List<Pad>(), rng = random.new(seed)
-  var queued = List<Pad>(), shown: Pad? = none, paused_for = 0, last_down = -9
+// The switch is down in about one tick of every `odds`.
+fn compare_with_rules(
+  cartridge: Cartridge,
+  settings: Settings,
+  ticks: Int,
+  seed: u64,
+  odds: Int = 4,
+) -> List<Event> {
+  Settings { hold, lookahead, dwell, debounce, .. } = settings
+  var adapter = Adapter.new(cartridge, settings), model = Model { settings }
+  var bare = Machine {}, recording = List<Pad>(), rng = random.new(seed), last_down = -9
 
   for now in 0..ticks {
-    is_down = rng.below(4) == 0
-    if is_down and now - last_down > debounce and shown is some(pad) {
-      picks += 1
-      queued = if pad == 0 { [0] } else { List.filled(hold, pad) + List.filled(release, u8(0)) }
-    }
-
-    if is_down { last_down = now }
+    is_down = rng.below(odds) == 0
     outcomes = plain_outcomes(cartridge, bare, hold, lookahead)
     firsts = [0, 1, 2, 3, 4, 5, 6, 7, 8].filter(at => not outcomes[..at].has(outcomes[at]))
+    played = model.tick(is_down and now - last_down > debounce, firsts)
+    if is_down { last_down = now }
     frame = adapter.tick(is_down)
 
-    if queued.is_empty() and firsts.size > 1 {
+    if model.shown_for > 0 {
       menu = frame.menu else panic("a real choice was skipped")
+      entries = model.entries(firsts)
+      highlighted = (model.shown_for - 1) / dwell % entries.size
       expect menu.choices.map(choice => Int(choice.action)) == firsts
-      expect menu.highlighted == paused_for / dwell % firsts.size
-      expect frame.note is none and frame.fault is none
+      expect menu.highlighted == highlighted % firsts.size
+      expect menu.entries() == entries and menu.highlighted_entry() == highlighted
+      expect menu.will_run_out() == (model.order == 0)
       for choice in menu.choices {
         alike = Action.all.filter(action => outcomes[Int(action)] == choice.outcome)
         expect [choice.action].list() + choice.merged == alike
         expect adapter.preview(choice) == outcomes[Int(choice.action)].picture(cartridge)
       }
-
-      shown = u8((1 << firsts[menu.highlighted]) >> 1)
-      paused_for += 1
     } else {
-      pad = if queued.is_empty() { u8(0) } else { queued.remove(0) }
-      output = bare.run_frame(cartridge, pad)
-      recording.push(pad)
-      expect frame.menu is none and frame.note == output.note and frame.fault == output.fault
-      (shown, paused_for) = (none, 0)
+      expect frame.menu is none
     }
 
+    if played is some(pad) {
+      output = bare.run_frame(cartridge, pad)
+      recording.push(pad)
+      expect frame.note == output.note and frame.fault == output.fault
+    } else {
+      expect frame.note is none and frame.fault is none
+    }
+
+    expect frame.order.map(action => Int(action)) == model.order
     expect frame.picture == bare.picture(cartridge)
     expect adapter.machine == bare and adapter.recording == recording
   }
 
   expect console.replay(cartridge, recording) == bare
-  picks
+  model.events
 }
 
 type Few = Int where 1 <= it <= 4
@@ -546,8 +636,57 @@ test "the drawn games have menus, and frames without" {
   set_time_limit(120s)
   picks = List.filled_by(16, number => {
     seed = u64(number)
-    compare_with_rules(drawn_game(seed), drawn_settings(seed), 50, seed)
+    compare_with_rules(drawn_game(seed), drawn_settings(seed), 50, seed).size
   })
 
   expect picks.count(count => count == 0) >= 3 and picks.count(count => count >= 2) >= 3
+}
+
+fn settings_with_orders(seed: u64) -> Settings {
+  var rng = random.new(seed)
+  (hold, release) = (1 + rng.below(2), rng.below(2))
+  Settings {
+    hold,
+    release,
+    lookahead: hold + release + rng.below(2),
+    dwell: 1 + rng.below(2),
+    debounce: 1 + rng.below(3),
+    orders: true,
+    pace: rng.below(3),
+  }
+}
+
+test "with orders, each frame is what the rules say" (seed: u64, rarity: Few) {
+  set_time_limit(120s)
+  _ = compare_with_rules(shifting_game(seed), settings_with_orders(seed), 200, seed, 6 * rarity)
+}
+
+test "so it is with orders in games with loops, calls and lingering buttons" (seed: u64) {
+  set_time_limit(120s)
+  settings = Settings { ..drawn_settings(seed), dwell: 1, orders: true, pace: Int(seed % 3) }
+  _ = compare_with_rules(drawn_game(seed), settings, 50, seed, 8)
+}
+
+test "the shifting games have all that can happen to an order" {
+  set_time_limit(120s)
+  events = List.filled_by(30, number => u64(number)).flat_map(seed => {
+    compare_with_rules(shifting_game(seed), settings_with_orders(seed), 200, seed, 12)
+  })
+
+  for event in Event.all { expect events.count(other => other == event) >= 3 }
+}
+
+test "an order's recording can be made by hand, with orders off" (seed: u64) {
+  settings = settings_with_orders(seed)
+  var ordered = Adapter.new(shifting_game(seed), settings), rng = random.new(seed)
+  for _ in 0..300 { _ = ordered.tick(rng.below(12) == 0) }
+
+  var by_hand = Adapter.new(ordered.cartridge, Settings { ..settings, orders: false })
+  while ordered.recording.get(by_hand.recording.size) is some(pad) {
+    if by_hand.tick(false).menu is not none {
+      by_hand.pick(Action.all.first_where(action => action.pad == pad) else panic("two buttons"))
+    }
+  }
+
+  expect by_hand.recording == ordered.recording and by_hand.machine == ordered.machine
 }
