@@ -5,7 +5,7 @@ import extra/term_ui as ui
 import extra/tui
 import ../console
 import ../minecart
-import ../oneswitch { Adapter, Frame, Menu, Settings }
+import ../oneswitch { Action, Adapter, Entry, Frame, Menu, Settings }
 import ../screen
 
 const frame_time = 1s / console.frames_per_second
@@ -18,12 +18,13 @@ type Demo { adapter: Adapter, frame: Frame, has_key: Bool = false, held_frames_l
 
 fn Demo.new() -> Demo {
   // The demo does its own debouncing.
-  var adapter = Adapter.new(minecart.cartridge(), Settings { debounce: 1 })
+  var adapter = Adapter.new(minecart.cartridge(), Settings { debounce: 1, orders: true })
   frame = adapter.tick(false)
   Demo { adapter, frame }
 }
 
 // A menu waits out of sight while the key counts as held, so that any highlight can be picked.
+// The adapter gets no ticks in that time, so a menu can't run out unseen.
 fn Demo.is_resting(self) -> Bool { @frame.menu is not none and @held_frames_left > 0 }
 
 fn Demo.shown_menu(self) -> Menu? {
@@ -49,8 +50,29 @@ fn view(edit demo: Demo) {
     if demo.frame.note is not none { canvas.put(0, 0, "♪", tui.Style {}) }
   })
 
-  ui.label("Gather every gem before the oil runs out.")
+  ui.label(demo.status())
   ui.key_help()
+}
+
+// The order that stands and how to stop it, or else the aim of the game.
+fn Demo.status(self) -> Text {
+  order = @frame.order else return "Gather every gem before the oil runs out."
+  advice: Text = if @frame.menu is some(menu) and menu.will_run_out() {
+    seconds = seconds_left(menu, @adapter.settings.dwell)
+    "Pick stop to end it. Menu runs out in {seconds} s."
+  } else if @held_frames_left > 0 {
+    "Rest your hand, then press space to stop it."
+  } else {
+    "Press space to stop it."
+  }
+
+  "Order: {action_label(order)}. {advice}"
+}
+
+// How long is left of the menu's round.
+fn seconds_left(menu: Menu, dwell: Int) -> Int {
+  later_entries = menu.entries().size - 1 - menu.highlighted_entry()
+  (later_entries * dwell + menu.frames_left + 1).ceil_div(console.frames_per_second)
 }
 
 // Each cell shows two pixels. While there's a menu, the highlighted choice's outcome shows through
@@ -75,18 +97,31 @@ fn blend(now: screen.Color, later: screen.Color) -> tui.Color {
 
 fn mix(near: u8, far: u8) -> u8 { u8((2 * Int(near) + Int(far)) / 3) }
 
-// The line under the highlighted choice shrinks as its time runs out.
+fn action_label(action: Action) -> Str {
+  if action is :wait { "no button" } else { action.name }
+}
+
+fn entry_label(entry: Entry) -> Text {
+  match entry {
+    :play(action) => action_label(action)
+    :keep(action) => "keep {action_label(action)}"
+    :stop => "stop"
+  }
+}
+
+// The line under the highlighted entry shrinks as its time runs out. The sample game's widest menu
+// only just fits in a row.
 fn draw_menu(menu: Menu, dwell: Int, edit canvas: tui.Frame) {
   var column = 0
-  for at, choice in menu.choices {
-    label = if choice.action is :wait { "  no button  " } else { "  {choice.action.name}  " }
-    is_highlighted = at == menu.highlighted
+  for at, entry in menu.entries() {
+    label = " {entry_label(entry)} "
+    is_highlighted = at == menu.highlighted_entry()
     canvas.put(column, 0, label, tui.Style { bold: is_highlighted, reverse: is_highlighted })
     if is_highlighted {
       canvas.put(column, 1, "▔".repeat(label.size * menu.frames_left / dwell + 1), tui.Style {})
     }
 
-    column += label.size + 1
+    column += label.size
   }
 }
 

@@ -96,3 +96,61 @@ test "a held space bar answers one menu, though the next opens straight away" {
   _ = run_for(held_frames, edit session, edit demo)
   expect demo.adapter.recording == [0] and demo.shown_menu()?.highlighted == 0
 }
+
+// Waits for an entry to be highlighted, and taps the space bar.
+fn pick(entry: Entry, edit session: ui.Session, edit demo: Demo) -> tui.Frame {
+  for _ in 0..5000 {
+    if demo.shown_menu()?.entry() == entry {
+      expect ui.highlighted_text(run_for(0, edit session, edit demo)).trim() == entry_label(entry)
+      session.send_keys(" ")
+      return run_for(1, edit session, edit demo)
+    }
+
+    demo.advance()
+  }
+
+  panic("{entry} wasn't offered")
+}
+
+test "the demo shows an order and how to stop it, and the space bar does" {
+  var demo = Demo.new(), session = ui.Session.new((64, 24))
+  walking = assembler.assemble("pad r0\nmask r0 8\nload r1 0\nadd r1 r0\nstore r1 0")
+  demo.adapter = Adapter.new(walking, demo.adapter.settings)
+
+  var shown = pick(:keep(:right), edit session, edit demo)
+  expect shown.text().contains("Order: right. Rest your hand, then press space to stop it.")
+  shown = run_for(held_frames, edit session, edit demo)
+  expect shown.text().contains("Order: right. Press space to stop it.")
+
+  session.send_keys(" ")
+  shown = run_for(held_frames + 1, edit session, edit demo)
+  expect not shown.text().contains("Order") and ui.highlighted_text(shown).trim() == "no button"
+}
+
+test "the demo counts down a menu that will run out, from when it's first in sight" {
+  var demo = Demo.new(), session = ui.Session.new((64, 24))
+  _ = pick(:keep(:wait), edit session, edit demo)
+  var shown = run_for(held_frames, edit session, edit demo)
+  frames = demo.adapter.recording.size
+  entries = demo.shown_menu()?.entries().size else 0
+  status = "Order: no button. Pick stop to end it. Menu runs out in"
+  expect shown.text().contains("{status} {2 * entries} s.")
+    and shown.text().contains(" stop  keep ")
+
+  for _ in 0..120 * entries - 2 { demo.advance() }
+  shown = run_for(0, edit session, edit demo)
+  expect shown.text().contains("{status} 1 s.") and demo.adapter.recording.size == frames
+  demo.advance()
+  expect demo.frame.menu is none and demo.adapter.recording.size == frames + 1
+
+  shown = pick(:stop, edit session, edit demo)
+  expect not shown.text().contains("Order")
+}
+
+test "a menu fits where a cart can go straight on, left or right" {
+  var demo = Demo.new(), session = ui.Session.new((64, 24))
+  crossing = assembler.assemble("pad r0\nmask r0 12\nload r1 0\nadd r1 r0\nstore r1 0")
+  demo.adapter = Adapter.new(crossing, demo.adapter.settings)
+  shown = run_for(2, edit session, edit demo)
+  expect shown.text().contains(" no button  left  right  keep no button  keep left  keep right")
+}
