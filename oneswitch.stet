@@ -6,6 +6,8 @@
 
 pub module
 
+part proofs/ticking
+
 must not panic
 must terminate
 must be proved
@@ -87,17 +89,32 @@ pub type Adapter {
   // Where the switch was in each tick, and the last choice that was picked.
   positions: ProofOnly<List<Bool>> = proof_only([]),
   pick: ProofOnly<Pick?> = proof_only(none),
+  // The choices of the last menu to come up, and of the last to be shown.
+  offer: ProofOnly<List<Choice>> = proof_only([]),
+  shown: ProofOnly<List<Choice>> = proof_only([]),
 }
   // The recording replays exactly on the bare console.
   claim @machine == console.replayed(@cartridge, @recording)
 
-  // An open menu has each thing that the player could make happen from here, once.
+  // A menu has each thing that the player could make happen from here, once, whoever answers it.
+  claim if @is_paused() { @is_offered_here(@offer) }
+
+  // With orders on, each choice has two entries. Only an order to wait stands while a menu is open,
+  // and only then does it run out.
   claim if @phase is :asking(menu) {
-    trials.is_fair_offer(menu.choices, @cartridge, @machine, @settings.hold, @settings.lookahead)
-      and trials.is_the_offer(
-        menu.choices, @cartridge, @machine, @settings.hold, @settings.lookahead,
-      )
+    (menu.choices == @offer and @shown == @offer)
+      and menu.entry_count() == (if @settings.orders { 2 * @offer.size } else { @offer.size })
+      and menu.will_run_out() == (@order is not none)
+      and (@order is none or @order?.action == :wait)
   }
+
+  // The game only pauses without a menu for an order, whose action is one of the choices.
+  claim if @phase is :pausing(pause) {
+    pause.choices == @offer and @order is some(order) and orders.is_listed(order.action, @offer)
+  }
+
+  claim if @order is some(order) { @settings.orders and order.remembers(@offer) }
+  claim @has_hidden_nothing()
 
   // What has been worked out ahead is true of the real game.
   claim @forecast.is_true_of(@cartridge, @machine, @settings.hold, @settings.lookahead)
@@ -135,10 +152,24 @@ pub type Adapter {
       and acting.played < @settings.hold + @settings.release
   }
 
+spec fn Adapter.is_paused(self) -> Bool { @phase is :asking(_) | :pausing(_) }
+
+// However many menus an order has answered, the last had nothing that the player wasn't shown.
+spec fn Adapter.has_hidden_nothing(self) -> Bool {
+  order = @order else return true
+  orders.has_nothing_new(@offer, @shown, order.action)
+}
+
+spec fn Adapter.is_offered_here(self, choices: [Choice]) -> Bool {
+  trials.is_fair_offer(choices, @cartridge, @machine, @settings.hold, @settings.lookahead)
+    and trials.is_the_offer(choices, @cartridge, @machine, @settings.hold, @settings.lookahead)
+    and choices[0].action is :wait
+}
+
 pub fn Adapter.new(take cartridge: Cartridge, settings: Settings = Settings {}) -> Adapter {
   claim result.cartridge == cartridge and result.settings == settings
   claim result.machine == Machine {} and result.recording.is_empty() and result.phase is :watching
-  claim result.positions.is_empty() and result.pick is none
+  claim result.positions.is_empty() and result.pick is none and result.order is none
   claim never panics
   claim terminates
 
@@ -151,7 +182,7 @@ pub fn Adapter.new(take cartridge: Cartridge, settings: Settings = Settings {}) 
 // entry that the previous frame highlighted. If that frame had no menu, it only ends any order.
 pub fn Adapter.tick(edit self, is_switch_down: Bool) -> Frame {
   // A paused game doesn't change, whatever was tried, and makes no sound.
-  claim if result.menu is not none {
+  claim if @is_paused() {
     @machine == old @machine
       and @recording == old @recording
       and result.note is none
@@ -160,67 +191,100 @@ pub fn Adapter.tick(edit self, is_switch_down: Bool) -> Frame {
 
   // Otherwise one frame is recorded, and all that's heard is what the bare console gives out for
   // it.
-  claim if result.menu is none {
+  claim if not @is_paused() {
     @recording.last() is some(pad) and @recording == old @recording + [pad]
   }
 
-  claim if result.menu is none {
+  claim if not @is_paused() {
     @recording.last() is some(pad)
       and (old @machine).after_frame(@cartridge, pad)
         == (@machine, Output { note: result.note, fault: result.fault })
   }
 
-  // Outside an action that the player picked, the game goes on exactly when there's nothing to
-  // choose.
-  claim if old @phase is :watching {
-    (result.menu is none)
-      == trials.is_all_the_same(@cartridge, old @machine, @settings.hold, @settings.lookahead)
-  }
-
-  claim if old @phase is :watching and result.menu is none {
-    @phase is :watching and @recording.last() == 0
-  }
-
-  // No real choice is skipped. A frame is only played if the player has just answered a menu, if
-  // it's part of a button's move that they picked, or if there's nothing to choose.
-  claim if result.menu is none {
-    (old @phase is :asking(_) and is_switch_down)
-      or (old @pick is some(pick)
-        and pick.choice.action is not :wait
-        and old @recording.size < pick.frame + @settings.hold + @settings.release)
-      or trials.is_all_the_same(@cartridge, old @machine, @settings.hold, @settings.lookahead)
-  }
-
-  // A press counts if the switch has been up for long enough, whatever was showing in that time.
+  // A press counts if the switch has been up for long enough, whatever was showing in that time. It
+  // picks the highlighted entry, or else stops the order.
   spec is_new_press = is_switch_down and scanning.has_rested(old @positions, old @settings.debounce)
   claim @positions == old @positions + [is_switch_down]
 
-  // The menu that's shown is the one that the next tick answers. Only a press closes it, and that
-  // starts the highlighted choice.
+  spec picked = (old self).entry_picked(is_new_press)
+  spec standing = (old self).order_left(is_new_press)
+
+  // Outside an action that was picked, the game goes on exactly when there's nothing to choose.
+  // Otherwise a menu comes up, which is either shown or answered by the order.
+  spec has_choice = (old self).has_choice()
+  spec comes_up = old @phase is :watching and has_choice
+  claim if old @phase is :watching and not has_choice {
+    @phase is :watching and not @is_paused() and @recording.last() == 0
+  }
+
+  claim if comes_up { (old self).is_offered_here(@offer) } else { @offer == old @offer }
+
+  // The menu that's shown is the one that the next tick answers. It starts from its first entry,
+  // also where the player has just stopped an order.
   claim result.menu == if @phase is :asking(menu) { some(menu) } else { none }
-  claim if old @phase is :asking(menu) and is_new_press {
-    @has_played(menu.choices[menu.highlighted].action, 0)
-      and @pick == Pick {
-        choice: menu.choices[menu.highlighted],
-        start: old @machine,
-        frame: old @recording.size,
-      }
+  claim @shown == if result.menu is some(menu) { menu.choices } else { old @shown }
+  claim if (comes_up and @ticks_to_answer(old self, is_new_press) is none)
+      or picked == :stop
+      or (old @phase is :pausing(_) and is_new_press) {
+    result.menu is some(menu) and menu.is_aged(0, @settings.dwell)
+  }
+
+  // Until there's a press, it has the same choices, and highlights each entry in turn. One that
+  // will run out does so after exactly one round.
+  claim if old @phase is :asking(menu) and not is_new_press and not menu.is_running_out() {
+    result.menu is some(next) and next.choices == menu.choices and every age: Size {
+      if menu.is_aged(age, @settings.dwell) { next.is_aged(age + 1, @settings.dwell) }
+    }
+  }
+
+  // An order pauses for `pace` ticks before it answers.
+  claim if @ticks_to_answer(old self, is_new_press) is some(ticks) and ticks > 0 {
+    @phase is :pausing(pause) and pause.ticks_left == ticks - 1
+  }
+
+  // An action starts in the same way whether the player picks it, the order answers with it or a
+  // menu runs out. Nothing else starts one.
+  claim if picked is some(:play(action) | :keep(action)) {
+    @has_started(action, old self)
+  } else if @ticks_to_answer(old self, is_new_press) == 0 {
+    standing is some(order) and @has_started(order.action, old self)
   } else {
     @pick == old @pick
   }
 
   claim if old @phase is :acting(acting) { @has_played(acting.action, acting.played) }
 
-  // Until then it has the same choices, and highlights each in turn, from the first.
-  claim if old @phase is :watching and result.menu is some(menu) {
-    menu.is_aged(0, @settings.dwell)
+  // Only "keep" gives an order. It stands until it's stopped or replaced, or if it's for a button,
+  // until a menu is shown.
+  claim result.order == @order?.action
+  claim if picked is some(:keep(action)) {
+    @order is some(order) and order.action == action and order.played_at == old @recording.size
+  } else if standing is some(was) and (was.action is :wait or result.menu is none) {
+    is_obeyed = @ticks_to_answer(old self, is_new_press) == 0
+    @order is some(order)
+      and order.action == was.action
+      and order.played_at == if is_obeyed { old @recording.size } else { was.played_at }
+  } else {
+    @order is none
   }
 
-  claim if old @phase is :asking(menu) and not is_new_press {
-    result.menu is some(next) and next.choices == menu.choices and every age: Size {
-      if menu.is_aged(age, @settings.dwell) { next.is_aged(age + 1, @settings.dwell) }
-    }
+  // No real choice is skipped. A frame is only played if the player has just answered a menu, if
+  // it's part of a button's move that was picked, or if there's nothing to choose. The exception is
+  // an order that they haven't stopped, at a menu with nothing that they weren't shown.
+  claim if not @is_paused() {
+    (old @phase is :asking(_) and is_switch_down)
+      or (old @pick is some(pick)
+        and pick.choice.action is not :wait
+        and old @recording.size < pick.frame + @settings.hold + @settings.release)
+      or not has_choice
+      or (old @order is some(order)
+        and not is_new_press
+        and @recording.last() == order.action.pad
+        and orders.has_nothing_new(@offer, old @shown, order.action))
   }
+
+  // With orders off, there's no order, and no pause without a menu.
+  claim @settings.orders or (result.order is none and @is_paused() == (result.menu is not none))
 
   claim result.picture == @machine.picture(@cartridge)
   claim @cartridge == old @cartridge and @settings == old @settings
@@ -233,25 +297,35 @@ pub fn Adapter.tick(edit self, is_switch_down: Bool) -> Frame {
   claim terminates
 
   is_press = @switch.update(is_switch_down, @settings.debounce)
+  prove is_press == is_new_press
   @positions = proof_only(@positions + [is_switch_down])
-  if is_press and @phase is not :asking(_) { @order = none }
+  if is_press and @phase is :watching | :acting(_) { @order = none }
   output = match @phase {
     :watching => @look_ahead()
     :asking(menu) if is_press => match menu.entry() {
       :play(action) => @act(action, 0)
       :keep(action) => {
-        @order = Order.new(action, menu.choices, @recording.size)
-        @act(action, 0)
+        order = Order.new(action, menu.choices, @recording.size)
+        first_output = @act(action, 0)
+        @order = order
+        first_output
       }
-      :stop => {
-        @order = none
-        @ask(menu.choices)
-      }
+      :stop => @stop(menu.choices)
     }
     :asking(menu) if menu.is_running_out() => @obey()
     :asking(_) => @keep_asking()
+    :pausing(pause) if is_press => @stop(pause.choices)
     :pausing(_) => @keep_pausing()
     :acting(acting) => @act(acting.action, acting.played)
+  }
+
+  prove if @pick is some(pick) {
+    played = @recording.size - pick.frame
+    @machine
+        == trials.outcome(@cartridge, pick.start, pick.choice.action.pad, @settings.hold, played)
+      and pick.choice.outcome == trials.outcome(
+        @cartridge, pick.start, pick.choice.action.pad, @settings.hold, @settings.lookahead,
+      )
   }
 
   Frame {
@@ -261,6 +335,42 @@ pub fn Adapter.tick(edit self, is_switch_down: Bool) -> Frame {
     menu: if @phase is :asking(menu) { menu } else { none },
     order: @order?.action,
   }
+}
+
+// What a press picks.
+spec fn Adapter.entry_picked(self, is_press: Bool) -> Entry? {
+  if is_press and @phase is :asking(menu) { menu.entry() } else { none }
+}
+
+// The order, unless a press stops it: either one that picks "stop", or one with no menu showing.
+spec fn Adapter.order_left(self, is_press: Bool) -> Order? {
+  if is_press and @entry_picked(is_press) is none | some(:stop) { none } else { @order }
+}
+
+spec fn Adapter.has_choice(self) -> Bool {
+  not trials.is_all_the_same(@cartridge, @machine, @settings.hold, @settings.lookahead)
+}
+
+// If the order is answering a menu in the tick since `before`, this is how many ticks later it
+// starts its action.
+spec fn Adapter.ticks_to_answer(self, before: Adapter, is_press: Bool) -> Int? {
+  order = try before.order_left(is_press)
+  match before.phase {
+    :watching
+      if before.has_choice() and order.answers(@offer, before.offer, before.recording.size) =>
+        @settings.pace
+    :pausing(pause) => pause.ticks_left
+    :asking(menu) if not is_press and menu.is_running_out() => 0
+    else => none
+  }
+}
+
+// The last frame was the first of an action, which is one of the last menu's choices.
+spec fn Adapter.has_started(self, action: Action, before: Adapter) -> Bool {
+  @has_played(action, 0)
+    and @pick is some(pick)
+    and (pick.choice.action == action and @offer.has(pick.choice))
+    and (pick.start == before.machine and pick.frame == before.recording.size)
 }
 
 // The last frame was this one of an action. Any button is down for the first `hold` of its frames,
@@ -288,6 +398,14 @@ pub fn Adapter.preview(self, choice: Choice) -> Picture {
 fn Adapter.look_ahead(edit self) -> Output {
   proved require @phase is :watching
 
+  claim @has_ticked(old self, result) and @has_hidden_nothing()
+  claim if (old self).has_choice() {
+    (old self).is_offered_here(@offer) and @has_met(old self)
+  } else {
+    (@phase is :watching and @recording.last() == 0 and @pick == old @pick)
+      and (@order == old @order and @offer == old @offer and @shown == old @shown)
+  }
+
   choices = @forecast.find_choices(@cartridge, @machine, @settings.hold, @settings.lookahead)
   if not choices.is_empty() {
     proof trials.the_offer_is_fair(
@@ -304,16 +422,41 @@ fn Adapter.look_ahead(edit self) -> Output {
 
 // Has the order answer a menu, or else opens it. Only an order to wait outlasts that.
 fn Adapter.meet(edit self, take choices: List<Choice>) -> Output {
-  if edit @order is some(order) and order.meet(choices, @recording.size) {
+  proved require @phase is :watching and @forecast.is_empty() and @is_offered_here(choices)
+
+  claim @has_ticked(old self, result) and @offer == choices
+  claim @has_met(old self) and @has_hidden_nothing()
+
+  is_answered = edit @order is some(order) and order.meet(choices, @recording.size)
+  prove is_answered == (old @order is some(was) and was.answers(choices, @offer, @recording.size))
+  @offer = proof_only(choices)
+  if is_answered {
     @phase = :pausing(Pause { choices, ticks_left: @settings.pace })
     return @keep_pausing()
   }
 
   if @order?.action != :wait { @order = none }
+  @shown = proof_only(choices)
+  @ask(choices)
+}
+
+// Ends the order, and opens the menu that was showing or that it was about to answer.
+fn Adapter.stop(edit self, take choices: List<Choice>) -> Output {
+  proved require @is_paused() and choices == @offer
+
+  claim @has_ticked(old self, result) and @has_opened_menu() and @order is none
+
+  (@order, @phase, @shown) = (none, :watching, proof_only(choices))
   @ask(choices)
 }
 
 fn Adapter.ask(edit self, take choices: List<Choice>) -> Output {
+  proved require @phase is :watching and @forecast.is_empty() and @is_offered_here(choices)
+  proved require choices == @offer and choices == @shown
+  proved require @order is none or @order?.action == :wait
+
+  claim @has_ticked(old self, result) and @has_opened_menu()
+
   @preview_canvas.show(choices[0].outcome.memory, @cartridge.tiles)
   kind: scanning.Kind = if @order is not none {
     :one_round
@@ -327,10 +470,13 @@ fn Adapter.ask(edit self, take choices: List<Choice>) -> Output {
   Output {}
 }
 
-// If the order has just been stopped, this opens the menu that it was going to answer.
 fn Adapter.keep_pausing(edit self) -> Output {
+  proved require @phase is :pausing(_)
+
+  claim @has_ticked(old self, result)
+  claim old @phase is :pausing(before) and @has_obeyed(old self, before.ticks_left)
+
   if edit @phase is :pausing(pause) {
-    if @order is none { return @ask(pause.choices) }
     if pause.ticks_left == 0 { return @obey() }
     pause.ticks_left -= 1
   }
@@ -340,6 +486,10 @@ fn Adapter.keep_pausing(edit self) -> Output {
 
 // Starts the order's action, just as if the player had picked it.
 fn Adapter.obey(edit self) -> Output {
+  proved require @is_paused() and @order is not none
+
+  claim @has_ticked(old self, result) and @has_obeyed(old self, 0)
+
   edit order = @order else never
   order.played_at = @recording.size
   @act(order.action, 0)
@@ -360,14 +510,17 @@ fn Adapter.keep_asking(edit self) -> Output {
 fn Adapter.act(edit self, action: Action, played: Size) -> Output {
   proved require match @phase {
     :watching => false
-    :asking(menu) => action == menu.choice().action and played == 0
-    :pausing(_) => action == @order?.action and played == 0
+    :asking(_) | :pausing(_) => orders.is_listed(action, @offer) and played == 0
     :acting(acting) => action == acting.action and played == acting.played
   }
 
+  claim @has_ticked(old self, result) and @has_played(action, played)
+  claim if (old self).is_paused() { @has_started(action, old self) } else { @pick == old @pick }
+
   @pick = proof_only(
-    if @phase is :asking(menu) {
-      Pick { choice: menu.choice(), start: @machine, frame: @recording.size }
+    if @phase is not :acting(_)
+        and @offer.first_where(each => each.action == action) is some(choice) {
+      Pick { choice, start: @machine, frame: @recording.size }
     } else {
       @pick
     }

@@ -41,6 +41,16 @@ pub spec fn Menu.entry_count(self) -> Int {
 
 // All that a press can do, in the order that it's highlighted.
 pub fn Menu.entries(self) -> List<Entry> {
+  claim result.size == @entry_count() and result[@highlighted_entry()] == @entry()
+  claim every at, entry in result {
+    action = @choices[at % @choices.size].action
+    if at < @choices.size {
+      entry == :play(action)
+    } else {
+      entry == if @will_run_out() and action is :wait { :stop } else { :keep(action) }
+    }
+  }
+
   firsts = @choices.map(choice => Entry.play(choice.action))
   if @kind is :plain { firsts } else { firsts + @choices.map(choice => @second_entry(choice)) }
 }
@@ -66,6 +76,13 @@ pub fn Menu.will_run_out(self) -> Bool { @kind is :one_round }
 
 // The last frame of its only round has been shown.
 internal fn Menu.is_running_out(self) -> Bool {
+  claim every dwell: Frames {
+    every age: Size {
+      round = @entry_count() * dwell
+      if age < round and @is_aged(age, dwell) { result == (@will_run_out() and age == round - 1) }
+    }
+  }
+
   @will_run_out() and @is_second and @highlighted == @choices.size - 1 and @frames_left == 0
 }
 

@@ -146,7 +146,7 @@ pub proof fn the_offer_is_fair(
 
   claim is_fair_offer(choices, cartridge, start, hold, frames)
   claim not is_all_the_same(cartridge, start, hold, frames)
-  claim choices.size <= action_count
+  claim choices.size <= action_count and choices[0].action is :wait
 
   prove every at in 0..choices.size { Int(choices[at].action) >= at }
 }

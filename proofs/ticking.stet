@@ -1,0 +1,46 @@
+// What the helpers of `Adapter.tick` claim, so that its proof needn't look inside them.
+
+part of oneswitch
+
+// Since `before`, the game has either stood still in silence or played one frame.
+spec fn Adapter.has_ticked(self, before: Adapter, output: Output) -> Bool {
+  if @is_paused() {
+    (@machine == before.machine and @recording == before.recording and @pick == before.pick)
+      and output == Output {}
+  } else {
+    (@recording.last() is some(pad) and @recording == before.recording + [pad])
+      and before.machine.after_frame(@cartridge, pad) == (@machine, output)
+  }
+}
+
+// Since `before`, the order has gone a tick toward an answer that was `ticks` away.
+spec fn Adapter.has_obeyed(self, before: Adapter, ticks: Int) -> Bool {
+  was = before.order else return false
+  order = @order else return false
+  order.action == was.action
+    and @shown == before.shown
+    and if ticks > 0 {
+      order.played_at == was.played_at
+        and @phase is :pausing(pause)
+        and pause.ticks_left == ticks - 1
+    } else {
+      order.played_at == before.recording.size and @has_started(was.action, before)
+    }
+}
+
+// Since `before`, a menu has come up, which the order is answering or else has been opened.
+spec fn Adapter.has_met(self, before: Adapter) -> Bool {
+  match before.order {
+    some(was) if was.answers(@offer, before.offer, before.recording.size) =>
+      @has_obeyed(before, @settings.pace)
+    some(was) if was.action is :wait => @has_opened_menu()
+      and @order is some(order)
+      and order.action is :wait
+      and order.played_at == was.played_at
+    else => @has_opened_menu() and @order is none
+  }
+}
+
+spec fn Adapter.has_opened_menu(self) -> Bool {
+  @phase is :asking(menu) and menu.is_aged(0, @settings.dwell)
+}
