@@ -64,9 +64,16 @@ fn random_maze(preamble: Str) -> Cartridge {
 }
 
 // Plays until `rounds` ticks have run trials, and returns whether 99% of those fit in a frame. The
-// rest allow for the host being busy.
-fn measure(name: Str, take cartridge: Cartridge, lookahead: Int, rounds: Int) -> Bool {
-  var adapter = Adapter.new(cartridge, Settings { release: 0, lookahead, dwell: 1, debounce: 1 })
+// rest allow for the host being busy. An order has no pause, so it plays in the tick of its trials.
+fn measure(
+  name: Str,
+  take cartridge: Cartridge,
+  lookahead: Int,
+  rounds: Int,
+  orders: Bool = false,
+) -> Bool {
+  settings = Settings { release: 0, lookahead, dwell: 1, debounce: 1, orders, pace: 0 }
+  var adapter = Adapter.new(cartridge, settings)
   var times = List<Duration>(), rng = random.new(2), is_paused = false
   while times.size < rounds {
     is_down = is_paused and rng.below(3) == 0
@@ -99,6 +106,14 @@ fn main() -> u8 {
       1000,
     ),
     measure("the same, with a menu in every 30th frame", random_maze(sometimes(30)), longest, 3000),
+    measure("random jumps, under orders", random_maze(counting), longest, 1000, orders: true),
+    measure(
+      "the same, with a menu in every tenth frame",
+      random_maze(sometimes(10)),
+      longest,
+      1000,
+      orders: true,
+    ),
     measure("the busy game", caverns.cartridge(), longest, 20_000),
   ]
 
