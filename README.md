@@ -2,13 +2,13 @@
 
 An adapter that lets someone with sore hands play a toy console with one switch.
 
-Before each frame that the player hasn't already chosen, it tries every button on copies of the machine, a short way ahead. If they all lead to the same state, the game goes on by itself. Otherwise it pauses, and highlights each different choice in turn until the switch is pressed. There's no hurry, since a menu never times out. The game needn't know about any of this, and what comes out is an ordinary recording, with one byte of buttons for each frame.
+Before each frame that the player hasn't already chosen, it tries every button on copies of the machine, a short way ahead. If they all lead to the same state, the game goes on by itself. Otherwise it pauses, and highlights each different choice in turn until the switch is pressed. There's no hurry, since a menu never times out, unless the player has given an order to wait. The game needn't know about any of this, and what comes out is an ordinary recording, with one byte of buttons for each frame.
 
 ## Play the sample game
 
     stet build demo/main.stet -o tmp/demo && tmp/demo
 
-Minecart has three mines, and can be won in 24 presses. Gather every gem before the lamp's oil runs out. The space bar is the switch, and q quits. A terminal can't tell a second press from a held key's repeat, so a fork waits until the space bar has been quiet for just over two seconds. At a fork, a faint cart shows where the highlighted choice leads. The demo needs a color terminal of 64 by 24, and shows a ♪ in place of sound.
+Minecart has three mines, and can be won in 24 presses, or in 11 with a [standing order](#standing-orders) to wait. Gather every gem before the lamp's oil runs out. The space bar is the switch, and q quits. A terminal can't tell a second press from a held key's repeat, so a fork waits until the space bar has been quiet for just over two seconds, and so does a press that stops an order. At a fork, a faint cart shows where the highlighted choice leads. Orders are on, and the line under the menu says which stands, how to stop it and when a menu will run out. Waiting is called "no button" there. The demo needs a color terminal of 64 by 24, and shows a ♪ in place of sound.
 
 ## Use it
 
@@ -42,15 +42,17 @@ An *action* is one of the eight buttons, or waiting. Each choice in a menu has t
 
 Picking "wait" plays one frame with no button down, whatever the settings are and whatever was merged with it. So the next menu may open straight away. It starts from its first choice, and needs a new press.
 
-`Adapter.new` also takes `Settings`, which are all in frames:
+`Adapter.new` also takes `Settings`, whose numbers are all in frames:
 
 | Setting | Default | Meaning |
 |-|-|-|
 | `hold` | 1 | How long a picked button is held. Raise it for a game that moves while a button is down, to get more from each press. |
 | `release` | 1 | How long it's then let go, so that a game sees the next one as a new press. No menu opens until that's over. |
 | `lookahead` | 24 | How far each action is tried, from `hold + release` up to 30. An effect that has worn off by then isn't offered. |
-| `dwell` | 120 | How long each choice is highlighted. |
+| `dwell` | 120 | How long each entry of a menu is highlighted. |
 | `debounce` | 45 | How long the switch has to be up before another press counts. |
+| `orders` | false | Whether menus offer standing orders. |
+| `pace` | 6 | How long the game pauses before an order answers a menu, from 0 up. |
 
 A host that only hears of key repeats, and not of a key's release, has to bridge the gaps between them, as demo/main.stet does.
 
@@ -60,6 +62,37 @@ Not every game can be won this way, and the adapter can't tell when one can't. I
 - a move that only works during the `hold + release` frames of a button that was picked
 
 A shorter `lookahead` offers a button that wears off, but also those that are only for show, which costs presses. With `hold: 1, release: 0` every frame is examined, but that can double the presses, and a game that waits for a fresh press then needs a "wait" between two presses of one button.
+
+## Standing orders
+
+With `orders` on, one press can keep an action going. A menu highlights its choices, and then a "keep" entry for each. Picking "keep" plays that choice, and makes its action the standing order, in place of any other.
+
+The order then *answers* some menus, which aren't shown. The game pauses for `pace` ticks, silent and unrecorded, and the next tick starts the action. The recording is the one that picking it by hand would give.
+
+It never answers a menu that has *something new*, which is an action that the menu before it didn't list, whether or not that one was shown. Merged actions don't count as listed. Under an order for a direction, the opposite direction is never new.
+
+| An order | Answers a menu with nothing new | At any other menu |
+|-|-|-|
+| For a button | If it lists that button, even after the game has gone on by itself | The order ends, and the menu opens as usual. |
+| To wait | If it comes straight after a wait that the order played, including the one from picking "keep" and one from running out | The menu is shown for one round, with "stop" in place of "keep wait". If the tick after that has no press, it *runs out*, and that tick plays the wait. |
+
+Picking a plain choice leaves an order to wait standing. Picking "stop" ends it, and starts the menu again as a usual one.
+
+**To stop any order, press while no menu is showing.** That picks nothing. A button's move that has begun still finishes, and a menu that was being answered opens at once. The switch has to have rested for `debounce`, as ever, so an order can't be stopped straight after it's given.
+
+**An order can pass a good moment at which nothing new is listed.** It only sees which actions a menu lists, and not what they'd do. If A scores 1 in one frame and 9 in the next, an order to wait shows the first and passes the second. To choose the moment, stop the order, or pick a plain "wait", after which the next menu is shown.
+
+A host that turns orders on has these to show:
+
+| What | Where |
+|-|-|
+| The order that stands, if any | `frame.order` |
+| A menu's entries, each `:play(action)`, `:keep(action)` or `:stop` | `menu.entries()` |
+| The highlighted entry, and its place among them | `menu.entry()` and `menu.highlighted_entry()` |
+| That entry's choice, to preview, and its place in `menu.choices`. For "stop" it's waiting | `menu.choice()` and `menu.highlighted` |
+| Whether the menu will run out | `menu.will_run_out()` |
+
+A frame of an order's pause has no menu, and adds nothing to the recording.
 
 ## Write a game
 
@@ -113,21 +146,28 @@ None of this changes an answer. `Machine.run_frame`, `screen.draw` and trials.st
 
 ## What's proved, and what's tested
 
-These are proved of the code that a host calls, for every cartridge, all settings and any use of the switch. "The bare console" is `Machine.run_frame` and `screen.draw`. The claims are on `Adapter` and its methods in oneswitch.stet, and on `replay` in console.stet.
+These are proved of the code that a host calls, for every cartridge, all settings and any use of the switch. "The bare console" is `Machine.run_frame` and `screen.draw`. The claims are on `Adapter` and its methods in oneswitch.stet, on `Menu` in scanning.stet, and on `replay` in console.stet.
 
 **The game**
 - The recording, played on the bare console, gives exactly the real game's state. `console.replay` gives what the frames give one by one.
-- While a menu is open, the game and the recording don't change, and there's no sound. Every other tick adds one pad to the recording, and gives the bare console's state, note and fault for that pad. So no trial alters the game or is heard.
+- While a menu is open or an order pauses, the game and the recording don't change, and there's no sound. Every other tick adds one pad to the recording, and gives the bare console's state, note and fault for that pad. So no trial alters the game or is heard.
 - Each picture and preview is the one that the bare console draws.
 
 **The menus**
-- Outside the `hold + release` frames of a picked button and the one frame of a picked wait, the game goes on, with no button down, exactly when all nine actions lead to the same state at the end of the lookahead.
+- Outside the `hold + release` frames of a picked button and the one frame of a picked wait, the game goes on by itself, with no button down, exactly when all nine actions lead to the same state at the end of the lookahead. Otherwise a menu comes up, which is shown unless an order answers it.
 - A menu has one choice for each state that an action leads to, and at least two. Each choice plays the first action that leads to its `outcome`, and `merged` has all the others that do. Both are in the order of `Action.all`.
-- A menu keeps its choices until a press. It highlights each in turn for `dwell` frames, from the first, and goes round again.
+- A menu's entries are its choices, and with `orders` on, then a "keep" for each. It highlights each in turn for `dwell` frames, from the first, and goes round again until a press.
+- Under an order to wait, and only then, it has "stop" in place of "keep wait", and runs out after exactly one round.
 
 **The switch**
-- A press counts exactly when the switch is down, and wasn't in any of the `debounce` ticks before. It picks the choice that the last frame highlighted, and does nothing if there was no menu.
-- That choice's button is held for `hold` frames, and then none is for `release`. If it's to wait, just one frame is played, with no button down. At the end of the lookahead the real game is at the choice's `outcome`, unless another choice was picked first.
+- A press counts exactly when the switch is down, and wasn't in any of the `debounce` ticks before. It picks the entry that the last frame highlighted, and picks nothing if there was no menu.
+- A picked choice's button is held for `hold` frames, and then none is for `release`. If it's to wait, just one frame is played, with no button down. At the end of the lookahead the real game is at the choice's `outcome`, unless another choice was picked first.
+
+**Orders**
+- An order answers just the menus that "Standing orders" says, after a pause of exactly `pace` ticks. Its action is one of that menu's choices, and is played just as a picked one is. So is the wait when a menu runs out.
+- However long an order has stood, it never plays at a menu that lists an action which the last menu shown didn't, apart from the opposite direction.
+- Only "keep" gives an order. "Stop", or a press with no menu showing, ends it in that tick, and it starts nothing more. An order for a button also ends when a menu is shown, and otherwise an order stands until it's replaced.
+- With `orders` off, no order ever stands, and the game never pauses without a menu.
 
 **The work**
 - `Adapter.new`, `tick`, `preview`, `console.replay` and `assembler.assemble` always end, and never panic, unless memory runs out. `Machine.run_frame` doesn't allocate either.
@@ -140,7 +180,7 @@ The proofs stop here. They don't say that a game can be won with these actions, 
 - The limits on what the history keeps.
 - What the assembler makes of a text, the sample game and the demo.
 
-The tests also compare the adapter with a model that shares none of its trials, on drawn games with loops, calls and lingering buttons, at lookaheads up to 30.
+The tests also compare the adapter with a model that shares none of its trials, on drawn games with loops, calls and lingering buttons, at lookaheads up to 30, with orders on and off. And they make an order's recording again by hand, with orders off.
 
 Each `never` in the code is proved not to be reached, though it's still checked at run time. A program that imports the package can say `must terminate`. For panics, it should put `claim never panics` on its own function, since its `must not panic` doesn't use this package's claims.
 
@@ -156,6 +196,7 @@ proofs/ has the models and the lemmas, and none of it is compiled. Each layer is
 | group.stet, lanes.stet | columns, groups, regrouping | So is each step on rows, each split and each join |
 | forecast.stet, history.stet | foresight, packing | The lanes and the history give what plain trials would |
 | screen.stet, canvas.stet | pixels | A redrawn picture has each pixel of a fresh one |
+| oneswitch.stet | ticking | Each part of a tick pauses or plays one frame, as the order and the menu say |
 
 ## Speed
 
@@ -176,5 +217,7 @@ bench/main.stet times single ticks. One runs at most 271 plain frames of the con
 | The busy game | 0.004 ms | 0.7 ms |
 | An endless loop, with the longest lookahead | 0.9 ms | 1.7 ms |
 | Random jumps through the largest program, with the longest lookahead | up to 8 ms | 13 ms |
+
+Orders don't make a tick slower, but with `pace: 0` every tick may run trials.
 
 The adapter doesn't read a clock, so on a much slower host, shorten `lookahead`.
