@@ -182,7 +182,7 @@ The proofs stop here. They don't say that a game can be won with these actions, 
 
 The tests also compare the adapter with a model that shares none of its trials, on drawn games with loops, calls and lingering buttons, at lookaheads up to 30, with orders on and off. And they make an order's recording again by hand, with orders off.
 
-Each `never` in the code is proved not to be reached, though it's still checked at run time. A program that imports the package can say `must terminate`. For panics, it should put `claim never panics` on its own function, since its `must not panic` doesn't use this package's claims.
+Each `never` in the code is proved not to be reached, though it's still checked at run time. A program that imports the package can say `must terminate`. For panics, it should put `claim never panics` on its own function, since its `must not panic` doesn't use this package's claims. `sh slow/importer.sh` checks what such a program is told when it adds the package. That proves the package again, which takes minutes, so the gate doesn't run it.
 
 ### Reading the proofs
 
