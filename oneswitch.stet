@@ -26,6 +26,7 @@ pub type Action = trials.Action
 pub type Choice = trials.Choice
 pub type Menu = scanning.Menu
 pub type Entry = scanning.Entry
+pub type TicksLeft = scanning.TicksLeft
 pub type Pace = Int where it >= 0
 
 // Each number is a count of frames, of which there are 60 in a second.
@@ -459,7 +460,7 @@ fn Adapter.ask(edit self, take choices: List<Choice>) -> Output {
 
   @preview_canvas.show(choices[0].outcome.memory, @cartridge.tiles)
   kind: scanning.Kind = if @order is not none {
-    :one_round
+    :timed(2 * i128(choices.size) * @settings.dwell - 1)
   } else if @settings.orders {
     :with_orders
   } else {
@@ -496,6 +497,8 @@ fn Adapter.obey(edit self) -> Output {
 }
 
 fn Adapter.keep_asking(edit self) -> Output {
+  proved require @phase is :asking(menu) and not menu.is_running_out()
+
   if edit @phase is :asking(menu) {
     was_highlighted = menu.highlighted
     menu.advance(@settings.dwell)

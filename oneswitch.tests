@@ -382,11 +382,12 @@ fn at_the_window() -> Session {
   session
 }
 
-// Expects a menu in each tick before `last`, and that tick to play a wait.
+// Expects a menu that counts down in each tick before `last`, and that tick to play a wait.
 fn Session.expect_to_run_out_in(edit self, last: Int) {
   recording = @adapter.recording
   while @now < last {
     expect @menu().will_run_out() and @adapter.recording == recording
+    expect @menu().ticks_left() == last - 1 - @now
     @tick()
   }
 
@@ -412,6 +413,7 @@ test "an order to wait shows what's new, and outlasts a plain pick" {
 
 test "a menu that's left alone runs out, and the order goes on from there" {
   var session = at_the_window()
+  expect session.menu().ticks_left() == 719
   session.expect_to_run_out_in(977)
   session.expect_no_menu_through(1200)
 }

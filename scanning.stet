@@ -4,12 +4,15 @@ import ./trials { Action, Choice }
 
 pub type Frames = Int where it >= 1
 
+// A round of entries with the longest `dwell` doesn't fit in an Int.
+pub type TicksLeft = i128 where it >= 0
+
 // What a press does: play an action, play it and make it the standing order, or end the order.
 pub type Entry = play(Action) | keep(Action) | stop
 
 // A plain menu only plays its choices. One with orders goes through them again, to keep them.
-// Under an order to wait it only has one round, in which "stop" takes the place of "keep wait".
-pub type Kind = plain | with_orders | one_round
+// Under an order to wait its time is limited, and "stop" takes the place of "keep wait".
+pub type Kind = plain | with_orders | timed(TicksLeft)
 
 pub type Menu {
   pub readonly choices: List<Choice>,
@@ -71,28 +74,27 @@ fn Menu.second_entry(self, choice: Choice) -> Entry {
   if @will_run_out() and choice.action is :wait { :stop } else { :keep(choice.action) }
 }
 
-// Whether the order to wait will answer this menu, if a round of its entries goes by with no press.
-pub fn Menu.will_run_out(self) -> Bool { @kind is :one_round }
+// Whether the order to wait will answer this menu, if its time goes by with no press.
+pub fn Menu.will_run_out(self) -> Bool { @kind is :timed(_) }
 
-// The last frame of its only round has been shown.
-internal fn Menu.is_running_out(self) -> Bool {
-  claim every dwell: Frames {
-    every age: Size {
-      round = @entry_count() * dwell
-      if age < round and @is_aged(age, dwell) { result == (@will_run_out() and age == round - 1) }
-    }
-  }
-
-  @will_run_out() and @is_second and @highlighted == @choices.size - 1 and @frames_left == 0
+// If it will run out, how many more ticks will show it. The tick after those plays the wait.
+pub fn Menu.ticks_left(self) -> TicksLeft? {
+  if @kind is :timed(ticks) { ticks } else { none }
 }
+
+internal fn Menu.is_running_out(self) -> Bool { @ticks_left() == 0 }
 
 // Lets one frame go by.
 internal fn Menu.advance(edit self, dwell: Frames) {
-  claim @choices == old @choices and @kind == old @kind
+  proved require not @is_running_out()
+
+  claim @choices == old @choices
+  claim if old @kind is :timed(ticks) { @ticks_left() == ticks - 1 } else { @kind == old @kind }
   claim every age: Size {
     if (old self).is_aged(age, dwell) { @is_aged(age + 1, dwell) }
   }
 
+  if @kind is :timed(ticks) { @kind = :timed(ticks - 1) }
   if @frames_left > 0 {
     @frames_left -= 1
   } else {

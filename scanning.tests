@@ -51,14 +51,14 @@ test "with orders, a keep entry for each choice follows, and each entry has a fu
     at = age / dwell % 6
     expect menu.highlighted_entry() == at and menu.entry() == entries[at]
     expect menu.highlighted == at % 3 and menu.choice() == three_choices()[at % 3]
-    expect not menu.will_run_out() and not menu.is_running_out()
+    expect not menu.will_run_out() and not menu.is_running_out() and menu.ticks_left() is none
     menu.advance(dwell)
   }
 }
 
-test "a menu that will run out has stop in place of keep wait, and one whole round" {
+test "a menu that will run out has stop in place of keep wait, and counts down its ticks" {
   dwell = each(1, 3)
-  var menu = Menu.new(three_choices(), :one_round, dwell)
+  var menu = Menu.new(three_choices(), :timed(6 * dwell - 1), dwell)
   expect menu.will_run_out()
   expect menu.entries() == [:play(:wait), :play(:up), :play(:a), :stop, :keep(:up), :keep(:a)]
 
@@ -66,6 +66,7 @@ test "a menu that will run out has stop in place of keep wait, and one whole rou
     expect menu.entry() == menu.entries()[age / dwell]
     expect menu.choice() == three_choices()[age / dwell % 3]
     expect menu.is_running_out() == (age == 6 * dwell - 1)
-    menu.advance(dwell)
+    expect menu.ticks_left() == 6 * dwell - 1 - age
+    if not menu.is_running_out() { menu.advance(dwell) }
   }
 }

@@ -57,8 +57,8 @@ fn view(edit demo: Demo) {
 // The order that stands and how to stop it, or else the aim of the game.
 fn Demo.status(self) -> Text {
   order = @frame.order else return "Gather every gem before the oil runs out."
-  advice: Text = if @frame.menu is some(menu) and menu.will_run_out() {
-    seconds = seconds_left(menu, @adapter.settings.dwell)
+  advice: Text = if @frame.menu is some(menu) and menu.ticks_left() is some(ticks) {
+    seconds = ticks / console.frames_per_second + 1
     "Pick stop to end it. Menu runs out in {seconds} s."
   } else if @held_frames_left > 0 {
     "Rest your hand, then press space to stop it."
@@ -67,12 +67,6 @@ fn Demo.status(self) -> Text {
   }
 
   "Order: {action_label(order)}. {advice}"
-}
-
-// How long is left of the menu's round.
-fn seconds_left(menu: Menu, dwell: Int) -> Int {
-  later_entries = menu.entries().size - 1 - menu.highlighted_entry()
-  (later_entries * dwell + menu.frames_left + 1).ceil_div(console.frames_per_second)
 }
 
 // Each cell shows two pixels. While there's a menu, the highlighted choice's outcome shows through
