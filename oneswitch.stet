@@ -45,11 +45,25 @@ pub data Settings {
   orders: Bool = false,
   // How long the game pauses before an order answers a menu, so that the player can stop it.
   pace: Pace = 6,
+  // How long a menu lasts under an order to wait, in place of one round of its entries. One with
+  // something new still lasts until each of its choices has had its `dwell`.
+  patience: Frames? = none,
 } where hold + release <= lookahead
 
 // How long an action lasts once it's picked. A wait only passes up one moment.
 spec fn Settings.frames_of(self, action: Action) -> Int {
   if action is :wait { 1 } else { @hold + @release }
+}
+
+// How many ticks will show a menu under an order to wait, after the one in which it opens.
+fn Settings.ticks_left_at_first(self, choices: [Choice], has_something_new: Bool) -> TicksLeft {
+  proved require not choices.is_empty()
+
+  every_choice = i128(choices.size) * @dwell
+  patience: i128 = @patience else return 2 * every_choice - 1
+
+  // An order never waits past something new without showing every choice.
+  if has_something_new { max(patience, every_choice) - 1 } else { patience - 1 }
 }
 
 // What to show and sound for one frame. While there's a menu, the game is paused and silent.
@@ -428,6 +442,7 @@ fn Adapter.meet(edit self, take choices: List<Choice>) -> Output {
   claim @has_ticked(old self, result) and @offer == choices
   claim @has_met(old self) and @has_hidden_nothing()
 
+  has_something_new = @order is some(standing) and standing.sees_something_new(choices)
   is_answered = edit @order is some(order) and order.meet(choices, @recording.size)
   prove is_answered == (old @order is some(was) and was.answers(choices, @offer, @recording.size))
   @offer = proof_only(choices)
@@ -438,7 +453,7 @@ fn Adapter.meet(edit self, take choices: List<Choice>) -> Output {
 
   if @order?.action != :wait { @order = none }
   @shown = proof_only(choices)
-  @ask(choices)
+  @ask(choices, has_something_new)
 }
 
 // Ends the order, and opens the menu that was showing or that it was about to answer.
@@ -448,10 +463,10 @@ fn Adapter.stop(edit self, take choices: List<Choice>) -> Output {
   claim @has_ticked(old self, result) and @has_opened_menu() and @order is none
 
   (@order, @phase, @shown) = (none, :watching, proof_only(choices))
-  @ask(choices)
+  @ask(choices, has_something_new: false)
 }
 
-fn Adapter.ask(edit self, take choices: List<Choice>) -> Output {
+fn Adapter.ask(edit self, take choices: List<Choice>, has_something_new: Bool) -> Output {
   proved require @phase is :watching and @forecast.is_empty() and @is_offered_here(choices)
   proved require choices == @offer and choices == @shown
   proved require @order is none or @order?.action == :wait
@@ -460,7 +475,7 @@ fn Adapter.ask(edit self, take choices: List<Choice>) -> Output {
 
   @preview_canvas.show(choices[0].outcome.memory, @cartridge.tiles)
   kind: scanning.Kind = if @order is not none {
-    :timed(2 * i128(choices.size) * @settings.dwell - 1)
+    :timed(@settings.ticks_left_at_first(choices, has_something_new))
   } else if @settings.orders {
     :with_orders
   } else {

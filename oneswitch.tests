@@ -370,8 +370,8 @@ test "an order for a button stands while the game goes on by itself" {
 }
 
 // The window game under an order to wait, at the first menu that's shown.
-fn at_the_window() -> Session {
-  var session = Session.new(assembler.assemble(window))
+fn at_the_window(patience: Frames? = none) -> Session {
+  var session = Session.new(assembler.assemble(window), Settings { orders: true, patience })
   expect not session.menu().will_run_out()
   expect session.pick(:keep(:wait)) == 242
   expect session.next_offer() == (257, 3, [:wait, :a, :start])
@@ -450,7 +450,8 @@ test "a press in a pause ends an order to wait, and the menu doesn't run out" {
 }
 
 test "with an order to wait, the sample game is won in 11 presses, with the same recording" {
-  var session = Session.new(minecart.cartridge())
+  (patience, won_in): (Frames?, Int) = each((none, 9699), (some(360), 7419))
+  var session = Session.new(minecart.cartridge(), Settings { orders: true, patience })
   var by_hand = Adapter.new(minecart.cartridge(), quick)
   for at, action in winning_route() {
     by_hand.pick(action)
@@ -461,13 +462,91 @@ test "with an order to wait, the sample game is won in 11 presses, with the same
     } else if at == 1 {
       _ = session.pick(:keep(:wait))
     } else {
-      session.expect_to_run_out_in(opening + 120 * session.menu().entries().size)
+      round = 120 * session.menu().entries().size
+      session.expect_to_run_out_in(opening + (patience else round))
     }
   }
 
-  expect session.next_offer() == (9699, 1287, [:wait, :a]) and session.presses == 11
+  expect session.next_offer() == (won_in, 1287, [:wait, :a]) and session.presses == 11
   _ = by_hand.next_menu()
   expect session.adapter.recording == by_hand.recording
+}
+
+test "a short patience runs out part of the way through a round" {
+  var session = at_the_window(patience: 480), watched = copy session
+  expect session.menu().ticks_left() == 479
+  watched.run_through(736)
+  expect watched.menu().entry() == :stop and watched.menu().ticks_left() == 0
+
+  session.expect_to_run_out_in(737)
+  session.expect_no_menu_through(1200)
+  expect session.adapter.recording.size == 70 and session.frame.order == :wait
+}
+
+test "a press in the tick that patience would run out picks what was highlighted last" {
+  var session = at_the_window(patience: 480)
+  session.press_in(737)
+  expect session.frame.order is none and session.menu().entry() == :play(:wait)
+  expect session.menu().entries()[3] == :keep(:wait) and session.menu().ticks_left() is none
+
+  session.run_through(2737)
+  expect session.frame.menu is not none and session.adapter.recording.size == 3
+}
+
+test "with a long patience, the highlight goes round again" {
+  var session = at_the_window(patience: 1000)
+  session.run_through(976)
+  expect session.menu().entry() == :keep(:start)
+  session.tick()
+  expect session.menu().entry() == :play(:wait) and session.menu().entries()[3] == :stop
+  session.expect_to_run_out_in(1257)
+}
+
+test "a choice can be picked in the second round, and the next menu starts its own count" {
+  var session = at_the_window(patience: 1000)
+  session.press_in(1098)
+  expect session.adapter.machine.memory[201] == 16
+  expect session.next_offer() == (1100, 5, [:wait, :start])
+  session.expect_to_run_out_in(2100)
+}
+
+test "patience doesn't limit a menu that ends an order for a button" {
+  var session = Session.new(assembler.assemble(corridor), Settings { orders: true, patience: 480 })
+  expect session.pick(:keep(:right)) == 362
+  expect session.next_offer() == (516, 40, [:wait, :up, :left, :right])
+  expect session.frame.order is none and session.menu().ticks_left() is none
+
+  session.run_through(2516)
+  expect session.frame.menu is not none and session.adapter.recording.size == 40
+}
+
+test "however short patience is, a menu with something new highlights every choice in full" {
+  (patience, last) = each((1, 617), (100, 617), (241, 617), (359, 617), (360, 617), (361, 618))
+  var session = at_the_window(patience), picking = copy session
+  session.expect_to_run_out_in(last)
+
+  picking.press_in(617)
+  expect picking.adapter.recording == [0, 0, 0, 128]
+}
+
+test "a menu with nothing new lasts exactly as long as patience, however short" {
+  patience = each(1, 2, 100, 239)
+  var session = at_the_window(patience)
+  _ = session.pick(:play(:a))
+  expect session.next_offer() == (380, 5, [:wait, :start])
+  session.expect_to_run_out_in(380 + patience)
+}
+
+test "the count is true of the longest patience, and of a round of the longest dwell" {
+  longest = Int.max_value()
+  expect at_the_window(patience: longest).menu().ticks_left() == longest - 1
+
+  // Nobody could wait for "keep wait" here, so the order is put in place.
+  var adapter = Adapter.new(assembler.assemble(window), Settings { orders: true, dwell: longest })
+  adapter.order = Order.new(:wait, [], 0)
+  for age in 0..3 {
+    expect adapter.next_menu().ticks_left() == 4 * i128(longest) - 1 - age
+  }
 }
 
 // What the model saw happen. The first three are the entries that a press can pick.

@@ -38,6 +38,14 @@ pub fn Order.new(action: Action, choices: [Choice], frame: Size) -> Order {
   Order { action, listed: choices.map(choice => choice.action), played_at: frame }
 }
 
+pub fn Order.sees_something_new(self, choices: [Choice]) -> Bool {
+  claim every before: [Choice] {
+    if @remembers(before) { result == not has_nothing_new(choices, before, @action) }
+  }
+
+  choices.any(choice => not @listed.has(choice.action) and choice.action != opposite(@action))
+}
+
 // Takes note of the next menu, and returns whether the order answers it.
 pub fn Order.meet(edit self, choices: [Choice], frame: Size) -> Bool {
   claim @action == old @action and @played_at == old @played_at and @remembers(choices)
@@ -45,9 +53,8 @@ pub fn Order.meet(edit self, choices: [Choice], frame: Size) -> Bool {
     if (old self).remembers(before) { result == (old self).answers(choices, before, frame) }
   }
 
-  listed = choices.map(choice => choice.action)
-  has_something_new = listed.any(action => not @listed.has(action) and action != opposite(@action))
-  @listed = listed
+  has_something_new = @sees_something_new(choices)
+  @listed = choices.map(choice => choice.action)
   if has_something_new { return false }
 
   if @action is :wait { frame == @played_at + 1 } else { @listed.has(@action) }
