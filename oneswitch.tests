@@ -560,6 +560,7 @@ type Model {
   // How many ticks have shown this menu, or have paused in its place.
   shown_for: Int = 0,
   paused_for: Int = 0,
+  is_shown_new: Bool = false,
   order: Int? = none,
   menu_before: List<Int> = [],
   has_order_waited: Bool = false,
@@ -581,11 +582,21 @@ fn Model.start(edit self, action: Int, event: Event) {
   @events.push(event)
 }
 
+fn Model.is_new(self, listed: [Int]) -> Bool {
+  way_back = [-1, 2, 1, 4, 3, -1, -1, -1, -1][@order else 0]
+  listed.any(at => at != way_back and not @menu_before.has(at))
+}
+
 fn Model.answers(self, listed: [Int]) -> Bool {
   order = @order else return false
-  way_back = [-1, 2, 1, 4, 3, -1, -1, -1, -1][order]
-  is_new = listed.any(at => at != way_back and not @menu_before.has(at))
-  not is_new and if order == 0 { @has_order_waited } else { listed.has(order) }
+  not @is_new(listed) and if order == 0 { @has_order_waited } else { listed.has(order) }
+}
+
+fn Model.is_out_of_time(self, listed: [Int]) -> Bool {
+  if @order != 0 { return false }
+  entries_shown = @shown_for / @settings.dwell
+  patience = @settings.patience else return entries_shown == @entries(listed).size
+  @shown_for >= patience and (entries_shown >= listed.size or not @is_shown_new)
 }
 
 // Takes the actions that a menu would list here, and returns the pad that's played, if any is.
@@ -604,7 +615,7 @@ fn Model.tick(edit self, is_press: Bool, listed: [Int]) -> Pad? {
           @events.push(:stop_picked)
         }
       }
-    } else if @order == 0 and @shown_for == entries.size * @settings.dwell {
+    } else if @is_out_of_time(listed) {
       @start(0, :ran_out)
     } else {
       @shown_for += 1
@@ -622,7 +633,7 @@ fn Model.go_on(edit self, listed: [Int]) {
     (@queued, @has_order_waited) = ([0], false)
   } else if not @answers(listed) {
     if @order != 0 and @order.take() is not none { @events.push(:ended) }
-    (@shown_for, @menu_before) = (1, listed.list())
+    (@shown_for, @is_shown_new, @menu_before) = (1, @is_new(listed), listed.list())
   } else if @paused_for < @settings.pace {
     @paused_for += 1
   } else {
@@ -660,6 +671,7 @@ fn compare_with_rules(
       expect menu.highlighted == highlighted % firsts.size
       expect menu.entries() == entries and menu.highlighted_entry() == highlighted
       expect menu.will_run_out() == (model.order == 0)
+      expect (menu.ticks_left() == 0) == model.is_out_of_time(firsts)
       for choice in menu.choices {
         alike = Action.all.filter(action => outcomes[Int(action)] == choice.outcome)
         expect [choice.action].list() + choice.merged == alike
@@ -757,8 +769,34 @@ test "the shifting games have all that can happen to an order" {
   for event in Event.all { expect events.count(other => other == event) >= 3 }
 }
 
+// From one tick to several rounds.
+fn settings_with_patience(seed: u64) -> Settings {
+  var rng = random.new(~seed)
+  Settings { ..settings_with_orders(seed), patience: 1 + rng.below([4, 40][rng.below(2)]) }
+}
+
+test "with patience, each frame is what the rules say" (seed: u64, rarity: Few) {
+  set_time_limit(120s)
+  _ = compare_with_rules(shifting_game(seed), settings_with_patience(seed), 200, seed, 6 * rarity)
+}
+
+test "left alone, a menu runs out just when it said" (seed: u64) {
+  set_time_limit(120s)
+  settings = each(settings_with_orders(seed), settings_with_patience(seed))
+  var session = Session.new(shifting_game(seed), settings), rng = random.new(seed)
+  for _ in 0..10 {
+    session.press_in(session.now + 1 + rng.below(20))
+    for _ in 0..rng.below(20) { session.tick() }
+    menu = session.frame.menu else continue
+    expect (menu.ticks_left() is not none) == (session.frame.order == :wait)
+    if menu.ticks_left() is some(ticks) {
+      session.expect_to_run_out_in(session.now + Int(ticks) + 1)
+    }
+  }
+}
+
 test "an order's recording can be made by hand, with orders off" (seed: u64) {
-  settings = settings_with_orders(seed)
+  settings = each(settings_with_orders(seed), settings_with_patience(seed))
   var ordered = Adapter.new(shifting_game(seed), settings), rng = random.new(seed)
   for _ in 0..300 { _ = ordered.tick(rng.below(12) == 0) }
 
