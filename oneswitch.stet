@@ -55,6 +55,16 @@ spec fn Settings.frames_of(self, action: Action) -> Int {
   if action is :wait { 1 } else { @hold + @release }
 }
 
+// How many ticks show a menu that's left to run out.
+spec fn Settings.ticks_shown(self, menu: Menu, has_something_new: Bool) -> Int {
+  match @patience {
+    none => menu.entry_count() * @dwell
+    some(patience) if has_something_new and patience < menu.choices.size * @dwell =>
+      menu.choices.size * @dwell
+    some(patience) => patience
+  }
+}
+
 // How many ticks will show a menu under an order to wait, after the one in which it opens.
 fn Settings.ticks_left_at_first(self, choices: [Choice], has_something_new: Bool) -> TicksLeft {
   proved require not choices.is_empty()
@@ -244,13 +254,40 @@ pub fn Adapter.tick(edit self, is_switch_down: Bool) -> Frame {
     result.menu is some(menu) and menu.is_aged(0, @settings.dwell)
   }
 
-  // Until there's a press, it has the same choices, and highlights each entry in turn. One that
-  // will run out does so after exactly one round.
+  // Until there's a press, it has the same choices, and highlights each entry in turn.
   claim if old @phase is :asking(menu) and not is_new_press and not menu.is_running_out() {
     result.menu is some(next) and next.choices == menu.choices and every age: Size {
       if menu.is_aged(age, @settings.dwell) { next.is_aged(age + 1, @settings.dwell) }
     }
   }
+
+  // A menu that will run out starts its own count, in the tick in which it opens.
+  claim if comes_up and result.menu is some(menu) and menu.ticks_left() is some(ticks) {
+    ticks + 1 == @settings.ticks_shown(menu, not orders.has_nothing_new(@offer, old @offer, :wait))
+  }
+
+  // Whatever `patience` is, an action that the player wasn't shown last time doesn't go by before
+  // there's been time to highlight every choice.
+  claim if comes_up and result.menu is some(menu) and menu.ticks_left() is some(ticks) {
+    orders.has_nothing_new(menu.choices, old @shown, :wait)
+      or ticks + 1 >= menu.choices.size * @settings.dwell
+  }
+
+  // The count is true. Left alone, it goes down by one in each tick, and the tick after 0 waits.
+  claim if old @phase is :asking(menu) and not is_new_press and menu.ticks_left() is some(ticks) {
+    if ticks > 0 {
+      result.menu is some(next) and next.ticks_left() == ticks - 1
+    } else {
+      result.menu is none and @recording == old @recording + [0]
+    }
+  }
+
+  // Without an order to wait, only a press closes a menu, and it has no count.
+  claim if old @phase is :asking(_) and old @order?.action != :wait and not is_switch_down {
+    result.menu is not none
+  }
+
+  claim if result.menu is some(menu) { (menu.ticks_left() is none) == (result.order != :wait) }
 
   // An order pauses for `pace` ticks before it answers.
   claim if @ticks_to_answer(old self, is_new_press) is some(ticks) and ticks > 0 {
@@ -472,6 +509,7 @@ fn Adapter.ask(edit self, take choices: List<Choice>, has_something_new: Bool) -
   proved require @order is none or @order?.action == :wait
 
   claim @has_ticked(old self, result) and @has_opened_menu()
+  claim if @order is not none { @has_started_count(has_something_new) }
 
   @preview_canvas.show(choices[0].outcome.memory, @cartridge.tiles)
   kind: scanning.Kind = if @order is not none {

@@ -79,6 +79,8 @@ pub fn Menu.will_run_out(self) -> Bool { @kind is :timed(_) }
 
 // If it will run out, how many more ticks will show it. The tick after those plays the wait.
 pub fn Menu.ticks_left(self) -> TicksLeft? {
+  claim (result is not none) == @will_run_out()
+
   if @kind is :timed(ticks) { ticks } else { none }
 }
 

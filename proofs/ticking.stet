@@ -34,11 +34,18 @@ spec fn Adapter.has_met(self, before: Adapter) -> Bool {
     some(was) if was.answers(@offer, before.offer, before.recording.size) =>
       @has_obeyed(before, @settings.pace)
     some(was) if was.action is :wait => @has_opened_menu()
+      and @has_started_count(not orders.has_nothing_new(@offer, before.offer, :wait))
       and @order is some(order)
       and order.action is :wait
       and order.played_at == was.played_at
     else => @has_opened_menu() and @order is none
   }
+}
+
+spec fn Adapter.has_started_count(self, has_something_new: Bool) -> Bool {
+  @phase is :asking(menu)
+    and menu.ticks_left() is some(ticks)
+    and ticks + 1 == @settings.ticks_shown(menu, has_something_new)
 }
 
 spec fn Adapter.has_opened_menu(self) -> Bool {
