@@ -53,6 +53,7 @@ Picking "wait" plays one frame with no button down, whatever the settings are an
 | `debounce` | 45 | How long the switch has to be up before another press counts. |
 | `orders` | false | Whether menus offer standing orders. |
 | `pace` | 6 | How long the game pauses before an order answers a menu, from 0 up. |
+| `patience` | unset | How long a menu lasts under an order to wait, from 1 up, in place of one round. See [How soon a menu runs out](#how-soon-a-menu-runs-out). |
 
 A host that only hears of key repeats, and not of a key's release, has to bridge the gaps between them, as demo/main.stet does.
 
@@ -74,7 +75,7 @@ It never answers a menu that has *something new*, which is an action that the me
 | An order | Answers a menu with nothing new | At any other menu |
 |-|-|-|
 | For a button | If it lists that button, even after the game has gone on by itself | The order ends, and the menu opens as usual. |
-| To wait | If it comes straight after a wait that the order played, including the one from picking "keep" and one from running out | The menu is shown for one round, with "stop" in place of "keep wait". If the tick after that has no press, it *runs out*, and that tick plays the wait. |
+| To wait | If it comes straight after a wait that the order played, including the one from picking "keep" and one from running out | The menu is shown for one round, or as `patience` says, with "stop" in place of "keep wait". If the tick after that has no press, it *runs out*, and that tick plays the wait. |
 
 Picking a plain choice leaves an order to wait standing. Picking "stop" ends it, and starts the menu again as a usual one.
 
@@ -91,8 +92,17 @@ A host that turns orders on has these to show:
 | The highlighted entry, and its place among them | `menu.entry()` and `menu.highlighted_entry()` |
 | That entry's choice, to preview, and its place in `menu.choices`. For "stop" it's waiting | `menu.choice()` and `menu.highlighted` |
 | Whether the menu will run out | `menu.will_run_out()` |
+| If so, how many more ticks will show it if there's no press. It's 0 in the last of them, and an i128, since a round can be too long for an Int | `menu.ticks_left()` |
 
 A frame of an order's pause has no menu, and adds nothing to the recording.
+
+### How soon a menu runs out
+
+With `patience` set, a menu that's shown under an order to wait lasts for that many ticks, counting the one in which it opens. If the next tick has no press, it runs out, wherever the highlight is. A press in that tick still picks the entry that was highlighted last. Each menu starts its own count, and without an order to wait a menu never runs out.
+
+The entries and their `dwell` don't change. So a short `patience` cuts off the last entries, and a long one goes round again for a second look. With `patience: 360`, Minecart is won in 124 seconds in place of 162. If "stop" is cut off, a press while no menu is showing still stops the order.
+
+**A menu with something new lasts until each of its choices has had a full `dwell`,** even if `patience` is less, because an order never waits past something new without showing every choice. `menu.ticks_left()` includes that time. A menu with nothing new gets no extra time, so with less `patience` than a `dwell` for each choice, it can run out before its last choices are highlighted.
 
 ## Write a game
 
@@ -157,7 +167,9 @@ These are proved of the code that a host calls, for every cartridge, all setting
 - Outside the `hold + release` frames of a picked button and the one frame of a picked wait, the game goes on by itself, with no button down, exactly when all nine actions lead to the same state at the end of the lookahead. Otherwise a menu comes up, which is shown unless an order answers it.
 - A menu has one choice for each state that an action leads to, and at least two. Each choice plays the first action that leads to its `outcome`, and `merged` has all the others that do. Both are in the order of `Action.all`.
 - A menu's entries are its choices, and with `orders` on, then a "keep" for each. It highlights each in turn for `dwell` frames, from the first, and goes round again until a press.
-- Under an order to wait, and only then, it has "stop" in place of "keep wait", and runs out after exactly one round.
+- Under an order to wait, and only then, it has "stop" in place of "keep wait", and runs out. That's after exactly one round, or if `patience` is set, after exactly that many ticks, or a `dwell` for each choice if that's longer and it has something new.
+- A menu has a count just when it will run out. With no press, that many more ticks show it, and the next plays the wait.
+- Whatever `patience` is, a menu with an action that the last one shown didn't have doesn't run out before each choice has had its `dwell`.
 
 **The switch**
 - A press counts exactly when the switch is down, and wasn't in any of the `debounce` ticks before. It picks the entry that the last frame highlighted, and picks nothing if there was no menu.
@@ -180,7 +192,7 @@ The proofs stop here. They don't say that a game can be won with these actions, 
 - The limits on what the history keeps.
 - What the assembler makes of a text, the sample game and the demo.
 
-The tests also compare the adapter with a model that shares none of its trials, on drawn games with loops, calls and lingering buttons, at lookaheads up to 30, with orders on and off. And they make an order's recording again by hand, with orders off.
+The tests also compare the adapter with a model that shares none of its trials, on drawn games with loops, calls and lingering buttons, at lookaheads up to 30, with orders on and off. Simpler drawn games do the same for `patience`. And they make an order's recording again by hand, with orders off.
 
 Each `never` in the code is proved not to be reached, though it's still checked at run time. A program that imports the package can say `must terminate`. For panics, it should put `claim never panics` on its own function, since its `must not panic` doesn't use this package's claims. `sh slow/importer.sh` checks what such a program is told when it adds the package. That proves the package again, which takes minutes, so the gate doesn't run it.
 
