@@ -100,7 +100,9 @@ A frame of an order's pause has no menu, and adds nothing to the recording.
 
 With `patience` set, a menu that's shown under an order to wait lasts for that many ticks, counting the one in which it opens. If the next tick has no press, it runs out, wherever the highlight is. A press in that tick still picks the entry that was highlighted last. Each menu starts its own count, and without an order to wait a menu never runs out.
 
-The entries and their `dwell` don't change. So a short `patience` cuts off the last entries, and a long one goes round again for a second look. With `patience: 360`, Minecart is won in 124 seconds in place of 162. If "stop" is cut off, a press while no menu is showing still stops the order.
+The entries and their `dwell` don't change. So a short `patience` cuts off the last entries, and a long one goes round again for a second look. With `patience: 360`, Minecart is won in 124 seconds in place of 162.
+
+**If "stop" is cut off, the order can be very hard to stop.** The only way left is a press while no menu is showing, and where one menu follows close on another, that may be just a tick or two. To reach "stop", allow a `dwell` for each choice of the game's longest menu, and one more.
 
 **A menu with something new lasts until each of its choices has had a full `dwell`,** even if `patience` is less, because an order never waits past something new without showing every choice. `menu.ticks_left()` includes that time. A menu with nothing new gets no extra time, so with less `patience` than a `dwell` for each choice, it can run out before its last choices are highlighted.
 
@@ -159,33 +161,40 @@ None of this changes an answer. `Machine.run_frame`, `screen.draw` and trials.st
 These are proved of the code that a host calls, for every cartridge, all settings and any use of the switch. "The bare console" is `Machine.run_frame` and `screen.draw`. The claims are on `Adapter` and its methods in oneswitch.stet, on `Menu` in scanning.stet, and on `replay` in console.stet.
 
 **The game**
-- The recording, played on the bare console, gives exactly the real game's state. `console.replay` gives what the frames give one by one.
+- The recording, played on the bare console, gives exactly the real game's state. `console.replay` gives the same state.
 - While a menu is open or an order pauses, the game and the recording don't change, and there's no sound. Every other tick adds one pad to the recording, and gives the bare console's state, note and fault for that pad. So no trial alters the game or is heard.
 - Each picture and preview is the one that the bare console draws.
 
 **The menus**
-- Outside the `hold + release` frames of a picked button and the one frame of a picked wait, the game goes on by itself, with no button down, exactly when all nine actions lead to the same state at the end of the lookahead. Otherwise a menu comes up, which is shown unless an order answers it.
+- Unless a picked action is being played, the game goes on by itself exactly when all nine actions lead to the same state at the end of the lookahead. It does so with no button down. Otherwise a menu comes up, which is shown unless an order answers it.
 - A menu has one choice for each state that an action leads to, and at least two. Each choice plays the first action that leads to its `outcome`, and `merged` has all the others that do. Both are in the order of `Action.all`.
-- A menu's entries are its choices, and with `orders` on, then a "keep" for each. It highlights each in turn for `dwell` frames, from the first, and goes round again until a press.
-- Under an order to wait, and only then, it has "stop" in place of "keep wait", and runs out. That's after exactly one round, or if `patience` is set, after exactly that many ticks, or a `dwell` for each choice if that's longer and it has something new.
-- A menu has a count just when it will run out. With no press, that many more ticks show it, and the next plays the wait.
-- Whatever `patience` is, a menu with an action that the last one shown didn't have doesn't run out before each choice has had its `dwell`.
+- A menu's entries are its choices, and with `orders` on, then a "keep" for each. It highlights each in turn for `dwell` ticks, from the first, and goes round again until there's a press or it runs out.
+
+**Running out**
+- A menu runs out under an order to wait, and only then. Such a menu has "stop" in place of "keep wait".
+- Left alone, it lasts exactly one round, or `patience` ticks if that's set. If it has something new, and a `dwell` for each choice takes longer than `patience`, it lasts that long instead.
+- A menu has a count, `ticks_left()`, just when it will run out. With no press, that many more ticks show it, and the next plays the wait.
+- Whatever `patience` is, a menu that lists an action which the last menu shown didn't list won't run out before each choice has had its `dwell`.
 
 **The switch**
 - A press counts exactly when the switch is down, and wasn't in any of the `debounce` ticks before. It picks the entry that the last frame highlighted, and picks nothing if there was no menu.
-- A picked choice's button is held for `hold` frames, and then none is for `release`. If it's to wait, just one frame is played, with no button down. At the end of the lookahead the real game is at the choice's `outcome`, unless another choice was picked first.
+- A picked choice's button is held for `hold` frames, and then none is for `release`. If it's to wait, just one frame is played, with no button down. At the end of the lookahead the real game is at the choice's `outcome`, unless the player or an order has picked another since.
 
 **Orders**
 - An order answers just the menus that "Standing orders" says, after a pause of exactly `pace` ticks. Its action is one of that menu's choices, and is played just as a picked one is. So is the wait when a menu runs out.
-- However long an order has stood, it never plays at a menu that lists an action which the last menu shown didn't, apart from the opposite direction.
+- However long an order has stood, it only answers a menu whose actions were all listed in the last menu shown. The one exception is the opposite of the order's direction.
 - Only "keep" gives an order. "Stop", or a press with no menu showing, ends it in that tick, and it starts nothing more. An order for a button also ends when a menu is shown, and otherwise an order stands until it's replaced.
 - With `orders` off, no order ever stands, and the game never pauses without a menu.
 
 **The work**
-- `Adapter.new`, `tick`, `preview`, `console.replay` and `assembler.assemble` always end, and never panic, unless memory runs out. `Machine.run_frame` doesn't allocate either.
+- `Adapter.new`, `tick`, `preview`, `console.replay`, `assembler.assemble` and `Machine.run_frame` always end, and never panic unless memory runs out. `Machine.run_frame` never allocates.
 - A tick runs at most 271 frames of the bare console, and at most 115,000 units of work in the lanes. A unit is about one instruction.
 
-The proofs stop here. They don't say that a game can be won with these actions, and these are only tested:
+The proofs stop here. They don't say that a game can be won with these actions.
+
+Nor do they say that the player gets a chance at every entry. A menu counts as *shown* once it has opened, however few of its entries were highlighted. So with a short `patience`, a choice or "stop" may never be highlighted. That can happen even to a new action, if the player picks an earlier entry in the first menu that lists it. See [How soon a menu runs out](#how-soon-a-menu-runs-out).
+
+These are only tested:
 - That each instruction, each action's pad and the drawing are as this page says. The proofs take the bare console and the table of actions as they are.
 - That the lanes' count of their work is a fair one. How long a tick takes is only measured, by bench/main.stet, which the gate doesn't run.
 - That the lanes and the remembered loops and menus get used. Code that always fell back on the plain versions would meet every claim.
