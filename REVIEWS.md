@@ -39,3 +39,33 @@ These follow the tickets or README.md, but could hurt a player. The worst is fir
 5. **An order runs on until the switch has rested.** In a game where right takes a step, the earliest press that stops "keep right" comes after 6 steps, or 23 with `pace: 0`.
 
 The gaps that the owner has already accepted are as README.md says. An order to wait passes the sweep game's 9, and "keep start" passes the window game's A in a `release` frame. A game that needs two buttons at once, or a door that's open for less than `lookahead`, never gets a menu.
+
+## 2027-01-07, again, of c86f57a
+No bug found. I looked where the review above didn't, and its five gaps are still open.
+
+### What I tried
+- 3,000 drawn programs, from their text to each picture, note, fault, menu and replay, against a new model of README.md's console, with orders off. The text had odd names and labels, characters, strings, sums, tabs, CR LF and byte order marks. All agreed, in five builds: AVX-512, AVX2, development, Wasm and JavaScript.
+- bench/main.stet on the other builds. The slowest tick took 12 ms with AVX2, and 11 ms in Wasm. For JavaScript, see 3 below.
+- Minecart's menus with 13 other mixes of `hold`, `release` and `lookahead`: all that can be reached, or the first 100,000 with `hold: 8`. It can always be won, never faults or gets stuck, and no two ways at a fork have the same preview. With the defaults, 24 presses is the fewest without orders.
+- Another project that adds the package. It proves `claim never panics` and `must terminate`, as README.md says. It also played cartridges built by hand: an empty one, a call past the end, 300 pages, and 65,535 loops.
+- The demo with 16, 256 and all colors, at sizes from 0 by 0 to 500 by 200, and with Ctrl-C, Ctrl-Z, signals, a paste, 3,000 spaces at once and a terminal that stalls.
+
+### For the owner to decide
+The worst is first. In 1 and 2, `orders` is on, and the other settings are the defaults unless they're given. Both follow from the rule in NOTES.md that a switch which hasn't rested isn't a press.
+
+1. **A menu's time runs while the switch can't answer it, so something new can go by with no way to pick it.** In the window game with `debounce: 255` and `patience: 360`, pick keep wait in tick 242. The menu at 3 highlights A in ticks 377 to 496, and runs out in tick 617. I tried a press in each of its ticks, and none picks A, since the switch is still resting. With `debounce: 240`, 15 ticks do, where the default gives 120. With `patience` unset, `debounce: 720` leaves none. With the default `debounce`, a hand that stays on the switch after that pick sees the menu run out in tick 977. Rule 8 holds only in that A was highlighted. The demo avoids this by not ticking while it rests, but any other host gets it. Should a menu that will run out wait until the switch has rested?
+
+2. **Pressing again and again never stops an order.** Each press that comes too soon starts the rest afresh. In the game below, pick keep right in tick 362, and then press for one tick in every 45. After a minute and 80 presses the order still stands, and has taken 451 steps. One press in every 46 stops it at the first try, after 6. A player who picks "keep" by mistake may well tap like that, and a frame doesn't tell the host that the switch is resting. Should a later press stop an order, even if the switch hasn't rested?
+
+   ```asm
+     pad r0
+     mask r0 8
+     shr r0 3
+     load r1 200
+     add r1 r0
+     store r1 200
+   ```
+
+3. **Built as JavaScript, the trials don't always fit in a frame.** This is with `stet build --js`, under node 22. In bench/main.stet, the median tick of the random jumps takes 18 to 19 ms, of 16.7. The busy game's first tick takes a third of a second, and still 63 ms with `lookahead: 2`, so README.md's advice for a slower host doesn't cure that one. Minecart had 2 to 6 late ticks in 20,000, of up to 22 ms. Should rule 6 be for native and Wasm builds only?
+
+4. **With 16 colors, the demo's "faint cart" isn't faint.** With `TERM=xterm` and no `COLORTERM`, the first fork shows two carts that match pixel for pixel, so only its moving tells the preview from the real one. With 256 colors they differ. README.md asks only for "a color terminal". Should it ask for 256 colors?
