@@ -235,6 +235,30 @@ const strides = """
   end:
   """
 
+// Right takes a step in any frame.
+const stepper = """
+  pad r0
+  mask r0 8
+  shr r0 3
+  load r1 200
+  add r1 r0
+  store r1 200
+  """
+
+// The four directions work in every other frame.
+const alternate = """
+  load r1 200
+  flip r1 1
+  store r1 200
+  jeq r1 0 end
+  pad r0
+  mask r0 15
+  load r2 201
+  add r2 r0
+  store r2 201
+  end:
+  """
+
 const with_orders = Settings { orders: true }
 
 // An adapter, its last frame, and how many ticks and presses it has had.
@@ -547,6 +571,79 @@ test "the count is true of the longest patience, and of a round of the longest d
   for age in 0..3 {
     expect adapter.next_menu().ticks_left() == 4 * i128(longest) - 1 - age
   }
+}
+
+// Expects an entry to be highlighted from this tick through `last`, and goes on to the tick after.
+fn Session.expect_highlight_through(edit self, entry: Entry, last: Int) {
+  expect @now <= last
+  while @now <= last {
+    expect @menu().entry() == entry
+    @tick()
+  }
+
+  expect @frame.menu?.entry() != entry
+}
+
+test "taps that come too soon hold an order back, and a press after a rest ends it" {
+  var session = Session.new(assembler.assemble(stepper))
+  for tick in 362..=3962 by 45 { session.press_in(tick) }
+  expect session.adapter.machine.memory[200] == 1 and session.adapter.recording == [8, 0]
+  expect session.frame.menu is none and session.frame.order == :right
+
+  var left_alone = copy session
+  left_alone.expect_no_menu_through(4013)
+  expect left_alone.adapter.recording == [8, 0]
+  left_alone.tick()
+  expect left_alone.adapter.recording == [8, 0, 8]
+
+  session.press_in(4008)
+  expect session.frame.order is none and session.next_offer() == (4008, 2, [:wait, :right])
+}
+
+test "an order with no pause still waits until the switch has rested" {
+  var session = Session.new(assembler.assemble(stepper), Settings { orders: true, pace: 0 })
+  expect session.pick(:keep(:right)) == 362 and session.adapter.recording == [8]
+  session.tick()
+  expect session.adapter.recording == [8, 0]
+  session.expect_no_menu_through(407)
+  expect session.adapter.recording == [8, 0]
+
+  var left_alone = copy session
+  left_alone.tick()
+  expect left_alone.adapter.recording == [8, 0, 8]
+
+  session.press_in(408)
+  expect session.frame.order is none and session.adapter.machine.memory[200] == 1
+}
+
+test "a long debounce doesn't use up the chance to pick something new" {
+  settings = Settings { orders: true, debounce: 255, patience: 360 }
+  var session = Session.new(assembler.assemble(window), settings)
+  expect session.pick(:keep(:wait)) == 242
+  expect session.next_offer() == (512, 3, [:wait, :a, :start])
+  session.expect_highlight_through(:play(:wait), 631)
+
+  var left_alone = copy session
+  left_alone.expect_highlight_through(:play(:a), 751)
+
+  expect session.pick(:play(:a)) == 633 and session.adapter.machine.memory[201] == 16
+  expect session.next_offer() == (635, 5, [:wait, :start]) and session.menu().ticks_left() == 613
+}
+
+test "a menu doesn't run out under a hand that stays on the switch" {
+  var session = Session.new(assembler.assemble(alternate))
+  expect session.pick(:keep(:wait)) == 602
+  session.press_in(603)
+  expect session.frame.menu is none
+  for tick in 604..=2000 {
+    session.press_in(tick)
+    expect session.menu().ticks_left() == 1245 and session.adapter.recording.size == 2
+    expect session.menu().entry() == :play(:wait) and session.menu().frames_left == 119
+  }
+
+  var watched = copy session
+  watched.expect_highlight_through(:play(:wait), 2165)
+  session.expect_to_run_out_in(3246)
 }
 
 // What the model saw happen. The first three are the entries that a press can pick.

@@ -112,10 +112,12 @@ fn pick(entry: Entry, edit session: ui.Session, edit demo: Demo) -> tui.Frame {
   panic("{entry} wasn't offered")
 }
 
+// Right adds 8 to the first byte, in any frame.
+const walking = "pad r0\nmask r0 8\nload r1 0\nadd r1 r0\nstore r1 0"
+
 test "the demo shows an order and how to stop it, and the space bar does" {
   var demo = Demo.new(), session = ui.Session.new((64, 24))
-  walking = assembler.assemble("pad r0\nmask r0 8\nload r1 0\nadd r1 r0\nstore r1 0")
-  demo.adapter = Adapter.new(walking, demo.adapter.settings)
+  demo.adapter = Adapter.new(assembler.assemble(walking), demo.adapter.settings)
 
   var shown = pick(:keep(:right), edit session, edit demo)
   expect shown.text().contains("Order: right. Rest your hand, then press space to stop it.")
@@ -125,6 +127,28 @@ test "the demo shows an order and how to stop it, and the space bar does" {
   session.send_keys(" ")
   shown = run_for(held_frames + 1, edit session, edit demo)
   expect not shown.text().contains("Order") and ui.highlighted_text(shown).trim() == "no button"
+}
+
+test "an order starts nothing while the space bar counts as held" {
+  (repeats, gap) = each((0, 1), (200, 1), (5, 45), (2, held_frames))
+  var demo = Demo.new(), session = ui.Session.new((64, 24))
+  demo.adapter = Adapter.new(assembler.assemble(walking), demo.adapter.settings)
+  _ = pick(:keep(:right), edit session, edit demo)
+  for frame in 1..=repeats * gap + held_frames {
+    demo.has_key = frame % gap == 0 and frame <= repeats * gap
+    demo.advance()
+    expect demo.adapter.recording == [8, 0] and demo.frame.order == :right
+  }
+
+  var left_alone = copy demo
+  for _ in 0..demo.adapter.settings.pace { left_alone.advance() }
+  expect left_alone.adapter.recording == [8, 0]
+  left_alone.advance()
+  expect left_alone.adapter.recording == [8, 0, 8]
+
+  demo.has_key = true
+  demo.advance()
+  expect demo.adapter.recording == [8, 0] and demo.frame.order is none
 }
 
 test "the demo counts down a menu that will run out, from when it's first in sight" {
