@@ -228,7 +228,8 @@ pub fn Adapter.tick(edit self, is_switch_down: Bool) -> Frame {
 
   // A press counts if the switch has been up for long enough, whatever was showing in that time. It
   // picks the highlighted entry, or else stops the order.
-  spec is_new_press = is_switch_down and scanning.has_rested(old @positions, old @settings.debounce)
+  spec has_rested = scanning.has_rested(old @positions, old @settings.debounce)
+  spec is_new_press = is_switch_down and has_rested
   claim @positions == old @positions + [is_switch_down]
 
   spec picked = (old self).entry_picked(is_new_press)
@@ -333,6 +334,16 @@ pub fn Adapter.tick(edit self, is_switch_down: Bool) -> Frame {
         and not is_new_press
         and @recording.last() == order.action.pad
         and orders.has_nothing_new(@offer, old @shown, order.action))
+  }
+
+  // Nothing gets past a player whose press wouldn't count. No action starts, the game stands still
+  // wherever there's a choice, and a menu that will run out still has all its highlights to come.
+  claim if not has_rested {
+    @pick == old @pick and (@is_paused() or old @phase is :acting(_) or not has_choice)
+  }
+
+  claim if not has_rested and result.menu is some(menu) and menu.will_run_out() {
+    menu.is_aged(0, @settings.dwell)
   }
 
   // With orders off, there's no order, and no pause without a menu.
