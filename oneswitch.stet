@@ -16,7 +16,7 @@ import ./canvas { Canvas }
 import ./console { Cartridge, Fault, Machine, Output, Pad }
 import ./forecast { Forecast }
 import ./orders { Order }
-import ./scanning { Switch }
+import ./scanning { MenuTicks, Switch }
 import ./screen { Picture }
 import ./trials
 
@@ -39,7 +39,7 @@ pub data Settings {
   lookahead: TrialFrames = 24,
   // How long each choice is highlighted.
   dwell: Frames = 120,
-  // How long the switch has to be up before another press counts.
+  // How long the switch has to be up before another press counts. An order waits for that too.
   debounce: Frames = 45,
   // Whether menus offer to keep an action going, as a standing order.
   orders: Bool = false,
@@ -55,7 +55,7 @@ spec fn Settings.frames_of(self, action: Action) -> Int {
   if action is :wait { 1 } else { @hold + @release }
 }
 
-// How many ticks show a menu that's left to run out.
+// How many ticks show a menu that's left to run out, once the switch has rested.
 spec fn Settings.ticks_shown(self, menu: Menu, has_something_new: Bool) -> Int {
   match @patience {
     none => menu.entry_count() * @dwell
@@ -65,8 +65,8 @@ spec fn Settings.ticks_shown(self, menu: Menu, has_something_new: Bool) -> Int {
   }
 }
 
-// How many ticks will show a menu under an order to wait, after the one in which it opens.
-fn Settings.ticks_left_at_first(self, choices: [Choice], has_something_new: Bool) -> TicksLeft {
+// How many ticks will show a menu under an order to wait, after the one in which its time starts.
+fn Settings.ticks_left_at_first(self, choices: [Choice], has_something_new: Bool) -> MenuTicks {
   proved require not choices.is_empty()
 
   every_choice = i128(choices.size) * @dwell
@@ -89,6 +89,7 @@ pub data Frame {
 type Phase = watching | asking(Menu) | pausing(Pause) | acting(Acting)
 
 // A menu that the order is about to answer, and how many more ticks will go by before it does.
+// Only those in which the switch has rested count.
 data Pause { choices: List<Choice>, ticks_left: Pace }
 
 // A button that the player or their order picked, and how many of its frames have been played.
@@ -136,6 +137,15 @@ pub type Adapter {
   // The game only pauses without a menu for an order, whose action is one of the choices.
   claim if @phase is :pausing(pause) {
     pause.choices == @offer and @order is some(order) and orders.is_listed(order.action, @offer)
+  }
+
+  // Only a menu that will run out waits for the switch, and it does so before its first highlight.
+  claim if @phase is :asking(menu) {
+    if menu.rest_needed is some(rest) {
+      menu.will_run_out() and rest == @switch.rest_needed and menu.is_aged(0, @settings.dwell)
+    } else {
+      not menu.will_run_out() or @switch.is_rested()
+    }
   }
 
   claim if @order is some(order) { @settings.orders and order.remembers(@offer) }
@@ -255,16 +265,28 @@ pub fn Adapter.tick(edit self, is_switch_down: Bool) -> Frame {
     result.menu is some(menu) and menu.is_aged(0, @settings.dwell)
   }
 
-  // Until there's a press, it has the same choices, and highlights each entry in turn.
+  // A menu stands still just while it's one that will run out, and the switch hasn't rested.
+  claim if result.menu is some(menu) {
+    menu.is_standing_still() == (menu.will_run_out() and not has_rested)
+  }
+
+  // Until there's a press, it has the same choices. It loses no time by standing still, and then it
+  // highlights each entry in turn.
   claim if old @phase is :asking(menu) and not is_new_press and not menu.is_running_out() {
-    result.menu is some(next) and next.choices == menu.choices and every age: Size {
-      if menu.is_aged(age, @settings.dwell) { next.is_aged(age + 1, @settings.dwell) }
-    }
+    result.menu is some(next)
+      and next.choices == menu.choices
+      and if menu.is_standing_still() {
+        next.has_stood_still_since(menu)
+      } else {
+        every age: Size {
+          if menu.is_aged(age, @settings.dwell) { next.is_aged(age + 1, @settings.dwell) }
+        }
+      }
   }
 
   // A menu that will run out starts its own count, in the tick in which it opens.
-  claim if comes_up and result.menu is some(menu) and menu.ticks_left() is some(ticks) {
-    ticks + 1 == @settings.ticks_shown(menu, not orders.has_nothing_new(@offer, old @offer, :wait))
+  claim if comes_up and result.menu is some(menu) and menu.will_run_out() {
+    menu.lasts(@settings.ticks_shown(menu, not orders.has_nothing_new(@offer, old @offer, :wait)))
   }
 
   // Whatever `patience` is, an action that the player wasn't shown last time doesn't go by before
@@ -275,7 +297,7 @@ pub fn Adapter.tick(edit self, is_switch_down: Bool) -> Frame {
   }
 
   // The count is true. Left alone, it goes down by one in each tick, and the tick after 0 waits.
-  claim if old @phase is :asking(menu) and not is_new_press and menu.ticks_left() is some(ticks) {
+  claim if old @phase is :asking(menu) and not is_switch_down and menu.ticks_left() is some(ticks) {
     if ticks > 0 {
       result.menu is some(next) and next.ticks_left() == ticks - 1
     } else {
@@ -290,16 +312,17 @@ pub fn Adapter.tick(edit self, is_switch_down: Bool) -> Frame {
 
   claim if result.menu is some(menu) { (menu.ticks_left() is none) == (result.order != :wait) }
 
-  // An order pauses for `pace` ticks before it answers.
-  claim if @ticks_to_answer(old self, is_new_press) is some(ticks) and ticks > 0 {
-    @phase is :pausing(pause) and pause.ticks_left == ticks - 1
+  // Before it answers, an order pauses until the switch has rested, and then for `pace` ticks.
+  claim if @ticks_to_answer(old self, is_new_press) is some(ticks)
+      and (ticks > 0 or not has_rested) {
+    @phase is :pausing(pause) and pause.ticks_left == if has_rested { ticks - 1 } else { ticks }
   }
 
   // An action starts in the same way whether the player picks it, the order answers with it or a
   // menu runs out. Nothing else starts one.
   claim if picked is some(:play(action) | :keep(action)) {
     @has_started(action, old self)
-  } else if @ticks_to_answer(old self, is_new_press) == 0 {
+  } else if has_rested and @ticks_to_answer(old self, is_new_press) == 0 {
     standing is some(order) and @has_started(order.action, old self)
   } else {
     @pick == old @pick
@@ -313,7 +336,7 @@ pub fn Adapter.tick(edit self, is_switch_down: Bool) -> Frame {
   claim if picked is some(:keep(action)) {
     @order is some(order) and order.action == action and order.played_at == old @recording.size
   } else if standing is some(was) and (was.action is :wait or result.menu is none) {
-    is_obeyed = @ticks_to_answer(old self, is_new_press) == 0
+    is_obeyed = has_rested and @ticks_to_answer(old self, is_new_press) == 0
     @order is some(order)
       and order.action == was.action
       and order.played_at == if is_obeyed { old @recording.size } else { was.played_at }
@@ -359,9 +382,8 @@ pub fn Adapter.tick(edit self, is_switch_down: Bool) -> Frame {
   claim never panics
   claim terminates
 
-  is_press = @switch.update(is_switch_down, @settings.debounce)
-  prove is_press == is_new_press
-  @positions = proof_only(@positions + [is_switch_down])
+  prove @switch.is_rested() == has_rested
+  is_press = is_switch_down and @switch.is_rested()
   if is_press and @phase is :watching | :acting(_) { @order = none }
   output = match @phase {
     :watching => @look_ahead()
@@ -375,6 +397,7 @@ pub fn Adapter.tick(edit self, is_switch_down: Bool) -> Frame {
       }
       :stop => @stop(menu.choices)
     }
+    :asking(menu) if menu.is_standing_still() => Output {}
     :asking(menu) if menu.is_running_out() => @obey()
     :asking(_) => @keep_asking()
     :pausing(pause) if is_press => @stop(pause.choices)
@@ -382,6 +405,7 @@ pub fn Adapter.tick(edit self, is_switch_down: Bool) -> Frame {
     :acting(acting) => @act(acting.action, acting.played)
   }
 
+  @follow_switch(is_switch_down)
   prove if @pick is some(pick) {
     played = @recording.size - pick.frame
     @machine
@@ -415,7 +439,7 @@ spec fn Adapter.has_choice(self) -> Bool {
 }
 
 // If the order is answering a menu in the tick since `before`, this is how many ticks later it
-// starts its action.
+// starts its action, apart from any that it waits for the switch to rest.
 spec fn Adapter.ticks_to_answer(self, before: Adapter, is_press: Bool) -> Int? {
   order = try before.order_left(is_press)
   match before.phase {
@@ -454,6 +478,20 @@ pub fn Adapter.preview(self, choice: Choice) -> Picture {
   claim terminates
 
   @preview_canvas.picture_of(choice.outcome.memory, @cartridge.tiles)
+}
+
+// This ends a tick, so that until then the switch says whether a press would count in that tick.
+fn Adapter.follow_switch(edit self, is_down: Bool) {
+  proved require if @phase is :asking(menu) and menu.will_run_out() {
+    not (is_down and @switch.is_rested())
+  }
+
+  has_rested = @switch.is_rested()
+  @switch.update(is_down, @settings.debounce)
+  @positions = proof_only(@positions + [is_down])
+  if edit @phase is :asking(menu) and menu.is_standing_still() {
+    menu.rest_needed = if has_rested { none } else { @switch.rest_needed }
+  }
 }
 
 // Even when nothing matters for the whole lookahead, this only goes on by one frame, since a button
@@ -531,7 +569,9 @@ fn Adapter.ask(edit self, take choices: List<Choice>, has_something_new: Bool) -
     :plain
   }
 
-  @phase = :asking(Menu.new(choices, kind, @settings.dwell))
+  var menu = Menu.new(choices, kind, @settings.dwell)
+  if menu.will_run_out() { menu.rest_needed = @switch.rest_needed }
+  @phase = :asking(menu)
   Output {}
 }
 
@@ -541,7 +581,7 @@ fn Adapter.keep_pausing(edit self) -> Output {
   claim @has_ticked(old self, result)
   claim old @phase is :pausing(before) and @has_obeyed(old self, before.ticks_left)
 
-  if edit @phase is :pausing(pause) {
+  if @switch.is_rested() and edit @phase is :pausing(pause) {
     if pause.ticks_left == 0 { return @obey() }
     pause.ticks_left -= 1
   }
@@ -551,7 +591,7 @@ fn Adapter.keep_pausing(edit self) -> Output {
 
 // Starts the order's action, just as if the player had picked it.
 fn Adapter.obey(edit self) -> Output {
-  proved require @is_paused() and @order is not none
+  proved require @is_paused() and @order is not none and @switch.is_rested()
 
   claim @has_ticked(old self, result) and @has_obeyed(old self, 0)
 
@@ -561,7 +601,9 @@ fn Adapter.obey(edit self) -> Output {
 }
 
 fn Adapter.keep_asking(edit self) -> Output {
-  proved require @phase is :asking(menu) and not menu.is_running_out()
+  proved require @phase is :asking(menu)
+    and not menu.is_standing_still()
+    and not menu.is_running_out()
 
   if edit @phase is :asking(menu) {
     was_highlighted = menu.highlighted

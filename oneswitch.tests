@@ -311,7 +311,7 @@ fn Session.pick(edit self, entry: Entry) -> Int {
 }
 
 test "one press walks the corridor to its door, and another to its end" {
-  (pace, at_door, at_end) = each((6, 516, 1554), (0, 402, 1206))
+  (pace, at_door, at_end) = each((6, 560, 1642), (0, 446, 1294))
   var session = Session.new(assembler.assemble(corridor), Settings { orders: true, pace })
   expect session.menu().entries() == [:play(:wait), :play(:right), :keep(:wait), :keep(:right)]
   expect session.pick(:keep(:right)) == 362 and session.frame.order == :right
@@ -338,7 +338,7 @@ test "an order pauses in silence before it answers" {
   _ = session.pick(:keep(:right))
   expect session.adapter.recording == [8]
   session.tick()
-  for tick in 364..=369 {
+  for tick in 364..=413 {
     session.run_through(tick)
     expect session.frame.menu is none and session.frame.note is none
     expect session.adapter.recording == [8, 0] and session.frame.order == :right
@@ -349,7 +349,7 @@ test "an order pauses in silence before it answers" {
 }
 
 test "a press stops an order in a move, in a pause, and in the tick that would start the next" {
-  (press, opening) = each((411, 412), (412, 412), (414, 414), (418, 418))
+  (press, opening) = each((455, 456), (456, 456), (458, 458), (462, 462))
   var session = Session.new(assembler.assemble(corridor))
   _ = session.pick(:keep(:right))
   session.press_in(press)
@@ -362,11 +362,11 @@ test "a press stops an order in a move, in a pause, and in the tick that would s
   expect session.adapter.recording.size == 14 and session.adapter.machine.memory[200] == 7
 }
 
-test "a switch that hasn't rested doesn't stop an order" {
+test "a switch that hasn't rested doesn't stop an order, and only holds it back" {
   var session = Session.new(assembler.assemble(corridor))
   _ = session.pick(:keep(:right))
   session.press_in(380)
-  expect session.next_offer() == (516, 40, [:wait, :up, :left, :right])
+  expect session.next_offer() == (578, 40, [:wait, :up, :left, :right])
 }
 
 test "the longest pause can be stopped" {
@@ -387,10 +387,10 @@ test "an order for a button stands while the game goes on by itself" {
 
   expect session.adapter.machine.memory[200] == 40 and session.frame.order == :right
   expect session.adapter.recording
-    == List.filled_by(615, at => u8(if at is 0 | 8 | 16 | 24 | 32 { 8 } else { 0 }))
+    == List.filled_by(577, at => u8(if at is 0 | 8 | 16 | 24 | 32 { 8 } else { 0 }))
 
   session.tick(true)
-  expect session.frame.order is none and session.adapter.recording.size == 616
+  expect session.frame.order is none and session.adapter.recording.size == 578
 }
 
 // The window game under an order to wait, at the first menu that's shown.
@@ -398,7 +398,7 @@ fn at_the_window(patience: Frames? = none) -> Session {
   var session = Session.new(assembler.assemble(window), Settings { orders: true, patience })
   expect not session.menu().will_run_out()
   expect session.pick(:keep(:wait)) == 242
-  expect session.next_offer() == (257, 3, [:wait, :a, :start])
+  expect session.next_offer() == (302, 3, [:wait, :a, :start])
   expect session.menu().will_run_out() and session.frame.order == :wait
   expect session.menu().entries()
     == [:play(:wait), :play(:a), :play(:start), :stop, :keep(:a), :keep(:start)]
@@ -429,65 +429,65 @@ test "an order to wait shows what's new, and outlasts a plain pick" {
   var session = at_the_window()
   _ = session.pick(:play(:a))
   expect session.adapter.machine.memory[201] == 16
-  expect session.next_offer() == (380, 5, [:wait, :start])
-  session.expect_to_run_out_in(860)
-  session.expect_no_menu_through(2000)
+  expect session.next_offer() == (425, 5, [:wait, :start])
+  session.expect_to_run_out_in(949)
+  session.expect_no_menu_through(2089)
   expect session.adapter.recording.size == 168 and session.frame.order == :wait
 }
 
 test "a menu that's left alone runs out, and the order goes on from there" {
   var session = at_the_window()
   expect session.menu().ticks_left() == 719
-  session.expect_to_run_out_in(977)
-  session.expect_no_menu_through(1200)
+  session.expect_to_run_out_in(1022)
+  session.expect_no_menu_through(1245)
 }
 
 test "a press in the tick that a menu would run out picks its last entry" {
   var session = at_the_window()
-  session.press_in(977)
+  session.press_in(1022)
   expect session.frame.order == :start and session.adapter.recording == [0, 0, 0, 128]
 }
 
 test "stop ends the order, and starts the menu again as a usual one" {
   var session = at_the_window()
-  expect session.pick(:stop) == 618 and session.frame.order is none
+  expect session.pick(:stop) == 663 and session.frame.order is none
   expect session.menu().entry() == :play(:wait) and session.menu().frames_left == 119
   expect session.menu().entries()[3] == :keep(:wait) and not session.menu().will_run_out()
 
-  session.run_through(2618)
+  session.run_through(2663)
   expect session.frame.menu is not none and session.adapter.recording.size == 3
 }
 
 test "a plain wait isn't the order's, so the menu after it is shown" {
   var session = at_the_window()
-  session.press_in(300)
-  expect session.next_offer() == (301, 4, [:wait, :start])
-  session.expect_to_run_out_in(781)
+  session.press_in(345)
+  expect session.next_offer() == (346, 4, [:wait, :start])
+  session.expect_to_run_out_in(871)
 }
 
 test "a press in a pause ends an order to wait, and the menu doesn't run out" {
   var session = at_the_window()
-  session.press_in(980)
-  expect session.next_offer() == (980, 4, [:wait, :start]) and not session.menu().will_run_out()
+  session.press_in(1025)
+  expect session.next_offer() == (1025, 4, [:wait, :start]) and not session.menu().will_run_out()
   session.run_through(3000)
   expect session.frame.order is none and session.adapter.recording.size == 4
 }
 
 test "with an order to wait, the sample game is won in 11 presses, with the same recording" {
-  (patience, won_in): (Frames?, Int) = each((none, 9699), (some(360), 7419))
+  (patience, won_in): (Frames?, Int) = each((none, 9831), (some(360), 7551))
   var session = Session.new(minecart.cartridge(), Settings { orders: true, patience })
-  var by_hand = Adapter.new(minecart.cartridge(), quick)
+  var by_hand = Adapter.new(minecart.cartridge(), quick), rested_in = 0
   for at, action in winning_route() {
     by_hand.pick(action)
     (opening, frame, _) = session.next_offer()
     if at <= 1 { expect frame == [41, 65][at] }
     if action is not :wait {
-      _ = session.pick(:play(action))
+      rested_in = session.pick(:play(action)) + 46
     } else if at == 1 {
-      _ = session.pick(:keep(:wait))
+      rested_in = session.pick(:keep(:wait)) + 46
     } else {
       round = 120 * session.menu().entries().size
-      session.expect_to_run_out_in(opening + (patience else round))
+      session.expect_to_run_out_in(max(opening, rested_in) + (patience else round))
     }
   }
 
@@ -499,57 +499,57 @@ test "with an order to wait, the sample game is won in 11 presses, with the same
 test "a short patience runs out part of the way through a round" {
   var session = at_the_window(patience: 480), watched = copy session
   expect session.menu().ticks_left() == 479
-  watched.run_through(736)
+  watched.run_through(781)
   expect watched.menu().entry() == :stop and watched.menu().ticks_left() == 0
 
-  session.expect_to_run_out_in(737)
-  session.expect_no_menu_through(1200)
+  session.expect_to_run_out_in(782)
+  session.expect_no_menu_through(1245)
   expect session.adapter.recording.size == 70 and session.frame.order == :wait
 }
 
 test "a press in the tick that patience would run out picks what was highlighted last" {
   var session = at_the_window(patience: 480)
-  session.press_in(737)
+  session.press_in(782)
   expect session.frame.order is none and session.menu().entry() == :play(:wait)
   expect session.menu().entries()[3] == :keep(:wait) and session.menu().ticks_left() is none
 
-  session.run_through(2737)
+  session.run_through(2782)
   expect session.frame.menu is not none and session.adapter.recording.size == 3
 }
 
 test "with a long patience, the highlight goes round again" {
   var session = at_the_window(patience: 1000)
-  session.run_through(976)
+  session.run_through(1021)
   expect session.menu().entry() == :keep(:start)
   session.tick()
   expect session.menu().entry() == :play(:wait) and session.menu().entries()[3] == :stop
-  session.expect_to_run_out_in(1257)
+  session.expect_to_run_out_in(1302)
 }
 
 test "a choice can be picked in the second round, and the next menu starts its own count" {
   var session = at_the_window(patience: 1000)
-  session.press_in(1098)
+  session.press_in(1143)
   expect session.adapter.machine.memory[201] == 16
-  expect session.next_offer() == (1100, 5, [:wait, :start])
-  session.expect_to_run_out_in(2100)
+  expect session.next_offer() == (1145, 5, [:wait, :start])
+  session.expect_to_run_out_in(2189)
 }
 
 test "patience doesn't limit a menu that ends an order for a button" {
   var session = Session.new(assembler.assemble(corridor), Settings { orders: true, patience: 480 })
   expect session.pick(:keep(:right)) == 362
-  expect session.next_offer() == (516, 40, [:wait, :up, :left, :right])
+  expect session.next_offer() == (560, 40, [:wait, :up, :left, :right])
   expect session.frame.order is none and session.menu().ticks_left() is none
 
-  session.run_through(2516)
+  session.run_through(2560)
   expect session.frame.menu is not none and session.adapter.recording.size == 40
 }
 
 test "however short patience is, a menu with something new highlights every choice in full" {
-  (patience, last) = each((1, 617), (100, 617), (241, 617), (359, 617), (360, 617), (361, 618))
+  (patience, last) = each((1, 662), (100, 662), (241, 662), (359, 662), (360, 662), (361, 663))
   var session = at_the_window(patience), picking = copy session
   session.expect_to_run_out_in(last)
 
-  picking.press_in(617)
+  picking.press_in(662)
   expect picking.adapter.recording == [0, 0, 0, 128]
 }
 
@@ -557,19 +557,23 @@ test "a menu with nothing new lasts exactly as long as patience, however short" 
   patience = each(1, 2, 100, 239)
   var session = at_the_window(patience)
   _ = session.pick(:play(:a))
-  expect session.next_offer() == (380, 5, [:wait, :start])
-  session.expect_to_run_out_in(380 + patience)
+  expect session.next_offer() == (425, 5, [:wait, :start])
+  session.expect_to_run_out_in(469 + patience)
 }
 
-test "the count is true of the longest patience, and of a round of the longest dwell" {
+test "the count is true of the longest patience, dwell and debounce" {
   longest = Int.max_value()
   expect at_the_window(patience: longest).menu().ticks_left() == longest - 1
 
   // Nobody could wait for "keep wait" here, so the order is put in place.
-  var adapter = Adapter.new(assembler.assemble(window), Settings { orders: true, dwell: longest })
+  settings = Settings { orders: true, dwell: longest, debounce: longest }
+  var adapter = Adapter.new(assembler.assemble(window), settings)
   adapter.order = Order.new(:wait, [], 0)
+  var resting = copy adapter
+  resting.switch.update(true, longest)
   for age in 0..3 {
     expect adapter.next_menu().ticks_left() == 4 * i128(longest) - 1 - age
+    expect resting.next_menu().ticks_left() == 5 * i128(longest) - 1 - age
   }
 }
 
@@ -654,7 +658,9 @@ type Model {
   settings: Settings,
   // The pads of a move that haven't been played yet.
   queued: List<Pad> = [],
-  // How many ticks have shown this menu, or have paused in its place.
+  // Whether the switch had rested in the latest tick.
+  has_rested: Bool = true,
+  // How many ticks have shown this menu, or have paused in its place, since its time began to run.
   shown_for: Int = 0,
   paused_for: Int = 0,
   is_shown_new: Bool = false,
@@ -690,14 +696,15 @@ fn Model.answers(self, listed: [Int]) -> Bool {
 }
 
 fn Model.is_out_of_time(self, listed: [Int]) -> Bool {
-  if @order != 0 { return false }
+  if @order != 0 or not @has_rested { return false }
   entries_shown = @shown_for / @settings.dwell
   patience = @settings.patience else return entries_shown == @entries(listed).size
   @shown_for >= patience and (entries_shown >= listed.size or not @is_shown_new)
 }
 
 // Takes the actions that a menu would list here, and returns the pad that's played, if any is.
-fn Model.tick(edit self, is_press: Bool, listed: [Int]) -> Pad? {
+fn Model.tick(edit self, is_down: Bool, has_rested: Bool, listed: [Int]) -> Pad? {
+  is_press = is_down and has_rested
   if @shown_for > 0 {
     entries = @entries(listed)
     if is_press {
@@ -714,23 +721,26 @@ fn Model.tick(edit self, is_press: Bool, listed: [Int]) -> Pad? {
       }
     } else if @is_out_of_time(listed) {
       @start(0, :ran_out)
-    } else {
+    } else if @order != 0 or @has_rested {
       @shown_for += 1
     }
   } else {
     if is_press and @order.take() is not none { @events.push(:interrupted) }
-    if @queued.is_empty() { @go_on(listed) }
+    if @queued.is_empty() { @go_on(has_rested, listed) }
   }
 
+  @has_rested = has_rested
   if @queued.is_empty() { none } else { @queued.remove(0) }
 }
 
-fn Model.go_on(edit self, listed: [Int]) {
+fn Model.go_on(edit self, has_rested: Bool, listed: [Int]) {
   if listed.size == 1 {
     (@queued, @has_order_waited) = ([0], false)
   } else if not @answers(listed) {
     if @order != 0 and @order.take() is not none { @events.push(:ended) }
     (@shown_for, @is_shown_new, @menu_before) = (1, @is_new(listed), listed.list())
+  } else if not has_rested {
+    @paused_for = 0
   } else if @paused_for < @settings.pace {
     @paused_for += 1
   } else {
@@ -756,7 +766,7 @@ fn compare_with_rules(
     is_down = rng.below(odds) == 0
     outcomes = plain_outcomes(cartridge, bare, hold, lookahead)
     firsts = [0, 1, 2, 3, 4, 5, 6, 7, 8].filter(at => not outcomes[..at].has(outcomes[at]))
-    played = model.tick(is_down and now - last_down > debounce, firsts)
+    played = model.tick(is_down, now - last_down > debounce, firsts)
     if is_down { last_down = now }
     frame = adapter.tick(is_down)
 

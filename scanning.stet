@@ -4,15 +4,21 @@ import ./trials { Action, Choice }
 
 pub type Frames = Int where it >= 1
 
+// How many more frames the switch has to be up for. A press counts in the frame after those.
+pub type Rest = Int where it >= 0
+
 // A round of entries with the longest `dwell` doesn't fit in an Int.
 pub type TicksLeft = i128 where it >= 0
+
+// A menu's own time, which leaves room to add the switch's rest.
+pub type MenuTicks = i128 where 0 <= it < 1 << 126
 
 // What a press does: play an action, play it and make it the standing order, or end the order.
 pub type Entry = play(Action) | keep(Action) | stop
 
 // A plain menu only plays its choices. One with orders goes through them again, to keep them.
 // Under an order to wait its time is limited, and "stop" takes the place of "keep wait".
-pub type Kind = plain | with_orders | timed(TicksLeft)
+pub type Kind = plain | with_orders | timed(MenuTicks)
 
 pub type Menu {
   pub readonly choices: List<Choice>,
@@ -20,8 +26,10 @@ pub type Menu {
   // The place in `choices` of the highlighted entry's choice, and whether that's its second entry.
   pub readonly highlighted: Size,
   is_second: Bool,
-  // How many more frames will show this highlight.
+  // How many more frames will show this highlight, once the menu's time is running.
   pub readonly frames_left: Int,
+  // A menu that will run out stands still until the switch has rested. Otherwise this is none.
+  internal rest_needed: Rest? = none,
 } where highlighted < choices.size, frames_left >= 0, not is_second or kind is not :plain
 
 internal fn Menu.new(take choices: List<Choice>, kind: Kind, dwell: Frames) -> Menu {
@@ -37,6 +45,15 @@ internal fn Menu.new(take choices: List<Choice>, kind: Kind, dwell: Frames) -> M
 pub spec fn Menu.is_aged(self, age: Int, dwell: Frames) -> Bool {
   @highlighted_entry() == age / dwell % @entry_count() and @frames_left == dwell - 1 - age % dwell
 }
+
+// Nothing has changed since `before`, apart from the rest that's needed.
+pub spec fn Menu.has_stood_still_since(self, before: Menu) -> Bool {
+  self == Menu { ..before, rest_needed: @rest_needed }
+}
+
+// This many ticks will show it, counting this one, or else the first in which the switch has
+// rested.
+pub spec fn Menu.lasts(self, ticks: Int) -> Bool { @kind is :timed(left) and left + 1 == ticks }
 
 pub spec fn Menu.entry_count(self) -> Int {
   if @kind is :plain { @choices.size } else { 2 * @choices.size }
@@ -77,18 +94,22 @@ fn Menu.second_entry(self, choice: Choice) -> Entry {
 // Whether the order to wait will answer this menu, if its time goes by with no press.
 pub fn Menu.will_run_out(self) -> Bool { @kind is :timed(_) }
 
-// If it will run out, how many more ticks will show it. The tick after those plays the wait.
+// If it will run out, how many more ticks will show it while the switch stays up. The tick after
+// those plays the wait.
 pub fn Menu.ticks_left(self) -> TicksLeft? {
   claim (result is not none) == @will_run_out()
 
-  if @kind is :timed(ticks) { ticks } else { none }
+  :timed(ticks) = @kind else return none
+  if @rest_needed is some(rest) { ticks + rest + 1 } else { ticks }
 }
+
+internal fn Menu.is_standing_still(self) -> Bool { @rest_needed is not none }
 
 internal fn Menu.is_running_out(self) -> Bool { @ticks_left() == 0 }
 
 // Lets one frame go by.
 internal fn Menu.advance(edit self, dwell: Frames) {
-  proved require not @is_running_out()
+  proved require not @is_standing_still() and not @is_running_out()
 
   claim @choices == old @choices
   claim if old @kind is :timed(ticks) { @ticks_left() == ticks - 1 } else { @kind == old @kind }
@@ -108,7 +129,7 @@ internal fn Menu.advance(edit self, dwell: Frames) {
 
 // Turns the switch's position into presses. It has to rest before it can be pressed again, so a
 // long hold, a bounce and a tremor are each one press.
-pub type Switch { rest_needed: Int = 0 } where rest_needed >= 0
+pub type Switch { pub readonly rest_needed: Rest = 0 }
 
 // After these positions, in which true is down, the switch has been up for the last `debounce`
 // frames, or else for all of them.
@@ -130,16 +151,22 @@ pub fn Switch.new() -> Switch {
   Switch {}
 }
 
-// Takes the switch's position in this frame, and returns whether that's a new press.
-pub fn Switch.update(edit self, is_down: Bool, debounce: Frames) -> Bool {
+// Whether a press would count in the frame that it's given next.
+pub fn Switch.is_rested(self) -> Bool {
   claim every positions: [Bool] {
-    if (old self).follows(positions, debounce) {
-      result == (is_down and has_rested(positions, debounce))
-        and @follows(positions + [is_down], debounce)
+    every debounce: Frames {
+      if @follows(positions, debounce) { result == has_rested(positions, debounce) }
     }
   }
 
-  is_press = is_down and @rest_needed == 0
+  @rest_needed == 0
+}
+
+// Takes the switch's position in a frame.
+pub fn Switch.update(edit self, is_down: Bool, debounce: Frames) {
+  claim every positions: [Bool] {
+    if (old self).follows(positions, debounce) { @follows(positions + [is_down], debounce) }
+  }
+
   if is_down { @rest_needed = debounce } else if @rest_needed > 0 { @rest_needed -= 1 }
-  is_press
 }

@@ -4,7 +4,8 @@ import ./console
 fn presses(frames: Str, debounce: Frames) -> Text {
   var switch = Switch.new(), marks = ""
   for frame in frames.bytes {
-    marks.add(if switch.update(frame == '#', debounce) { "^" } else { "." })
+    marks.add(if frame == '#' and switch.is_rested() { "^" } else { "." })
+    switch.update(frame == '#', debounce)
   }
 
   marks

@@ -17,7 +17,7 @@ const held_frames = 2 * console.frames_per_second + 10
 type Demo { adapter: Adapter, frame: Frame, has_key: Bool = false, held_frames_left: Size = 0 }
 
 fn Demo.new() -> Demo {
-  // The demo does its own debouncing.
+  // The demo does its own debouncing: the switch is down for as long as the key counts as held.
   var adapter = Adapter.new(minecart.cartridge(), Settings { debounce: 1, orders: true })
   frame = adapter.tick(false)
   Demo { adapter, frame }
@@ -35,7 +35,7 @@ fn Demo.advance(edit self) {
   is_press = @has_key and @held_frames_left == 0
   @held_frames_left = if @has_key { held_frames } else { max(@held_frames_left - 1, 0) }
   @has_key = false
-  if is_press or not @is_resting() { @frame = @adapter.tick(is_press) }
+  if is_press or not @is_resting() { @frame = @adapter.tick(@held_frames_left > 0) }
 }
 
 fn view(edit demo: Demo) {
@@ -58,7 +58,9 @@ fn view(edit demo: Demo) {
 fn Demo.status(self) -> Text {
   order = @frame.order else return "Gather every gem before the oil runs out."
   advice: Text = if @frame.menu is some(menu) and menu.ticks_left() is some(ticks) {
-    seconds = ticks / console.frames_per_second + 1
+    // The adapter's count allows for one frame of rest, and it gets no ticks in the others.
+    frames = ticks + max(@held_frames_left - 1, 0)
+    seconds = frames / console.frames_per_second + 1
     "Pick stop to end it. Menu runs out in {seconds} s."
   } else if @held_frames_left > 0 {
     "Rest your hand, then press space to stop it."

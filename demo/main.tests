@@ -151,17 +151,17 @@ test "an order starts nothing while the space bar counts as held" {
   expect demo.adapter.recording == [8, 0] and demo.frame.order is none
 }
 
-test "the demo counts down a menu that will run out, from when it's first in sight" {
+test "the demo counts down a menu that will run out, from when the space bar has rested" {
   var demo = Demo.new(), session = ui.Session.new((64, 24))
   _ = pick(:keep(:wait), edit session, edit demo)
-  var shown = run_for(held_frames, edit session, edit demo)
+  var shown = run_for(held_frames + 1, edit session, edit demo)
   frames = demo.adapter.recording.size
   entries = demo.shown_menu()?.entries().size else 0
   status = "Order: no button. Pick stop to end it. Menu runs out in"
   expect shown.text().contains("{status} {2 * entries} s.")
     and shown.text().contains(" stop  keep ")
 
-  for _ in 0..120 * entries - 2 { demo.advance() }
+  for _ in 0..120 * entries - 1 { demo.advance() }
   shown = run_for(0, edit session, edit demo)
   expect shown.text().contains("{status} 1 s.") and demo.adapter.recording.size == frames
   demo.advance()
@@ -169,6 +169,22 @@ test "the demo counts down a menu that will run out, from when it's first in sig
 
   shown = pick(:stop, edit session, edit demo)
   expect not shown.text().contains("Order")
+}
+
+test "the demo's countdown includes the rest that's still needed" {
+  var demo = Demo.new(), session = ui.Session.new((64, 24)), statuses = List<Text>()
+  _ = pick(:keep(:wait), edit session, edit demo)
+  while demo.frame.menu is none { demo.advance() }
+  expect demo.is_resting()
+
+  while demo.frame.menu is not none {
+    statuses.push(demo.status())
+    demo.advance()
+  }
+
+  for at, status in statuses {
+    expect status.ends_with("runs out in {(statuses.size - at).ceil_div(60)} s.")
+  }
 }
 
 test "a menu fits where a cart can go straight on, left or right" {

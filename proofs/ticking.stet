@@ -13,16 +13,17 @@ spec fn Adapter.has_ticked(self, before: Adapter, output: Output) -> Bool {
   }
 }
 
-// Since `before`, the order has gone a tick toward an answer that was `ticks` away.
+// Since `before`, the order has gone a tick toward an answer that was `ticks` away, or has stood
+// still if the switch hasn't rested.
 spec fn Adapter.has_obeyed(self, before: Adapter, ticks: Int) -> Bool {
   was = before.order else return false
   order = @order else return false
   order.action == was.action
     and @shown == before.shown
-    and if ticks > 0 {
+    and if ticks > 0 or not @switch.is_rested() {
       order.played_at == was.played_at
         and @phase is :pausing(pause)
-        and pause.ticks_left == ticks - 1
+        and pause.ticks_left == if @switch.is_rested() { ticks - 1 } else { ticks }
     } else {
       order.played_at == before.recording.size and @has_started(was.action, before)
     }
@@ -43,9 +44,7 @@ spec fn Adapter.has_met(self, before: Adapter) -> Bool {
 }
 
 spec fn Adapter.has_started_count(self, has_something_new: Bool) -> Bool {
-  @phase is :asking(menu)
-    and menu.ticks_left() is some(ticks)
-    and ticks + 1 == @settings.ticks_shown(menu, has_something_new)
+  @phase is :asking(menu) and menu.lasts(@settings.ticks_shown(menu, has_something_new))
 }
 
 spec fn Adapter.has_opened_menu(self) -> Bool {
