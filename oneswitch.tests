@@ -629,6 +629,7 @@ test "a long debounce doesn't use up the chance to pick something new" {
 
   var left_alone = copy session
   left_alone.expect_highlight_through(:play(:a), 751)
+  left_alone.expect_to_run_out_in(992)
 
   expect session.pick(:play(:a)) == 633 and session.adapter.machine.memory[201] == 16
   expect session.next_offer() == (635, 5, [:wait, :start]) and session.menu().ticks_left() == 613
@@ -648,6 +649,63 @@ test "a menu doesn't run out under a hand that stays on the switch" {
   var watched = copy session
   watched.expect_highlight_through(:play(:wait), 2165)
   session.expect_to_run_out_in(3246)
+}
+
+test "an order to wait can be stopped where menus are two ticks apart, and patience is short" {
+  var session = Session.new(assembler.assemble(alternate), Settings { orders: true, patience: 360 })
+  expect session.pick(:keep(:wait)) == 602
+  expect session.next_offer() == (604, 2, [:wait, :up, :down, :left, :right])
+  expect session.menu().ticks_left() == 763
+
+  var watched = copy session, left_alone = copy session
+  for at, entry in [
+    Entry.play(:wait),
+    :play(:up),
+    :play(:down),
+    :play(:left),
+    :play(:right),
+    :stop,
+  ] {
+    watched.expect_highlight_through(entry, 767 + 120 * at)
+  }
+
+  left_alone.expect_to_run_out_in(1368)
+  expect left_alone.next_offer().0 == 1370 and left_alone.menu().ticks_left() == 719
+
+  expect session.pick(:stop) == 1249 and session.frame.order is none
+  session.run_through(3300)
+  expect session.frame.menu is not none and session.adapter.recording.size == 2
+}
+
+test "an early pick doesn't let a new action go by unseen" {
+  wide_window = window.replace("jne r1 4 end", "jlt r1 4 end\njge r1 7 end")
+  settings = Settings { orders: true, patience: 100 }
+  var session = Session.new(assembler.assemble(wide_window), settings)
+  expect session.pick(:keep(:wait)) == 242
+  expect session.next_offer() == (302, 3, [:wait, :a, :start])
+  session.press_in(345)
+  expect session.next_offer() == (346, 4, [:wait, :a, :start])
+  session.expect_highlight_through(:play(:wait), 510)
+
+  var left_alone = copy session
+  left_alone.expect_highlight_through(:play(:a), 630)
+  left_alone.expect_to_run_out_in(871)
+
+  _ = session.pick(:play(:a))
+  expect session.adapter.machine.memory[201] == 16
+}
+
+test "a fork that's like the one before still highlights each way, and stop" {
+  var session = Session.new(minecart.cartridge(), Settings { orders: true, patience: 120 })
+  _ = session.pick(:play(:up))
+  _ = session.pick(:keep(:wait))
+  expect session.next_offer() == (508, 145, [:wait, :left])
+  session.expect_highlight_through(:play(:wait), 627)
+  session.expect_highlight_through(:play(:left), 747)
+
+  var watched = copy session
+  watched.expect_highlight_through(:stop, 867)
+  session.expect_to_run_out_in(868)
 }
 
 // What the model saw happen. The first three are the entries that a press can pick.
