@@ -286,7 +286,15 @@ pub fn Adapter.tick(edit self, is_switch_down: Bool) -> Frame {
 
   // A menu that will run out starts its own count, in the tick in which it opens.
   claim if comes_up and result.menu is some(menu) and menu.will_run_out() {
-    menu.lasts(@settings.ticks_shown(menu, not orders.has_nothing_new(@offer, old @offer, :wait)))
+    menu.running_ticks()
+      == @settings.ticks_shown(menu, not orders.has_nothing_new(@offer, old @offer, :wait))
+  }
+
+  // Whatever the settings are, it offers "stop", and only a "keep" entry can miss its full `dwell`.
+  claim if comes_up and result.menu is some(menu) and menu.running_ticks() is some(ticks) {
+    menu.entries()[menu.choices.size] == :stop and every at, entry in menu.entries() {
+      entry is :keep(_) or (at + 1) * @settings.dwell <= ticks
+    }
   }
 
   // Whatever `patience` is, an action that the player wasn't shown last time doesn't go by before

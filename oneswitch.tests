@@ -960,6 +960,41 @@ test "left alone, a menu runs out just when it said" (seed: u64) {
   }
 }
 
+// What a press in the next tick would do at a menu under an order to wait, as seen from outside.
+fn Session.entry_pressed(self) -> Entry? {
+  var pressed = copy @adapter
+  frame = pressed.tick(true)
+  order = frame.order else return :stop
+  if frame.menu is not none { return none }
+  if order is not :wait { return :keep(order) }
+  :play(try Action.all.first_where(action => action.pad == pressed.recording.last()))
+}
+
+test "each choice, and stop, could be picked for a full dwell before a menu runs out" (seed: u64) {
+  set_time_limit(120s)
+  var rng = random.new(seed), chances = List<Entry>()
+  drawn = each(settings_with_orders(seed), settings_with_patience(seed))
+  var session = Session.new(shifting_game(seed), Settings { ..drawn, debounce: 1 + rng.below(20) })
+  for _ in 0..200 {
+    before = session.frame.menu
+    if before?.will_run_out() == true and session.entry_pressed() is some(entry) {
+      chances.push(entry)
+    }
+
+    can_keep_waiting = before?.entry() == :keep(:wait) and session.adapter.switch.is_rested()
+    is_down = can_keep_waiting or rng.below(20) == 0
+    session.tick(is_down)
+    if session.frame.menu is not none { continue }
+    if not is_down and before is some(menu) {
+      for entry in menu.choices.map(choice => Entry.play(choice.action)) + [:stop] {
+        expect chances.count(chance => chance == entry) >= drawn.dwell
+      }
+    }
+
+    chances.clear()
+  }
+}
+
 test "an order's recording can be made by hand, with orders off" (seed: u64) {
   settings = each(settings_with_orders(seed), settings_with_patience(seed))
   var ordered = Adapter.new(shifting_game(seed), settings), rng = random.new(seed)

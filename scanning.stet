@@ -51,9 +51,10 @@ pub spec fn Menu.has_stood_still_since(self, before: Menu) -> Bool {
   self == Menu { ..before, rest_needed: @rest_needed }
 }
 
-// This many ticks will show it, counting this one, or else the first in which the switch has
-// rested.
-pub spec fn Menu.lasts(self, ticks: Int) -> Bool { @kind is :timed(left) and left + 1 == ticks }
+// If it will run out, how many ticks show it from this one on, apart from any that it stands still.
+pub spec fn Menu.running_ticks(self) -> Int? {
+  if @kind is :timed(ticks) { ticks + 1 } else { none }
+}
 
 pub spec fn Menu.entry_count(self) -> Int {
   if @kind is :plain { @choices.size } else { 2 * @choices.size }

@@ -44,7 +44,7 @@ spec fn Adapter.has_met(self, before: Adapter) -> Bool {
 }
 
 spec fn Adapter.has_started_count(self, has_something_new: Bool) -> Bool {
-  @phase is :asking(menu) and menu.lasts(@settings.ticks_shown(menu, has_something_new))
+  @phase is :asking(menu) and menu.running_ticks() == @settings.ticks_shown(menu, has_something_new)
 }
 
 spec fn Adapter.has_opened_menu(self) -> Bool {
