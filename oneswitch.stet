@@ -45,8 +45,8 @@ pub data Settings {
   orders: Bool = false,
   // How long the game pauses before an order answers a menu, so that the player can stop it.
   pace: Pace = 6,
-  // How long a menu lasts under an order to wait, in place of one round of its entries. One with
-  // something new still lasts until each of its choices has had its `dwell`.
+  // How long a menu lasts under an order to wait, in place of one round of its entries. It still
+  // lasts until each of its choices, and "stop", has had its `dwell`.
   patience: Frames? = none,
 } where hold + release <= lookahead
 
@@ -56,24 +56,22 @@ spec fn Settings.frames_of(self, action: Action) -> Int {
 }
 
 // How many ticks show a menu that's left to run out, once the switch has rested.
-spec fn Settings.ticks_shown(self, menu: Menu, has_something_new: Bool) -> Int {
+spec fn Settings.ticks_shown(self, menu: Menu) -> Int {
   match @patience {
     none => menu.entry_count() * @dwell
-    some(patience) if has_something_new and patience < menu.choices.size * @dwell =>
-      menu.choices.size * @dwell
-    some(patience) => patience
+    some(patience) => max(patience, (menu.choices.size + 1) * @dwell)
   }
 }
 
 // How many ticks will show a menu under an order to wait, after the one in which its time starts.
-fn Settings.ticks_left_at_first(self, choices: [Choice], has_something_new: Bool) -> MenuTicks {
+fn Settings.ticks_left_at_first(self, choices: [Choice]) -> MenuTicks {
   proved require not choices.is_empty()
 
   every_choice = i128(choices.size) * @dwell
   patience: i128 = @patience else return 2 * every_choice - 1
 
-  // An order never waits past something new without showing every choice.
-  if has_something_new { max(patience, every_choice) - 1 } else { patience - 1 }
+  // "Stop" comes straight after the choices, so only "keep" entries can be cut off.
+  max(patience, every_choice + @dwell) - 1
 }
 
 // What to show and sound for one frame. While there's a menu, the game is paused and silent.
@@ -286,8 +284,7 @@ pub fn Adapter.tick(edit self, is_switch_down: Bool) -> Frame {
 
   // A menu that will run out starts its own count, in the tick in which it opens.
   claim if comes_up and result.menu is some(menu) and menu.will_run_out() {
-    menu.running_ticks()
-      == @settings.ticks_shown(menu, not orders.has_nothing_new(@offer, old @offer, :wait))
+    menu.running_ticks() == @settings.ticks_shown(menu)
   }
 
   // Whatever the settings are, it offers "stop", and only a "keep" entry can miss its full `dwell`.
@@ -295,13 +292,6 @@ pub fn Adapter.tick(edit self, is_switch_down: Bool) -> Frame {
     menu.entries()[menu.choices.size] == :stop and every at, entry in menu.entries() {
       entry is :keep(_) or (at + 1) * @settings.dwell <= ticks
     }
-  }
-
-  // Whatever `patience` is, an action that the player wasn't shown last time doesn't go by before
-  // there's been time to highlight every choice.
-  claim if comes_up and result.menu is some(menu) and menu.ticks_left() is some(ticks) {
-    orders.has_nothing_new(menu.choices, old @shown, :wait)
-      or ticks + 1 >= menu.choices.size * @settings.dwell
   }
 
   // The count is true. Left alone, it goes down by one in each tick, and the tick after 0 waits.
@@ -536,7 +526,6 @@ fn Adapter.meet(edit self, take choices: List<Choice>) -> Output {
   claim @has_ticked(old self, result) and @offer == choices
   claim @has_met(old self) and @has_hidden_nothing()
 
-  has_something_new = @order is some(standing) and standing.sees_something_new(choices)
   is_answered = edit @order is some(order) and order.meet(choices, @recording.size)
   prove is_answered == (old @order is some(was) and was.answers(choices, @offer, @recording.size))
   @offer = proof_only(choices)
@@ -547,7 +536,7 @@ fn Adapter.meet(edit self, take choices: List<Choice>) -> Output {
 
   if @order?.action != :wait { @order = none }
   @shown = proof_only(choices)
-  @ask(choices, has_something_new)
+  @ask(choices)
 }
 
 // Ends the order, and opens the menu that was showing or that it was about to answer.
@@ -557,20 +546,20 @@ fn Adapter.stop(edit self, take choices: List<Choice>) -> Output {
   claim @has_ticked(old self, result) and @has_opened_menu() and @order is none
 
   (@order, @phase, @shown) = (none, :watching, proof_only(choices))
-  @ask(choices, has_something_new: false)
+  @ask(choices)
 }
 
-fn Adapter.ask(edit self, take choices: List<Choice>, has_something_new: Bool) -> Output {
+fn Adapter.ask(edit self, take choices: List<Choice>) -> Output {
   proved require @phase is :watching and @forecast.is_empty() and @is_offered_here(choices)
   proved require choices == @offer and choices == @shown
   proved require @order is none or @order?.action == :wait
 
   claim @has_ticked(old self, result) and @has_opened_menu()
-  claim if @order is not none { @has_started_count(has_something_new) }
+  claim if @order is not none { @has_started_count() }
 
   @preview_canvas.show(choices[0].outcome.memory, @cartridge.tiles)
   kind: scanning.Kind = if @order is not none {
-    :timed(@settings.ticks_left_at_first(choices, has_something_new))
+    :timed(@settings.ticks_left_at_first(choices))
   } else if @settings.orders {
     :with_orders
   } else {

@@ -474,7 +474,7 @@ test "a press in a pause ends an order to wait, and the menu doesn't run out" {
 }
 
 test "with an order to wait, the sample game is won in 11 presses, with the same recording" {
-  (patience, won_in): (Frames?, Int) = each((none, 9831), (some(360), 7551))
+  (patience, won_in): (Frames?, Int) = each((none, 9831), (some(360), 7911), (some(1), 7911))
   var session = Session.new(minecart.cartridge(), Settings { orders: true, patience })
   var by_hand = Adapter.new(minecart.cartridge(), quick), rested_in = 0
   for at, action in winning_route() {
@@ -486,8 +486,9 @@ test "with an order to wait, the sample game is won in 11 presses, with the same
     } else if at == 1 {
       rested_in = session.pick(:keep(:wait)) + 46
     } else {
-      round = 120 * session.menu().entries().size
-      session.expect_to_run_out_in(max(opening, rested_in) + (patience else round))
+      menu = session.menu()
+      entries_shown = if patience is none { menu.entries().size } else { menu.choices.size + 1 }
+      session.expect_to_run_out_in(max(opening, rested_in) + 120 * entries_shown)
     }
   }
 
@@ -544,21 +545,23 @@ test "patience doesn't limit a menu that ends an order for a button" {
   expect session.frame.menu is not none and session.adapter.recording.size == 40
 }
 
-test "however short patience is, a menu with something new highlights every choice in full" {
-  (patience, last) = each((1, 662), (100, 662), (241, 662), (359, 662), (360, 662), (361, 663))
-  var session = at_the_window(patience), picking = copy session
+test "however short patience is, a menu highlights every choice and stop in full" {
+  (patience, last) = each((1, 782), (100, 782), (361, 782), (479, 782), (480, 782), (481, 783))
+  var session = at_the_window(patience), picking = copy session, stopping = copy session
   session.expect_to_run_out_in(last)
 
   picking.press_in(662)
   expect picking.adapter.recording == [0, 0, 0, 128]
+  stopping.press_in(782)
+  expect stopping.frame.order is none and stopping.adapter.recording == [0, 0, 0]
 }
 
-test "a menu with nothing new lasts exactly as long as patience, however short" {
-  patience = each(1, 2, 100, 239)
+test "a menu with nothing new lasts until stop has had its turn too, or for a longer patience" {
+  patience = each(1, 2, 100, 239, 360, 361)
   var session = at_the_window(patience)
   _ = session.pick(:play(:a))
   expect session.next_offer() == (425, 5, [:wait, :start])
-  session.expect_to_run_out_in(469 + patience)
+  session.expect_to_run_out_in(469 + max(patience, 360))
 }
 
 test "the count is true of the longest patience, dwell and debounce" {
@@ -658,17 +661,11 @@ test "an order to wait can be stopped where menus are two ticks apart, and patie
   expect session.menu().ticks_left() == 763
 
   var watched = copy session, left_alone = copy session
-  for at, entry in [
-    Entry.play(:wait),
-    :play(:up),
-    :play(:down),
-    :play(:left),
-    :play(:right),
-    :stop,
-  ] {
-    watched.expect_highlight_through(entry, 767 + 120 * at)
+  for at, action in [Action.wait, :up, :down, :left, :right] {
+    watched.expect_highlight_through(:play(action), 767 + 120 * at)
   }
 
+  watched.expect_highlight_through(:stop, 1367)
   left_alone.expect_to_run_out_in(1368)
   expect left_alone.next_offer().0 == 1370 and left_alone.menu().ticks_left() == 719
 
@@ -721,7 +718,6 @@ type Model {
   // How many ticks have shown this menu, or have paused in its place, since its time began to run.
   shown_for: Int = 0,
   paused_for: Int = 0,
-  is_shown_new: Bool = false,
   order: Int? = none,
   menu_before: List<Int> = [],
   has_order_waited: Bool = false,
@@ -757,7 +753,7 @@ fn Model.is_out_of_time(self, listed: [Int]) -> Bool {
   if @order != 0 or not @has_rested { return false }
   entries_shown = @shown_for / @settings.dwell
   patience = @settings.patience else return entries_shown == @entries(listed).size
-  @shown_for >= patience and (entries_shown >= listed.size or not @is_shown_new)
+  @shown_for >= patience and entries_shown > listed.size
 }
 
 // Takes the actions that a menu would list here, and returns the pad that's played, if any is.
@@ -796,7 +792,7 @@ fn Model.go_on(edit self, has_rested: Bool, listed: [Int]) {
     (@queued, @has_order_waited) = ([0], false)
   } else if not @answers(listed) {
     if @order != 0 and @order.take() is not none { @events.push(:ended) }
-    (@shown_for, @is_shown_new, @menu_before) = (1, @is_new(listed), listed.list())
+    (@shown_for, @menu_before) = (1, listed.list())
   } else if not has_rested {
     @paused_for = 0
   } else if @paused_for < @settings.pace {

@@ -38,14 +38,6 @@ pub fn Order.new(action: Action, choices: [Choice], frame: Size) -> Order {
   Order { action, listed: choices.map(choice => choice.action), played_at: frame }
 }
 
-pub fn Order.sees_something_new(self, choices: [Choice]) -> Bool {
-  claim every before: [Choice] {
-    if @remembers(before) { result == not has_nothing_new(choices, before, @action) }
-  }
-
-  choices.any(choice => not @listed.has(choice.action) and choice.action != opposite(@action))
-}
-
 // Takes note of the next menu, and returns whether the order answers it.
 pub fn Order.meet(edit self, choices: [Choice], frame: Size) -> Bool {
   claim @action == old @action and @played_at == old @played_at and @remembers(choices)
@@ -53,7 +45,8 @@ pub fn Order.meet(edit self, choices: [Choice], frame: Size) -> Bool {
     if (old self).remembers(before) { result == (old self).answers(choices, before, frame) }
   }
 
-  has_something_new = @sees_something_new(choices)
+  has_something_new =
+    choices.any(choice => not @listed.has(choice.action) and choice.action != opposite(@action))
   @listed = choices.map(choice => choice.action)
   if has_something_new { return false }
 

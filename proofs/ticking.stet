@@ -35,7 +35,7 @@ spec fn Adapter.has_met(self, before: Adapter) -> Bool {
     some(was) if was.answers(@offer, before.offer, before.recording.size) =>
       @has_obeyed(before, @settings.pace)
     some(was) if was.action is :wait => @has_opened_menu()
-      and @has_started_count(not orders.has_nothing_new(@offer, before.offer, :wait))
+      and @has_started_count()
       and @order is some(order)
       and order.action is :wait
       and order.played_at == was.played_at
@@ -43,8 +43,8 @@ spec fn Adapter.has_met(self, before: Adapter) -> Bool {
   }
 }
 
-spec fn Adapter.has_started_count(self, has_something_new: Bool) -> Bool {
-  @phase is :asking(menu) and menu.running_ticks() == @settings.ticks_shown(menu, has_something_new)
+spec fn Adapter.has_started_count(self) -> Bool {
+  @phase is :asking(menu) and menu.running_ticks() == @settings.ticks_shown(menu)
 }
 
 spec fn Adapter.has_opened_menu(self) -> Bool {
