@@ -8,7 +8,7 @@ Before each frame that the player hasn't already chosen, it tries every button o
 
     stet build demo/main.stet -o tmp/demo && tmp/demo
 
-Minecart has three mines, and can be won in 24 presses, or in 11 with a [standing order](#standing-orders) to wait. Gather every gem before the lamp's oil runs out. The space bar is the switch, and q quits. A terminal can't tell a second press from a held key's repeat, so a fork waits until the space bar has been quiet for just over two seconds, and so does a press that stops an order. At a fork, a faint cart shows where the highlighted choice leads. Orders are on, and the line under the menu says which stands, how to stop it and when a menu will run out. Waiting is called "no button" there. The demo needs a color terminal of 64 by 24, and shows a ♪ in place of sound.
+Minecart has three mines, and can be won in 24 presses, or in 11 with a [standing order](#standing-orders) to wait. Gather every gem before the lamp's oil runs out. The space bar is the switch, and q quits. A terminal can't tell a second press from a held key's repeat, so a fork waits until the space bar has been quiet for just over two seconds, and so does an order. At a fork, a faint cart shows where the highlighted choice leads. Orders are on, and the line under the menu says which stands, how to stop it and when a menu will run out. Waiting is called "no button" there. The demo needs a color terminal of 64 by 24, and shows a ♪ in place of sound.
 
 ## Use it
 
@@ -50,10 +50,10 @@ Picking "wait" plays one frame with no button down, whatever the settings are an
 | `release` | 1 | How long it's then let go, so that a game sees the next one as a new press. No menu opens until that's over. |
 | `lookahead` | 24 | How far each action is tried, from `hold + release` up to 30. An effect that has worn off by then isn't offered. |
 | `dwell` | 120 | How long each entry of a menu is highlighted. |
-| `debounce` | 45 | How long the switch has to be up before another press counts. |
+| `debounce` | 45 | How long the switch has to be up before another press counts. An order waits for that too. |
 | `orders` | false | Whether menus offer standing orders. |
 | `pace` | 6 | How long the game pauses before an order answers a menu, from 0 up. |
-| `patience` | unset | How long a menu lasts under an order to wait, from 1 up, in place of one round. See [How soon a menu runs out](#how-soon-a-menu-runs-out). |
+| `patience` | unset | How long a menu lasts under an order to wait, from 1 up, in place of one round. It never cuts off a choice or "stop". See [How soon a menu runs out](#how-soon-a-menu-runs-out). |
 
 A host that only hears of key repeats, and not of a key's release, has to bridge the gaps between them, as demo/main.stet does.
 
@@ -79,7 +79,11 @@ It never answers a menu that has *something new*, which is an action that the me
 
 Picking a plain choice leaves an order to wait standing. Picking "stop" ends it, and starts the menu again as a usual one.
 
-**To stop any order, press while no menu is showing.** That picks nothing. A button's move that has begun still finishes, and a menu that was being answered opens at once. The switch has to have rested for `debounce`, as ever, so an order can't be stopped straight after it's given.
+**An order waits until the switch has rested.** The switch has *rested* in a tick if a press in that tick would count. Until it has, an order's pause and a menu that will run out both stand still, even with `pace: 0`, and then their time runs as if they had just come up. Meanwhile the game is paused, silent and unrecorded, and a menu highlights its first entry, with all of its `dwell` still to come. A move that has begun still finishes, and the game still goes on by itself where there's nothing to choose.
+
+**To stop any order, rest, and then press once** while no menu is showing. That picks nothing, and a menu that was being answered opens at once. If a menu is showing, pick "stop".
+
+**A tap that comes too soon doesn't end an order,** since it can't be told from a tremor. It only holds the order back, and the switch has to be up for a whole `debounce` again.
 
 **An order can pass a good moment at which nothing new is listed.** It only sees which actions a menu lists, and not what they'd do. If A scores 1 in one frame and 9 in the next, an order to wait shows the first and passes the second. To choose the moment, stop the order, or pick a plain "wait", after which the next menu is shown.
 
@@ -92,19 +96,17 @@ A host that turns orders on has these to show:
 | The highlighted entry, and its place among them | `menu.entry()` and `menu.highlighted_entry()` |
 | That entry's choice, to preview, and its place in `menu.choices`. For "stop" it's waiting | `menu.choice()` and `menu.highlighted` |
 | Whether the menu will run out | `menu.will_run_out()` |
-| If so, how many more ticks will show it if there's no press. It's 0 in the last of them, and an i128, since a round can be too long for an Int | `menu.ticks_left()` |
+| If so, how many more ticks will show it if the switch is up from the next tick on. That includes any rest that's still needed, so a touch that comes too soon can raise it. It's 0 in the last of them, and an i128, since a round can be too long for an Int | `menu.ticks_left()` |
 
 A frame of an order's pause has no menu, and adds nothing to the recording.
 
 ### How soon a menu runs out
 
-With `patience` set, a menu that's shown under an order to wait lasts for that many ticks, counting the one in which it opens. If the next tick has no press, it runs out, wherever the highlight is. A press in that tick still picks the entry that was highlighted last. Each menu starts its own count, and without an order to wait a menu never runs out.
+With `patience` set, a menu that's shown under an order to wait lasts for that many ticks, counting from the first in which it's open and the switch has rested. If the next tick has no press, it runs out, wherever the highlight is. A press in that tick still picks the entry that was highlighted last. Each menu starts its own count, and without an order to wait a menu never runs out.
 
-The entries and their `dwell` don't change. So a short `patience` cuts off the last entries, and a long one goes round again for a second look. With `patience: 360`, Minecart is won in 124 seconds in place of 162.
+The entries and their `dwell` don't change. So a short `patience` cuts off "keep" entries, and a long one goes round again for a second look. With `patience: 360`, Minecart is won in 132 seconds in place of 164.
 
-**If "stop" is cut off, the order can be very hard to stop.** The only way left is a press while no menu is showing, and where one menu follows close on another, that may be just a tick or two. To reach "stop", allow a `dwell` for each choice of the game's longest menu, and one more.
-
-**A menu with something new lasts until each of its choices has had a full `dwell`,** even if `patience` is less, because an order never waits past something new without showing every choice. `menu.ticks_left()` includes that time. A menu with nothing new gets no extra time, so with less `patience` than a `dwell` for each choice, it can run out before its last choices are highlighted.
+**Every menu reaches "stop".** If a `dwell` for each choice, and one more for "stop", takes longer than `patience`, the menu lasts that long instead. `menu.ticks_left()` includes that time.
 
 ## Write a game
 
@@ -172,16 +174,18 @@ These are proved of the code that a host calls, for every cartridge, all setting
 
 **Running out**
 - A menu runs out under an order to wait, and only then. Such a menu has "stop" in place of "keep wait".
-- Left alone, it lasts exactly one round, or `patience` ticks if that's set. If it has something new, and a `dwell` for each choice takes longer than `patience`, it lasts that long instead.
-- A menu has a count, `ticks_left()`, just when it will run out. With no press, that many more ticks show it, and the next plays the wait.
-- Whatever `patience` is, a menu that lists an action which the last menu shown didn't list won't run out before each choice has had its `dwell`.
+- It stands still at the start of its first entry's `dwell` until the switch has rested. No other menu stands still.
+- From then on, left alone, it lasts exactly one round. If `patience` is set, it lasts for that many ticks, or for a `dwell` for each choice and one more, whichever is longer.
+- So whatever the settings are, it never runs out before each choice, and "stop", has had a full `dwell` in which a press would pick it.
+- A menu has a count, `ticks_left()`, just when it will run out. If the switch stays up, that many more ticks show it, and the next plays the wait.
 
 **The switch**
 - A press counts exactly when the switch is down, and wasn't in any of the `debounce` ticks before. It picks the entry that the last frame highlighted, and picks nothing if there was no menu.
 - A picked choice's button is held for `hold` frames, and then none is for `release`. If it's to wait, just one frame is played, with no button down. At the end of the lookahead the real game is at the choice's `outcome`, unless the player or an order has picked another since.
 
 **Orders**
-- An order answers just the menus that "Standing orders" says, after a pause of exactly `pace` ticks. Its action is one of that menu's choices, and is played just as a picked one is. So is the wait when a menu runs out.
+- An order answers just the menus that "Standing orders" says. It pauses until the switch has rested, and then for exactly `pace` ticks. Its action is one of that menu's choices, and is played just as a picked one is. So is the wait when a menu runs out.
+- No action starts in a tick in which a press wouldn't have counted.
 - However long an order has stood, it only answers a menu whose actions were all listed in the last menu shown. The one exception is the opposite of the order's direction.
 - Only "keep" gives an order. "Stop", or a press with no menu showing, ends it in that tick, and it starts nothing more. An order for a button also ends when a menu is shown, and otherwise an order stands until it's replaced.
 - With `orders` off, no order ever stands, and the game never pauses without a menu.
@@ -192,7 +196,7 @@ These are proved of the code that a host calls, for every cartridge, all setting
 
 The proofs stop here. They don't say that a game can be won with these actions.
 
-Nor do they say that the player gets a chance at every entry. A menu counts as *shown* once it has opened, however few of its entries were highlighted. So with a short `patience`, a choice or "stop" may never be highlighted. That can happen even to a new action, if the player picks an earlier entry in the first menu that lists it. See [How soon a menu runs out](#how-soon-a-menu-runs-out).
+A menu counts as *shown* once it has opened. So if the player answers it early, the entries that they didn't wait for count too.
 
 These are only tested:
 - That each instruction, each action's pad and the drawing are as this page says. The proofs take the bare console and the table of actions as they are.
