@@ -221,7 +221,6 @@ simd fn Forecast.choices_from_lanes(
   if @started == 0 {
     @lanes.fill(machine)
     (@ahead, @busy) = (0, LaneSet {})
-    proof filled_lanes_follow(self, course)
   }
 
   var work = 0

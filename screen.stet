@@ -45,6 +45,7 @@ pub fn draw(memory: [u8; 256], tiles: Tiles) -> Picture {
 
   var picture = Picture { pixels: [0; width * height] }
   for y in 0..height {
+    // The rows above this one show the map.
     invariant every at in 0..y * width { picture.pixels[at] == map_color(memory, tiles, at) }
 
     for column in 0..columns {

@@ -102,16 +102,6 @@ proof fn met_trial_stays_met(course: Course, from: Int, pad: u8, met: Int, frame
   if frames > met { met_trial_stays_met(course, from, pad, met, frames - 1) }
 }
 
-proof fn filled_lanes_follow(filled: Forecast, course: Course) {
-  require 1 <= course.hold <= course.lookahead <= trials.max_lookahead
-  require filled.ahead == 0, filled.busy == LaneSet {}, filled.lanes.are_ready()
-  require every lane in 0..lane_count {
-    filled.lanes.machine_in(lane) == course.at(filled.quiet_frames)
-  }
-
-  claim filled.lanes_follow(course)
-}
-
 spec fn is_started(before: Forecast, after: Forecast, lane: Lane, is_new: Bool, frame: u8) -> Bool {
   if is_new {
     after.starts[lane] == frame and any action: Action { action.pad == after.buttons[lane] }
@@ -161,7 +151,6 @@ proof fn started_lanes_follow(
 
   claim after.is_ahead(course, after.started + Int(has_trials))
 
-  unfold before.lanes_follow(course)
   if not has_trials { return }
 
   prove every lane in 0..lane_count {
@@ -260,6 +249,8 @@ proof fn waiting_keeps_lanes(before: Forecast, after: Forecast, course: Course) 
   waiting_is_the_course(course, before.quiet_frames, course.lookahead)
   prove every lane in 0..lane_count { after.age(lane) == before.age(lane) }
   prove after.has_trials_for(course, after.started)
+
+  // Each frame that's still ahead keeps its place in the ring.
   prove every frame in 0..after.ahead {
     (after.now + frame) % ring_size == (before.now + frame + 1) % ring_size
   }
@@ -325,8 +316,6 @@ proof fn finished_trials_are_offered(forecast: Forecast, course: Course, choices
   prove every action: Action { forecast.outcomes()[Int(action)] == outcomes[Int(action)] } by {
     prove forecast.has_trial(course, forecast.ahead, action)
   }
-
-  prove choices.size >= 2
 }
 
 proof fn merging_keeps_the_list(

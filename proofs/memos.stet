@@ -97,8 +97,6 @@ proof fn repeat_keeps_all(
     Reached { processor: was, stack },
     Reached { processor: now, stack },
   )
-
-  unfold memo.is_true(steps, pages, was.next)
 }
 
 proof fn traced_memo_is_true(

@@ -340,12 +340,6 @@ proof fn head_runs_as_bare(
   spec middle = bare_of(core.after_head(step, cartridge.pages), stack, at + head_cost(step))
   claim bare_of(core, stack, at).ending(cartridge, core.pad, core.fuel)
     == middle.ending(cartridge, core.pad, core.fuel - head_cost(step))
-
-  (code, pages, now) = (cartridge.code, cartridge.pages, bare_of(core, stack, at))
-  if head_cost(step) == 1 {} else if head_cost(step) == 2 {
-    set = now.after(code[at], pages, core.pad)
-    prove set.after(code[at + 1], pages, core.pad).registers == middle.registers
-  }
 }
 
 proof fn tail_runs_as_bare(
