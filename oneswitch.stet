@@ -484,6 +484,15 @@ fn Adapter.follow_switch(edit self, is_down: Bool) {
     not (is_down and @switch.is_rested())
   }
 
+  claim @positions == old @positions + [is_down]
+  claim if old @phase is :asking(before) and before.is_standing_still() {
+    @phase is :asking(menu)
+      and menu.has_stood_still_since(before)
+      and menu.is_standing_still() != (old @switch).is_rested()
+  } else {
+    @phase == old @phase
+  }
+
   has_rested = @switch.is_rested()
   @switch.update(is_down, @settings.debounce)
   @positions = proof_only(@positions + [is_down])
