@@ -142,7 +142,7 @@ pub type Adapter {
     if menu.rest_needed is some(rest) {
       menu.will_run_out() and rest == @switch.rest_needed and menu.is_aged(0, @settings.dwell)
     } else {
-      not menu.will_run_out() or @switch.is_rested()
+      not menu.will_run_out() or @switch.rest_needed == 0
     }
   }
 

@@ -44,7 +44,9 @@ spec fn Adapter.has_met(self, before: Adapter) -> Bool {
 }
 
 spec fn Adapter.has_started_count(self) -> Bool {
-  @phase is :asking(menu) and menu.running_ticks() == @settings.ticks_shown(menu)
+  @phase is :asking(menu)
+    and menu.is_standing_still()
+    and menu.running_ticks() == @settings.ticks_shown(menu)
 }
 
 spec fn Adapter.has_opened_menu(self) -> Bool {
