@@ -484,7 +484,7 @@ fn Adapter.follow_switch(edit self, is_down: Bool) {
     not (is_down and @switch.is_rested())
   }
 
-  claim @positions == old @positions + [is_down]
+  claim @positions == old @positions + [is_down] and @switch.follows(@positions, @settings.debounce)
   claim if old @phase is :asking(before) and before.is_standing_still() {
     @phase is :asking(menu)
       and menu.has_stood_still_since(before)
