@@ -4,6 +4,7 @@ import ./helpers {
   drawn_game, looping_cartridge, plain_outcomes, random_cartridge, shifting_game, wild_cartridge,
 }
 import ./minecart
+import ./tests/games
 
 fn Adapter.next_menu(edit self) -> Menu {
   for _ in 0..10_000 {
@@ -69,11 +70,8 @@ test "the sample game is won in 24 presses, and its recording wins on the bare c
   expect adapter.machine.memory[177] == 0
 }
 
-// Adds up the pads, so every button matters in every frame.
-const restless = "pad r0\nload r1 0\nadd r1 r0\nstore r1 0\ntone 60"
-
 test "a menu waits in silence for as long as it takes" {
-  var adapter = Adapter.new(assembler.assemble(restless), quick)
+  var adapter = Adapter.new(assembler.assemble("{games.adding()}\ntone 60"), quick)
   for _ in 0..5000 {
     frame = adapter.tick(false)
     expect frame.menu is not none and frame.note is none
@@ -84,7 +82,7 @@ test "a menu waits in silence for as long as it takes" {
 
 test "a switch that's held or bounces picks once" {
   is_bouncing = each(false, true)
-  var adapter = Adapter.new(assembler.assemble(restless))
+  var adapter = Adapter.new(assembler.assemble("{games.adding()}\ntone 60"))
   _ = adapter.next_menu()
   for frame in 0..600 { _ = adapter.tick(not is_bouncing or frame % 45 == 0) }
   expect adapter.recording == [0]
@@ -97,8 +95,7 @@ test "a press from before a menu opened picks nothing" {
 }
 
 test "a game that waits for a fresh press gets the same button twice running" {
-  counting = "pad r0\nload r1 0\nstore r0 0\njne r1 0 end\nload r1 1\nadd r1 r0\nstore r1 1\nend:"
-  var adapter = Adapter.new(assembler.assemble(counting), quick)
+  var adapter = Adapter.new(assembler.assemble(games.fresh_press), quick)
   adapter.pick(:down)
   adapter.pick(:down)
   expect adapter.recording == [2, 0, 2] and adapter.machine.memory[1] == 4
@@ -110,39 +107,6 @@ test "a fault is reported from the real game, and not from a trial" {
   for _ in 0..3 { expect adapter.tick(false).fault is none }
   expect adapter.tick(true).fault == :out_of_time
 }
-
-// In each sweep of 64 frames, A scores 9 in one frame, and 1 in the frames on either side.
-const sweep = """
-  load r1 200
-  add r1 1
-  mask r1 63
-  store r1 200
-  pad r0
-  jne r0 16 end
-  jlt r1 30 end
-  jge r1 33 end
-  set r2 1
-  jne r1 31 put
-  set r2 9
-  put:
-  store r2 201
-  end:
-  """
-
-// Start always does something, and A only works in the fourth frame.
-const window = """
-  load r1 200
-  add r1 1
-  store r1 200
-  pad r0
-  jne r0 128 no_start
-  store r1 202
-  no_start:
-  jne r0 16 end
-  jne r1 4 end
-  store r0 201
-  end:
-  """
 
 // The next menu's actions, and how many frames have been played when it opens.
 fn Adapter.next_offer(edit self) -> (Int, List<Action>) {
@@ -156,7 +120,7 @@ test "a player who waits is asked at each chance, whatever `hold` and `release` 
     (Settings { hold: 3, release: 2 }, [27, 28, 29, 30, 31, 91].list()),
   )
 
-  var adapter = Adapter.new(assembler.assemble(sweep), settings)
+  var adapter = Adapter.new(assembler.assemble(games.sweep), settings)
   for frame in frames {
     expect adapter.next_offer() == (frame, [:wait, :a])
     adapter.pick(:wait)
@@ -164,7 +128,7 @@ test "a player who waits is asked at each chance, whatever `hold` and `release` 
 }
 
 test "the best score can be had by waiting for it" {
-  var adapter = Adapter.new(assembler.assemble(sweep))
+  var adapter = Adapter.new(assembler.assemble(games.sweep))
   adapter.pick(:wait)
   adapter.pick(:a)
   _ = adapter.next_menu()
@@ -173,14 +137,14 @@ test "the best score can be had by waiting for it" {
 }
 
 test "a picked button runs to its end, past a chance in its release" {
-  var adapter = Adapter.new(assembler.assemble(sweep))
+  var adapter = Adapter.new(assembler.assemble(games.sweep))
   adapter.pick(:a)
   expect adapter.next_offer() == (94, [:wait, :a])
   expect adapter.machine.memory[201] == 1 and adapter.recording[29] == 16
 }
 
 test "a window of one frame can be waited for, where another button always matters" {
-  var adapter = Adapter.new(assembler.assemble(window))
+  var adapter = Adapter.new(assembler.assemble(games.window))
   for frame in 0..3 {
     expect adapter.next_offer() == (frame, [:wait, :start])
     adapter.pick(:wait)
@@ -193,71 +157,13 @@ test "a window of one frame can be waited for, where another button always matte
 }
 
 test "a menu that opens straight after a wait starts afresh, and needs a new press" {
-  var adapter = Adapter.new(assembler.assemble(window))
+  var adapter = Adapter.new(assembler.assemble(games.window))
   for _ in 0..50 { _ = adapter.next_menu() }
   expect adapter.tick(true).menu is none
   for age in 0..1000 { expect adapter.tick(true).menu?.highlighted == age / 120 % 2 }
 
   expect adapter.recording == [0]
 }
-
-// Left and right walk along a corridor, which has a door at 20.
-const corridor = """
-  load r1 200
-  pad r0
-  jne r0 4 not_left
-  jeq r1 0 not_left
-  sub r1 1
-  not_left:
-  jne r0 8 not_right
-  jeq r1 60 not_right
-  add r1 1
-  not_right:
-  store r1 200
-  jne r1 20 end
-  jne r0 1 end
-  store r0 201
-  end:
-  """
-
-// Right starts a stride of eight frames, five times over.
-const strides = """
-  load r1 200
-  set r2 r1
-  mask r2 7
-  jne r2 0 step
-  pad r0
-  jne r0 8 end
-  jeq r1 40 end
-  step:
-  add r1 1
-  store r1 200
-  end:
-  """
-
-// Right takes a step in any frame.
-const stepper = """
-  pad r0
-  mask r0 8
-  shr r0 3
-  load r1 200
-  add r1 r0
-  store r1 200
-  """
-
-// The four directions work in every other frame.
-const alternate = """
-  load r1 200
-  flip r1 1
-  store r1 200
-  jeq r1 0 end
-  pad r0
-  mask r0 15
-  load r2 201
-  add r2 r0
-  store r2 201
-  end:
-  """
 
 const with_orders = Settings { orders: true }
 
@@ -312,7 +218,7 @@ fn Session.pick(edit self, entry: Entry) -> Int {
 
 test "one press walks the corridor to its door, and another to its end" {
   (pace, at_door, at_end) = each((6, 560, 1642), (0, 446, 1294))
-  var session = Session.new(assembler.assemble(corridor), Settings { orders: true, pace })
+  var session = Session.new(assembler.assemble(games.corridor), Settings { orders: true, pace })
   expect session.menu().entries() == [:play(:wait), :play(:right), :keep(:wait), :keep(:right)]
   expect session.pick(:keep(:right)) == 362 and session.frame.order == :right
   expect session.next_offer() == (at_door, 40, [:wait, :up, :left, :right])
@@ -324,7 +230,7 @@ test "one press walks the corridor to its door, and another to its end" {
   expect session.next_offer() == (at_end, 122, [:wait, :left]) and session.frame.order is none
   expect session.adapter.machine.memory[200..202] == [60, 1] and session.presses == 3
 
-  var by_hand = Adapter.new(assembler.assemble(corridor))
+  var by_hand = Adapter.new(assembler.assemble(games.corridor))
   for press in 0..61 {
     by_hand.pick(if press == 20 { :up } else { :right })
   }
@@ -334,7 +240,7 @@ test "one press walks the corridor to its door, and another to its end" {
 }
 
 test "an order pauses in silence before it answers" {
-  var session = Session.new(assembler.assemble("tone 60\n{corridor}"))
+  var session = Session.new(assembler.assemble("tone 60\n{games.corridor}"))
   _ = session.pick(:keep(:right))
   expect session.adapter.recording == [8]
   session.tick()
@@ -350,7 +256,7 @@ test "an order pauses in silence before it answers" {
 
 test "a press stops an order in a move, in a pause, and in the tick that would start the next" {
   (press, opening) = each((455, 456), (456, 456), (458, 458), (462, 462))
-  var session = Session.new(assembler.assemble(corridor))
+  var session = Session.new(assembler.assemble(games.corridor))
   _ = session.pick(:keep(:right))
   session.press_in(press)
   expect session.frame.order is none
@@ -363,7 +269,7 @@ test "a press stops an order in a move, in a pause, and in the tick that would s
 }
 
 test "a switch that hasn't rested doesn't stop an order, and only holds it back" {
-  var session = Session.new(assembler.assemble(corridor))
+  var session = Session.new(assembler.assemble(games.corridor))
   _ = session.pick(:keep(:right))
   session.press_in(380)
   expect session.next_offer() == (578, 40, [:wait, :up, :left, :right])
@@ -371,14 +277,14 @@ test "a switch that hasn't rested doesn't stop an order, and only holds it back"
 
 test "the longest pause can be stopped" {
   settings = Settings { orders: true, pace: Int.max_value() }
-  var session = Session.new(assembler.assemble(corridor), settings)
+  var session = Session.new(assembler.assemble(games.corridor), settings)
   _ = session.pick(:keep(:right))
   session.press_in(5000)
   expect session.next_offer() == (5000, 2, [:wait, :left, :right])
 }
 
 test "an order for a button stands while the game goes on by itself" {
-  var session = Session.new(assembler.assemble(strides))
+  var session = Session.new(assembler.assemble(games.strides))
   expect session.pick(:keep(:right)) == 362
   while session.now < 1000 {
     session.tick()
@@ -395,7 +301,7 @@ test "an order for a button stands while the game goes on by itself" {
 
 // The window game under an order to wait, at the first menu that's shown.
 fn at_the_window(patience: Frames? = none) -> Session {
-  var session = Session.new(assembler.assemble(window), Settings { orders: true, patience })
+  var session = Session.new(assembler.assemble(games.window), Settings { orders: true, patience })
   expect not session.menu().will_run_out()
   expect session.pick(:keep(:wait)) == 242
   expect session.next_offer() == (302, 3, [:wait, :a, :start])
@@ -536,7 +442,8 @@ test "a choice can be picked in the second round, and the next menu starts its o
 }
 
 test "patience doesn't limit a menu that ends an order for a button" {
-  var session = Session.new(assembler.assemble(corridor), Settings { orders: true, patience: 480 })
+  var session =
+    Session.new(assembler.assemble(games.corridor), Settings { orders: true, patience: 480 })
   expect session.pick(:keep(:right)) == 362
   expect session.next_offer() == (560, 40, [:wait, :up, :left, :right])
   expect session.frame.order is none and session.menu().ticks_left() is none
@@ -570,7 +477,7 @@ test "the count is true of the longest patience, dwell and debounce" {
 
   // Nobody could wait for "keep wait" here, so the order is put in place.
   settings = Settings { orders: true, dwell: longest, debounce: longest }
-  var adapter = Adapter.new(assembler.assemble(window), settings)
+  var adapter = Adapter.new(assembler.assemble(games.window), settings)
   adapter.order = Order.new(:wait, [], 0)
   var resting = copy adapter
   resting.switch.update(true, longest)
@@ -592,7 +499,7 @@ fn Session.expect_highlight_through(edit self, entry: Entry, last: Int) {
 }
 
 test "taps that come too soon hold an order back, and a press after a rest ends it" {
-  var session = Session.new(assembler.assemble(stepper))
+  var session = Session.new(assembler.assemble(games.stepper))
   for tick in 362..=3962 by 45 { session.press_in(tick) }
   expect session.adapter.machine.memory[200] == 1 and session.adapter.recording == [8, 0]
   expect session.frame.menu is none and session.frame.order == :right
@@ -608,7 +515,7 @@ test "taps that come too soon hold an order back, and a press after a rest ends 
 }
 
 test "an order with no pause still waits until the switch has rested" {
-  var session = Session.new(assembler.assemble(stepper), Settings { orders: true, pace: 0 })
+  var session = Session.new(assembler.assemble(games.stepper), Settings { orders: true, pace: 0 })
   expect session.pick(:keep(:right)) == 362 and session.adapter.recording == [8]
   session.tick()
   expect session.adapter.recording == [8, 0]
@@ -625,7 +532,7 @@ test "an order with no pause still waits until the switch has rested" {
 
 test "a long debounce doesn't use up the chance to pick something new" {
   settings = Settings { orders: true, debounce: 255, patience: 360 }
-  var session = Session.new(assembler.assemble(window), settings)
+  var session = Session.new(assembler.assemble(games.window), settings)
   expect session.pick(:keep(:wait)) == 242
   expect session.next_offer() == (512, 3, [:wait, :a, :start])
   session.expect_highlight_through(:play(:wait), 631)
@@ -639,7 +546,7 @@ test "a long debounce doesn't use up the chance to pick something new" {
 }
 
 test "a menu doesn't run out under a hand that stays on the switch" {
-  var session = Session.new(assembler.assemble(alternate))
+  var session = Session.new(assembler.assemble(games.alternate))
   expect session.pick(:keep(:wait)) == 602
   session.press_in(603)
   expect session.frame.menu is none
@@ -655,7 +562,8 @@ test "a menu doesn't run out under a hand that stays on the switch" {
 }
 
 test "an order to wait can be stopped where menus are two ticks apart, and patience is short" {
-  var session = Session.new(assembler.assemble(alternate), Settings { orders: true, patience: 360 })
+  var session =
+    Session.new(assembler.assemble(games.alternate), Settings { orders: true, patience: 360 })
   expect session.pick(:keep(:wait)) == 602
   expect session.next_offer() == (604, 2, [:wait, :up, :down, :left, :right])
   expect session.menu().ticks_left() == 763
@@ -675,7 +583,7 @@ test "an order to wait can be stopped where menus are two ticks apart, and patie
 }
 
 test "an early pick doesn't let a new action go by unseen" {
-  wide_window = window.replace("jne r1 4 end", "jlt r1 4 end\njge r1 7 end")
+  wide_window = games.window.replace("jne r1 4 end", "jlt r1 4 end\njge r1 7 end")
   settings = Settings { orders: true, patience: 100 }
   var session = Session.new(assembler.assemble(wide_window), settings)
   expect session.pick(:keep(:wait)) == 242

@@ -1,4 +1,12 @@
 import ../assembler
+import ../tests/games
+
+// The demo with its own settings, on a game in which just these buttons matter, in every frame.
+fn demo_with(buttons: console.Pad) -> Demo {
+  var demo = Demo.new()
+  demo.adapter = Adapter.new(assembler.assemble(games.adding(buttons)), demo.adapter.settings)
+  demo
+}
 
 fn run_for(frames: Int, edit session: ui.Session, edit demo: Demo) -> tui.Frame {
   for _ in 0..frames {
@@ -82,10 +90,7 @@ test "a tap picks whatever is highlighted, however soon after the last" {
 }
 
 test "a held space bar answers one menu, though the next opens straight away" {
-  // Every button matters in every frame.
-  restless = assembler.assemble("pad r0\nload r1 0\nadd r1 r0\nstore r1 0")
-  var demo = Demo.new(), session = ui.Session.new((1, 1))
-  demo.adapter = Adapter.new(restless, demo.adapter.settings)
+  var demo = demo_with(buttons: 255), session = ui.Session.new((1, 1))
   _ = run_for(5, edit session, edit demo)
 
   for _ in 0..100 {
@@ -112,12 +117,8 @@ fn pick(entry: Entry, edit session: ui.Session, edit demo: Demo) -> tui.Frame {
   panic("{entry} wasn't offered")
 }
 
-// Right adds 8 to the first byte, in any frame.
-const walking = "pad r0\nmask r0 8\nload r1 0\nadd r1 r0\nstore r1 0"
-
 test "the demo shows an order and how to stop it, and the space bar does" {
-  var demo = Demo.new(), session = ui.Session.new((64, 24))
-  demo.adapter = Adapter.new(assembler.assemble(walking), demo.adapter.settings)
+  var demo = demo_with(Action.right.pad), session = ui.Session.new((64, 24))
 
   var shown = pick(:keep(:right), edit session, edit demo)
   expect shown.text().contains("Order: right. Rest your hand, then press space to stop it.")
@@ -131,8 +132,7 @@ test "the demo shows an order and how to stop it, and the space bar does" {
 
 test "an order starts nothing while the space bar counts as held" {
   (repeats, gap) = each((0, 1), (200, 1), (5, 45), (2, held_frames))
-  var demo = Demo.new(), session = ui.Session.new((64, 24))
-  demo.adapter = Adapter.new(assembler.assemble(walking), demo.adapter.settings)
+  var demo = demo_with(Action.right.pad), session = ui.Session.new((64, 24))
   _ = pick(:keep(:right), edit session, edit demo)
   for frame in 1..=repeats * gap + held_frames {
     demo.has_key = frame % gap == 0 and frame <= repeats * gap
@@ -188,9 +188,7 @@ test "the demo's countdown includes the rest that's still needed" {
 }
 
 test "a menu fits where a cart can go straight on, left or right" {
-  var demo = Demo.new(), session = ui.Session.new((64, 24))
-  crossing = assembler.assemble("pad r0\nmask r0 12\nload r1 0\nadd r1 r0\nstore r1 0")
-  demo.adapter = Adapter.new(crossing, demo.adapter.settings)
+  var demo = demo_with(Action.left.pad | Action.right.pad), session = ui.Session.new((64, 24))
   shown = run_for(2, edit session, edit demo)
   expect shown.text().contains(" no button  left  right  keep no button  keep left  keep right")
 }
