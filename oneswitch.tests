@@ -5,43 +5,22 @@ import ./helpers {
 }
 import ./minecart
 import ./tests/games
-
-fn Adapter.next_menu(edit self) -> Menu {
-  for _ in 0..10_000 {
-    if @tick(false).menu is some(menu) { return menu }
-  }
-
-  panic("no menu opened")
-}
-
-fn Adapter.pick(edit self, action: Action) {
-  for _ in 0..@settings.debounce { _ = @next_menu() }
-  for _ in 0..Action.all.size * @settings.dwell {
-    if @next_menu().choice().action == action {
-      expect @tick(true).menu is none
-      return
-    }
-  }
-
-  panic("{action} wasn't offered")
-}
-
-const quick = Settings { dwell: 2, debounce: 1 }
+import ./tests/session { Offer, Session, at_the_window, quick, with_orders }
 
 test "the sample game runs to its first fork, and offers the three ways" {
-  var adapter = Adapter.new(minecart.cartridge())
-  menu = adapter.next_menu()
-  expect menu.choices.map(choice => choice.action) == [:wait, :up, :down]
+  var session = Session.new(minecart.cartridge())
+  expect session.next_offer().actions == [:wait, :up, :down]
+  menu = session.menu()
   expect menu.choices[0].merged == [:left, :right, :a, :b, :select, :start]
-  expect adapter.recording == List.filled(41, u8(0))
+  expect session.adapter.recording == List.filled(41, u8(0))
 
   // Three cells up from the fork, there's the red of the cart.
-  expect adapter.preview(menu.choices[1]).at(28, 9) == 8
+  expect session.adapter.preview(menu.choices[1]).at(28, 9) == 8
 }
 
 test "with a short lookahead, the whistle is a choice too" {
-  var adapter = Adapter.new(minecart.cartridge(), Settings { lookahead: 5 })
-  expect adapter.next_menu().choices.map(choice => choice.action) == [:wait, :a]
+  var session = Session.new(minecart.cartridge(), Settings { lookahead: 5 })
+  expect session.next_offer().actions == [:wait, :a]
 }
 
 fn winning_route() -> List<Action> {
@@ -55,63 +34,62 @@ fn winning_route() -> List<Action> {
 }
 
 test "the sample game is won in 24 presses, and its recording wins on the bare console" {
-  var adapter = Adapter.new(minecart.cartridge(), quick)
-  for action in winning_route() { adapter.pick(action) }
+  var session = Session.new(minecart.cartridge(), quick)
+  for action in winning_route() { _ = session.pick(:play(action)) }
 
   // All that's left is whether to play again.
-  expect adapter.next_menu().choices.map(choice => choice.action) == [:wait, :a]
+  expect session.next_offer().actions == [:wait, :a]
   var bare = Machine {}
-  for pad in adapter.recording { _ = bare.run_frame(adapter.cartridge, pad) }
-  expect bare == adapter.machine and bare.memory[177] == 3
-  expect adapter.recording.size == 1287
+  for pad in session.adapter.recording { _ = bare.run_frame(session.adapter.cartridge, pad) }
+  expect bare == session.adapter.machine and bare.memory[177] == 3
+  expect session.adapter.recording.size == 1287
 
-  adapter.pick(:a)
-  _ = adapter.next_menu()
-  expect adapter.machine.memory[177] == 0
+  _ = session.pick(:play(:a))
+  _ = session.next_offer()
+  expect session.adapter.machine.memory[177] == 0
 }
 
 test "a menu waits in silence for as long as it takes" {
-  var adapter = Adapter.new(assembler.assemble("{games.adding()}\ntone 60"), quick)
+  var session = Session.of("{games.adding()}\ntone 60", quick)
   for _ in 0..5000 {
-    frame = adapter.tick(false)
-    expect frame.menu is not none and frame.note is none
+    expect session.frame.menu is not none and session.frame.note is none
+    session.tick()
   }
 
-  expect adapter.machine == Machine {} and adapter.recording.is_empty()
+  expect session.adapter.machine == Machine {} and session.adapter.recording.is_empty()
 }
 
 test "a switch that's held or bounces picks once" {
   is_bouncing = each(false, true)
-  var adapter = Adapter.new(assembler.assemble("{games.adding()}\ntone 60"))
-  _ = adapter.next_menu()
-  for frame in 0..600 { _ = adapter.tick(not is_bouncing or frame % 45 == 0) }
-  expect adapter.recording == [0]
+  var session = Session.of(games.adding())
+  _ = session.next_offer()
+  for tick in 0..600 { session.tick(not is_bouncing or tick % 45 == 0) }
+  expect session.adapter.recording == [0]
 }
 
 test "a press from before a menu opened picks nothing" {
-  var adapter = Adapter.new(minecart.cartridge())
-  for frame in 0..200 { _ = adapter.tick(frame >= 41) }
-  expect adapter.recording.size == 41
+  var session = Session.new(minecart.cartridge())
+  for tick in 42..=200 { session.press_in(tick) }
+  expect session.adapter.recording.size == 41
 }
 
 test "a game that waits for a fresh press gets the same button twice running" {
-  var adapter = Adapter.new(assembler.assemble(games.fresh_press), quick)
-  adapter.pick(:down)
-  adapter.pick(:down)
-  expect adapter.recording == [2, 0, 2] and adapter.machine.memory[1] == 4
+  var session = Session.of(games.fresh_press, quick)
+  _ = session.pick(:play(:down))
+  _ = session.pick(:play(:down))
+  expect session.adapter.recording == [2, 0, 2] and session.adapter.machine.memory[1] == 4
 }
 
 test "a fault is reported from the real game, and not from a trial" {
   source = "pad r0\nstore r0 r0\nagain:\njeq r0 1 again"
-  var adapter = Adapter.new(assembler.assemble(source), quick)
-  for _ in 0..3 { expect adapter.tick(false).fault is none }
-  expect adapter.tick(true).fault == :out_of_time
-}
+  var session = Session.of(source, quick)
+  for tick in 1..=3 {
+    session.run_through(tick)
+    expect session.frame.fault is none
+  }
 
-// The next menu's actions, and how many frames have been played when it opens.
-fn Adapter.next_offer(edit self) -> (Int, List<Action>) {
-  actions = @next_menu().choices.map(choice => choice.action)
-  (@recording.size, actions)
+  session.press_in(4)
+  expect session.frame.fault == :out_of_time
 }
 
 test "a player who waits is asked at each chance, whatever `hold` and `release` are" {
@@ -120,127 +98,85 @@ test "a player who waits is asked at each chance, whatever `hold` and `release` 
     (Settings { hold: 3, release: 2 }, [27, 28, 29, 30, 31, 91].list()),
   )
 
-  var adapter = Adapter.new(assembler.assemble(games.sweep), settings)
+  var session = Session.of(games.sweep, settings)
   for frame in frames {
-    expect adapter.next_offer() == (frame, [:wait, :a])
-    adapter.pick(:wait)
+    offer = session.next_offer()
+    expect offer.at == frame and offer.actions == [:wait, :a]
+    _ = session.pick(:play(:wait))
   }
 }
 
 test "the best score can be had by waiting for it" {
-  var adapter = Adapter.new(assembler.assemble(games.sweep))
-  adapter.pick(:wait)
-  adapter.pick(:a)
-  _ = adapter.next_menu()
-  expect adapter.machine.memory[201] == 9
-  expect adapter.recording == List.filled(30, u8(0)) + [16] + List.filled(62, u8(0))
+  var session = Session.of(games.sweep)
+  _ = session.pick(:play(:wait))
+  _ = session.pick(:play(:a))
+  _ = session.next_offer()
+  expect session.adapter.machine.memory[201] == 9
+  expect session.adapter.recording == List.filled(30, u8(0)) + [16] + List.filled(62, u8(0))
 }
 
 test "a picked button runs to its end, past a chance in its release" {
-  var adapter = Adapter.new(assembler.assemble(games.sweep))
-  adapter.pick(:a)
-  expect adapter.next_offer() == (94, [:wait, :a])
-  expect adapter.machine.memory[201] == 1 and adapter.recording[29] == 16
+  var session = Session.of(games.sweep)
+  _ = session.pick(:play(:a))
+  offer = session.next_offer()
+  expect offer.at == 94 and offer.actions == [:wait, :a]
+  expect session.adapter.machine.memory[201] == 1 and session.adapter.recording[29] == 16
 }
 
 test "a window of one frame can be waited for, where another button always matters" {
-  var adapter = Adapter.new(assembler.assemble(games.window))
+  var session = Session.of(games.window)
   for frame in 0..3 {
-    expect adapter.next_offer() == (frame, [:wait, :start])
-    adapter.pick(:wait)
+    offer = session.next_offer()
+    expect offer.at == frame and offer.actions == [:wait, :start]
+    _ = session.pick(:play(:wait))
   }
 
-  expect adapter.next_offer() == (3, [:wait, :a, :start])
-  adapter.pick(:a)
-  _ = adapter.next_menu()
-  expect adapter.machine.memory[201] == 16 and adapter.recording == [0, 0, 0, 16, 0]
+  last = session.next_offer()
+  expect last.at == 3 and last.actions == [:wait, :a, :start]
+  _ = session.pick(:play(:a))
+  _ = session.next_offer()
+  expect session.adapter.machine.memory[201] == 16 and session.adapter.recording == [0, 0, 0, 16, 0]
 }
 
 test "a menu that opens straight after a wait starts afresh, and needs a new press" {
-  var adapter = Adapter.new(assembler.assemble(games.window))
-  for _ in 0..50 { _ = adapter.next_menu() }
-  expect adapter.tick(true).menu is none
-  for age in 0..1000 { expect adapter.tick(true).menu?.highlighted == age / 120 % 2 }
-
-  expect adapter.recording == [0]
-}
-
-const with_orders = Settings { orders: true }
-
-// An adapter, its last frame, and how many ticks and presses it has had.
-type Session { adapter: Adapter, frame: Frame, now: Int = 1, presses: Int = 0 }
-
-fn Session.new(take cartridge: Cartridge, settings: Settings = with_orders) -> Session {
-  var adapter = Adapter.new(cartridge, settings)
-  frame = adapter.tick(false)
-  Session { adapter, frame }
-}
-
-fn Session.tick(edit self, is_down: Bool = false) {
-  @frame = @adapter.tick(is_down)
-  @now += 1
-  @presses += Int(is_down)
-}
-
-fn Session.run_through(edit self, last: Int) {
-  expect @now <= last
-  while @now < last { @tick() }
-}
-
-fn Session.press_in(edit self, tick: Int) {
-  @run_through(tick - 1)
-  @tick(true)
-}
-
-// Goes on until a menu is showing. Returns the tick, the recording's size and the menu's actions.
-fn Session.next_offer(edit self) -> (Int, Int, List<Action>) {
-  for _ in 0..10_000 {
-    if @frame.menu is some(menu) {
-      return (@now, @adapter.recording.size, menu.choices.map(choice => choice.action))
-    }
-
-    @tick()
+  var session = Session.of(games.window)
+  session.press_in(51)
+  expect session.frame.menu is none
+  for age in 0..1000 {
+    session.tick(true)
+    expect session.menu().highlighted == age / 120 % 2
   }
 
-  panic("no menu opened")
-}
-
-fn Session.menu(self) -> Menu { @frame.menu else panic("no menu is showing") }
-
-// Presses in the tick after an entry is first highlighted, and returns that tick.
-fn Session.pick(edit self, entry: Entry) -> Int {
-  _ = @next_offer()
-  expect @menu().entries().has(entry)
-  while @menu().entry() != entry { @tick() }
-  @tick(true)
-  @now
+  expect session.adapter.recording == [0]
 }
 
 test "one press walks the corridor to its door, and another to its end" {
   (pace, at_door, at_end) = each((6, 560, 1642), (0, 446, 1294))
-  var session = Session.new(assembler.assemble(games.corridor), Settings { orders: true, pace })
+  var session = Session.of(games.corridor, Settings { orders: true, pace })
   expect session.menu().entries() == [:play(:wait), :play(:right), :keep(:wait), :keep(:right)]
   expect session.pick(:keep(:right)) == 362 and session.frame.order == :right
-  expect session.next_offer() == (at_door, 40, [:wait, :up, :left, :right])
+  expect session.next_offer()
+    == Offer { tick: at_door, at: 40, actions: [:wait, :up, :left, :right] }
   expect session.frame.order is none
 
   _ = session.pick(:play(:up))
-  expect session.next_offer().1 == 42
+  expect session.next_offer().at == 42
   _ = session.pick(:keep(:right))
-  expect session.next_offer() == (at_end, 122, [:wait, :left]) and session.frame.order is none
+  expect session.next_offer() == Offer { tick: at_end, at: 122, actions: [:wait, :left] }
+    and session.frame.order is none
   expect session.adapter.machine.memory[200..202] == [60, 1] and session.presses == 3
 
-  var by_hand = Adapter.new(assembler.assemble(games.corridor))
+  var by_hand = Session.of(games.corridor)
   for press in 0..61 {
-    by_hand.pick(if press == 20 { :up } else { :right })
+    _ = by_hand.pick(:play(if press == 20 { :up } else { :right }))
   }
 
-  _ = by_hand.next_menu()
-  expect by_hand.recording == session.adapter.recording
+  _ = by_hand.next_offer()
+  expect by_hand.adapter.recording == session.adapter.recording
 }
 
 test "an order pauses in silence before it answers" {
-  var session = Session.new(assembler.assemble("tone 60\n{games.corridor}"))
+  var session = Session.of("tone 60\n{games.corridor}", with_orders)
   _ = session.pick(:keep(:right))
   expect session.adapter.recording == [8]
   session.tick()
@@ -256,11 +192,11 @@ test "an order pauses in silence before it answers" {
 
 test "a press stops an order in a move, in a pause, and in the tick that would start the next" {
   (press, opening) = each((455, 456), (456, 456), (458, 458), (462, 462))
-  var session = Session.new(assembler.assemble(games.corridor))
+  var session = Session.of(games.corridor, with_orders)
   _ = session.pick(:keep(:right))
   session.press_in(press)
   expect session.frame.order is none
-  expect session.next_offer() == (opening, 14, [:wait, :left, :right])
+  expect session.next_offer() == Offer { tick: opening, at: 14, actions: [:wait, :left, :right] }
   expect session.menu().entry() == :play(:wait)
 
   session.run_through(opening + 2000)
@@ -269,22 +205,22 @@ test "a press stops an order in a move, in a pause, and in the tick that would s
 }
 
 test "a switch that hasn't rested doesn't stop an order, and only holds it back" {
-  var session = Session.new(assembler.assemble(games.corridor))
+  var session = Session.of(games.corridor, with_orders)
   _ = session.pick(:keep(:right))
   session.press_in(380)
-  expect session.next_offer() == (578, 40, [:wait, :up, :left, :right])
+  expect session.next_offer() == Offer { tick: 578, at: 40, actions: [:wait, :up, :left, :right] }
 }
 
 test "the longest pause can be stopped" {
   settings = Settings { orders: true, pace: Int.max_value() }
-  var session = Session.new(assembler.assemble(games.corridor), settings)
+  var session = Session.of(games.corridor, settings)
   _ = session.pick(:keep(:right))
   session.press_in(5000)
-  expect session.next_offer() == (5000, 2, [:wait, :left, :right])
+  expect session.next_offer() == Offer { tick: 5000, at: 2, actions: [:wait, :left, :right] }
 }
 
 test "an order for a button stands while the game goes on by itself" {
-  var session = Session.new(assembler.assemble(games.strides))
+  var session = Session.of(games.strides, with_orders)
   expect session.pick(:keep(:right)) == 362
   while session.now < 1000 {
     session.tick()
@@ -299,43 +235,11 @@ test "an order for a button stands while the game goes on by itself" {
   expect session.frame.order is none and session.adapter.recording.size == 578
 }
 
-// The window game under an order to wait, at the first menu that's shown.
-fn at_the_window(patience: Frames? = none) -> Session {
-  var session = Session.new(assembler.assemble(games.window), Settings { orders: true, patience })
-  expect not session.menu().will_run_out()
-  expect session.pick(:keep(:wait)) == 242
-  expect session.next_offer() == (302, 3, [:wait, :a, :start])
-  expect session.menu().will_run_out() and session.frame.order == :wait
-  expect session.menu().entries()
-    == [:play(:wait), :play(:a), :play(:start), :stop, :keep(:a), :keep(:start)]
-
-  session
-}
-
-// Expects a menu that counts down in each tick before `last`, and that tick to play a wait.
-fn Session.expect_to_run_out_in(edit self, last: Int) {
-  recording = @adapter.recording
-  while @now < last {
-    expect @menu().will_run_out() and @adapter.recording == recording
-    expect @menu().ticks_left() == last - 1 - @now
-    @tick()
-  }
-
-  expect @frame.menu is none and @frame.order == :wait and @adapter.recording == recording + [0]
-}
-
-fn Session.expect_no_menu_through(edit self, last: Int) {
-  while @now < last {
-    @tick()
-    expect @frame.menu is none
-  }
-}
-
 test "an order to wait shows what's new, and outlasts a plain pick" {
   var session = at_the_window()
   _ = session.pick(:play(:a))
   expect session.adapter.machine.memory[201] == 16
-  expect session.next_offer() == (425, 5, [:wait, :start])
+  expect session.next_offer() == Offer { tick: 425, at: 5, actions: [:wait, :start] }
   session.expect_to_run_out_in(949)
   session.expect_no_menu_through(2089)
   expect session.adapter.recording.size == 168 and session.frame.order == :wait
@@ -367,14 +271,15 @@ test "stop ends the order, and starts the menu again as a usual one" {
 test "a plain wait isn't the order's, so the menu after it is shown" {
   var session = at_the_window()
   session.press_in(345)
-  expect session.next_offer() == (346, 4, [:wait, :start])
+  expect session.next_offer() == Offer { tick: 346, at: 4, actions: [:wait, :start] }
   session.expect_to_run_out_in(871)
 }
 
 test "a press in a pause ends an order to wait, and the menu doesn't run out" {
   var session = at_the_window()
   session.press_in(1025)
-  expect session.next_offer() == (1025, 4, [:wait, :start]) and not session.menu().will_run_out()
+  expect session.next_offer() == Offer { tick: 1025, at: 4, actions: [:wait, :start] }
+    and not session.menu().will_run_out()
   session.run_through(3000)
   expect session.frame.order is none and session.adapter.recording.size == 4
 }
@@ -382,25 +287,26 @@ test "a press in a pause ends an order to wait, and the menu doesn't run out" {
 test "with an order to wait, the sample game is won in 11 presses, with the same recording" {
   (patience, won_in): (Frames?, Int) = each((none, 9831), (some(360), 7911), (some(1), 7911))
   var session = Session.new(minecart.cartridge(), Settings { orders: true, patience })
-  var by_hand = Adapter.new(minecart.cartridge(), quick), rested_in = 0
-  for at, action in winning_route() {
-    by_hand.pick(action)
-    (opening, frame, _) = session.next_offer()
-    if at <= 1 { expect frame == [41, 65][at] }
+  var by_hand = Session.new(minecart.cartridge(), quick), rested_in = 0
+  for fork, action in winning_route() {
+    _ = by_hand.pick(:play(action))
+    offer = session.next_offer()
+    if fork <= 1 { expect offer.at == [41, 65][fork] }
     if action is not :wait {
       rested_in = session.pick(:play(action)) + 46
-    } else if at == 1 {
+    } else if fork == 1 {
       rested_in = session.pick(:keep(:wait)) + 46
     } else {
       menu = session.menu()
       entries_shown = if patience is none { menu.entries().size } else { menu.choices.size + 1 }
-      session.expect_to_run_out_in(max(opening, rested_in) + 120 * entries_shown)
+      session.expect_to_run_out_in(max(offer.tick, rested_in) + 120 * entries_shown)
     }
   }
 
-  expect session.next_offer() == (won_in, 1287, [:wait, :a]) and session.presses == 11
-  _ = by_hand.next_menu()
-  expect session.adapter.recording == by_hand.recording
+  expect session.next_offer() == Offer { tick: won_in, at: 1287, actions: [:wait, :a] }
+    and session.presses == 11
+  _ = by_hand.next_offer()
+  expect session.adapter.recording == by_hand.adapter.recording
 }
 
 test "a short patience runs out part of the way through a round" {
@@ -437,15 +343,14 @@ test "a choice can be picked in the second round, and the next menu starts its o
   var session = at_the_window(patience: 1000)
   session.press_in(1143)
   expect session.adapter.machine.memory[201] == 16
-  expect session.next_offer() == (1145, 5, [:wait, :start])
+  expect session.next_offer() == Offer { tick: 1145, at: 5, actions: [:wait, :start] }
   session.expect_to_run_out_in(2189)
 }
 
 test "patience doesn't limit a menu that ends an order for a button" {
-  var session =
-    Session.new(assembler.assemble(games.corridor), Settings { orders: true, patience: 480 })
+  var session = Session.of(games.corridor, Settings { orders: true, patience: 480 })
   expect session.pick(:keep(:right)) == 362
-  expect session.next_offer() == (560, 40, [:wait, :up, :left, :right])
+  expect session.next_offer() == Offer { tick: 560, at: 40, actions: [:wait, :up, :left, :right] }
   expect session.frame.order is none and session.menu().ticks_left() is none
 
   session.run_through(2560)
@@ -467,7 +372,7 @@ test "a menu with nothing new lasts until stop has had its turn too, or for a lo
   patience = each(1, 2, 100, 239, 360, 361)
   var session = at_the_window(patience)
   _ = session.pick(:play(:a))
-  expect session.next_offer() == (425, 5, [:wait, :start])
+  expect session.next_offer() == Offer { tick: 425, at: 5, actions: [:wait, :start] }
   session.expect_to_run_out_in(469 + max(patience, 360))
 }
 
@@ -482,24 +387,13 @@ test "the count is true of the longest patience, dwell and debounce" {
   var resting = copy adapter
   resting.switch.update(true, longest)
   for age in 0..3 {
-    expect adapter.next_menu().ticks_left() == 4 * i128(longest) - 1 - age
-    expect resting.next_menu().ticks_left() == 5 * i128(longest) - 1 - age
+    expect adapter.tick(false).menu?.ticks_left() == 4 * i128(longest) - 1 - age
+    expect resting.tick(false).menu?.ticks_left() == 5 * i128(longest) - 1 - age
   }
-}
-
-// Expects an entry to be highlighted from this tick through `last`, and goes on to the tick after.
-fn Session.expect_highlight_through(edit self, entry: Entry, last: Int) {
-  expect @now <= last
-  while @now <= last {
-    expect @menu().entry() == entry
-    @tick()
-  }
-
-  expect @frame.menu?.entry() != entry
 }
 
 test "taps that come too soon hold an order back, and a press after a rest ends it" {
-  var session = Session.new(assembler.assemble(games.stepper))
+  var session = Session.of(games.stepper, with_orders)
   for tick in 362..=3962 by 45 { session.press_in(tick) }
   expect session.adapter.machine.memory[200] == 1 and session.adapter.recording == [8, 0]
   expect session.frame.menu is none and session.frame.order == :right
@@ -511,11 +405,12 @@ test "taps that come too soon hold an order back, and a press after a rest ends 
   expect left_alone.adapter.recording == [8, 0, 8]
 
   session.press_in(4008)
-  expect session.frame.order is none and session.next_offer() == (4008, 2, [:wait, :right])
+  expect session.frame.order is none
+    and session.next_offer() == Offer { tick: 4008, at: 2, actions: [:wait, :right] }
 }
 
 test "an order with no pause still waits until the switch has rested" {
-  var session = Session.new(assembler.assemble(games.stepper), Settings { orders: true, pace: 0 })
+  var session = Session.of(games.stepper, Settings { orders: true, pace: 0 })
   expect session.pick(:keep(:right)) == 362 and session.adapter.recording == [8]
   session.tick()
   expect session.adapter.recording == [8, 0]
@@ -532,9 +427,9 @@ test "an order with no pause still waits until the switch has rested" {
 
 test "a long debounce doesn't use up the chance to pick something new" {
   settings = Settings { orders: true, debounce: 255, patience: 360 }
-  var session = Session.new(assembler.assemble(games.window), settings)
+  var session = Session.of(games.window, settings)
   expect session.pick(:keep(:wait)) == 242
-  expect session.next_offer() == (512, 3, [:wait, :a, :start])
+  expect session.next_offer() == Offer { tick: 512, at: 3, actions: [:wait, :a, :start] }
   session.expect_highlight_through(:play(:wait), 631)
 
   var left_alone = copy session
@@ -542,11 +437,12 @@ test "a long debounce doesn't use up the chance to pick something new" {
   left_alone.expect_to_run_out_in(992)
 
   expect session.pick(:play(:a)) == 633 and session.adapter.machine.memory[201] == 16
-  expect session.next_offer() == (635, 5, [:wait, :start]) and session.menu().ticks_left() == 613
+  expect session.next_offer() == Offer { tick: 635, at: 5, actions: [:wait, :start] }
+    and session.menu().ticks_left() == 613
 }
 
 test "a menu doesn't run out under a hand that stays on the switch" {
-  var session = Session.new(assembler.assemble(games.alternate))
+  var session = Session.of(games.alternate, with_orders)
   expect session.pick(:keep(:wait)) == 602
   session.press_in(603)
   expect session.frame.menu is none
@@ -562,10 +458,10 @@ test "a menu doesn't run out under a hand that stays on the switch" {
 }
 
 test "an order to wait can be stopped where menus are two ticks apart, and patience is short" {
-  var session =
-    Session.new(assembler.assemble(games.alternate), Settings { orders: true, patience: 360 })
+  var session = Session.of(games.alternate, Settings { orders: true, patience: 360 })
   expect session.pick(:keep(:wait)) == 602
-  expect session.next_offer() == (604, 2, [:wait, :up, :down, :left, :right])
+  expect session.next_offer()
+    == Offer { tick: 604, at: 2, actions: [:wait, :up, :down, :left, :right] }
   expect session.menu().ticks_left() == 763
 
   var watched = copy session, left_alone = copy session
@@ -575,7 +471,7 @@ test "an order to wait can be stopped where menus are two ticks apart, and patie
 
   watched.expect_highlight_through(:stop, 1367)
   left_alone.expect_to_run_out_in(1368)
-  expect left_alone.next_offer().0 == 1370 and left_alone.menu().ticks_left() == 719
+  expect left_alone.next_offer().tick == 1370 and left_alone.menu().ticks_left() == 719
 
   expect session.pick(:stop) == 1249 and session.frame.order is none
   session.run_through(3300)
@@ -585,11 +481,11 @@ test "an order to wait can be stopped where menus are two ticks apart, and patie
 test "an early pick doesn't let a new action go by unseen" {
   wide_window = games.window.replace("jne r1 4 end", "jlt r1 4 end\njge r1 7 end")
   settings = Settings { orders: true, patience: 100 }
-  var session = Session.new(assembler.assemble(wide_window), settings)
+  var session = Session.of(wide_window, settings)
   expect session.pick(:keep(:wait)) == 242
-  expect session.next_offer() == (302, 3, [:wait, :a, :start])
+  expect session.next_offer() == Offer { tick: 302, at: 3, actions: [:wait, :a, :start] }
   session.press_in(345)
-  expect session.next_offer() == (346, 4, [:wait, :a, :start])
+  expect session.next_offer() == Offer { tick: 346, at: 4, actions: [:wait, :a, :start] }
   session.expect_highlight_through(:play(:wait), 510)
 
   var left_alone = copy session
@@ -604,7 +500,7 @@ test "a fork that's like the one before still highlights each way, and stop" {
   var session = Session.new(minecart.cartridge(), Settings { orders: true, patience: 120 })
   _ = session.pick(:play(:up))
   _ = session.pick(:keep(:wait))
-  expect session.next_offer() == (508, 145, [:wait, :left])
+  expect session.next_offer() == Offer { tick: 508, at: 145, actions: [:wait, :left] }
   session.expect_highlight_through(:play(:wait), 627)
   session.expect_highlight_through(:play(:left), 747)
 
@@ -885,7 +781,7 @@ test "each choice, and stop, could be picked for a full dwell before a menu runs
       chances.push(entry)
     }
 
-    can_keep_waiting = before?.entry() == :keep(:wait) and session.adapter.switch.is_rested()
+    can_keep_waiting = before?.entry() == :keep(:wait) and session.can_press()
     is_down = can_keep_waiting or rng.below(20) == 0
     session.tick(is_down)
     if session.frame.menu is not none { continue }
@@ -904,12 +800,16 @@ test "an order's recording can be made by hand, with orders off" (seed: u64) {
   var ordered = Adapter.new(shifting_game(seed), settings), rng = random.new(seed)
   for _ in 0..300 { _ = ordered.tick(rng.below(12) == 0) }
 
-  var by_hand = Adapter.new(ordered.cartridge, Settings { ..settings, orders: false })
-  while ordered.recording.get(by_hand.recording.size) is some(pad) {
-    if by_hand.tick(false).menu is not none {
-      by_hand.pick(Action.all.first_where(action => action.pad == pad) else panic("two buttons"))
+  var by_hand = Session.new(ordered.cartridge, Settings { ..settings, orders: false })
+  while ordered.recording.get(by_hand.adapter.recording.size) is some(pad) {
+    if by_hand.frame.menu is none {
+      by_hand.tick()
+    } else {
+      picked = Action.all.first_where(action => action.pad == pad) else panic("two buttons")
+      _ = by_hand.pick(:play(picked))
     }
   }
 
-  expect by_hand.recording == ordered.recording and by_hand.machine == ordered.machine
+  expect by_hand.adapter.recording == ordered.recording
+    and by_hand.adapter.machine == ordered.machine
 }
