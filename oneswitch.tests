@@ -1,11 +1,11 @@
 import random
 import ./assembler
-import ./helpers {
-  drawn_game, looping_cartridge, plain_outcomes, random_cartridge, shifting_game, wild_cartridge,
-}
+import ./helpers { shifting_game }
 import ./minecart
 import ./tests/games
-import ./tests/session { Offer, Session, at_the_window, quick, with_orders }
+import ./tests/session {
+  Offer, Session, at_the_window, quick, settings_with_orders, settings_with_patience, with_orders,
+}
 
 test "the sample game runs to its first fork, and offers the three ways" {
   var session = Session.new(minecart.cartridge())
@@ -507,242 +507,6 @@ test "a fork that's like the one before still highlights each way, and stop" {
   var watched = copy session
   watched.expect_highlight_through(:stop, 867)
   session.expect_to_run_out_in(868)
-}
-
-// What the model saw happen. The first three are the entries that a press can pick.
-type Event = played | kept | stop_picked | interrupted | answered | ended | ran_out
-
-// Has the rules for menus and orders, and no trials. An action is its place in `Action.all`.
-type Model {
-  settings: Settings,
-  // The pads of a move that haven't been played yet.
-  queued: List<Pad> = [],
-  // Whether the switch had rested in the latest tick.
-  has_rested: Bool = true,
-  // How many ticks have shown this menu, or have paused in its place, since its time began to run.
-  shown_for: Int = 0,
-  paused_for: Int = 0,
-  order: Int? = none,
-  menu_before: List<Int> = [],
-  has_order_waited: Bool = false,
-  events: List<Event> = [],
-}
-
-fn Model.entries(self, listed: [Int]) -> List<Entry> {
-  var entries = listed.map(at => Entry.play(Action.all[at]))
-  if @settings.orders { entries.append(listed.map(at => Entry.keep(Action.all[at]))) }
-  if @order == 0 { entries[listed.size] = :stop }
-  entries
-}
-
-fn Model.start(edit self, action: Int, event: Event) {
-  pad = u8((1 << action) >> 1)
-  @queued = List.filled(@settings.hold, pad) + List.filled(@settings.release, u8(0))
-  if action == 0 { @queued = [0] }
-  (@shown_for, @paused_for, @has_order_waited) = (0, 0, action == 0 and event is not :played)
-  @events.push(event)
-}
-
-fn Model.is_new(self, listed: [Int]) -> Bool {
-  way_back = [-1, 2, 1, 4, 3, -1, -1, -1, -1][@order else 0]
-  listed.any(at => at != way_back and not @menu_before.has(at))
-}
-
-fn Model.answers(self, listed: [Int]) -> Bool {
-  order = @order else return false
-  not @is_new(listed) and if order == 0 { @has_order_waited } else { listed.has(order) }
-}
-
-fn Model.is_out_of_time(self, listed: [Int]) -> Bool {
-  if @order != 0 or not @has_rested { return false }
-  entries_shown = @shown_for / @settings.dwell
-  patience = @settings.patience else return entries_shown == @entries(listed).size
-  @shown_for >= patience and entries_shown > listed.size
-}
-
-// Takes the actions that a menu would list here, and returns the pad that's played, if any is.
-fn Model.tick(edit self, is_down: Bool, has_rested: Bool, listed: [Int]) -> Pad? {
-  is_press = is_down and has_rested
-  if @shown_for > 0 {
-    entries = @entries(listed)
-    if is_press {
-      match entries[(@shown_for - 1) / @settings.dwell % entries.size] {
-        :play(action) => @start(Int(action), :played)
-        :keep(action) => {
-          @order = Int(action)
-          @start(Int(action), :kept)
-        }
-        :stop => {
-          (@order, @shown_for) = (none, 1)
-          @events.push(:stop_picked)
-        }
-      }
-    } else if @is_out_of_time(listed) {
-      @start(0, :ran_out)
-    } else if @order != 0 or @has_rested {
-      @shown_for += 1
-    }
-  } else {
-    if is_press and @order.take() is not none { @events.push(:interrupted) }
-    if @queued.is_empty() { @go_on(has_rested, listed) }
-  }
-
-  @has_rested = has_rested
-  if @queued.is_empty() { none } else { @queued.remove(0) }
-}
-
-fn Model.go_on(edit self, has_rested: Bool, listed: [Int]) {
-  if listed.size == 1 {
-    (@queued, @has_order_waited) = ([0], false)
-  } else if not @answers(listed) {
-    if @order != 0 and @order.take() is not none { @events.push(:ended) }
-    (@shown_for, @menu_before) = (1, listed.list())
-  } else if not has_rested {
-    @paused_for = 0
-  } else if @paused_for < @settings.pace {
-    @paused_for += 1
-  } else {
-    @menu_before = listed.list()
-    @start(@order else panic("only an order answers"), :answered)
-  }
-}
-
-// The model runs a bare console beside the adapter, and works out each frame from whole trials.
-// The switch is down in about one tick of every `odds`.
-fn compare_with_rules(
-  cartridge: Cartridge,
-  settings: Settings,
-  ticks: Int,
-  seed: u64,
-  odds: Int = 4,
-) -> List<Event> {
-  Settings { hold, lookahead, dwell, debounce, .. } = settings
-  var adapter = Adapter.new(cartridge, settings), model = Model { settings }
-  var bare = Machine {}, recording = List<Pad>(), rng = random.new(seed), last_down = -9
-
-  for now in 0..ticks {
-    is_down = rng.below(odds) == 0
-    outcomes = plain_outcomes(cartridge, bare, hold, lookahead)
-    firsts = [0, 1, 2, 3, 4, 5, 6, 7, 8].filter(at => not outcomes[..at].has(outcomes[at]))
-    played = model.tick(is_down, now - last_down > debounce, firsts)
-    if is_down { last_down = now }
-    frame = adapter.tick(is_down)
-
-    if model.shown_for > 0 {
-      menu = frame.menu else panic("a real choice was skipped")
-      entries = model.entries(firsts)
-      highlighted = (model.shown_for - 1) / dwell % entries.size
-      expect menu.choices.map(choice => Int(choice.action)) == firsts
-      expect menu.highlighted == highlighted % firsts.size
-      expect menu.entries() == entries and menu.highlighted_entry() == highlighted
-      expect menu.will_run_out() == (model.order == 0)
-      expect (menu.ticks_left() == 0) == model.is_out_of_time(firsts)
-      for choice in menu.choices {
-        alike = Action.all.filter(action => outcomes[Int(action)] == choice.outcome)
-        expect [choice.action].list() + choice.merged == alike
-        expect adapter.preview(choice) == outcomes[Int(choice.action)].picture(cartridge)
-      }
-    } else {
-      expect frame.menu is none
-    }
-
-    if played is some(pad) {
-      output = bare.run_frame(cartridge, pad)
-      recording.push(pad)
-      expect frame.note == output.note and frame.fault == output.fault
-    } else {
-      expect frame.note is none and frame.fault is none
-    }
-
-    expect frame.order.map(action => Int(action)) == model.order
-    expect frame.picture == bare.picture(cartridge)
-    expect adapter.machine == bare and adapter.recording == recording
-  }
-
-  expect console.replay(cartridge, recording) == bare
-  model.events
-}
-
-type Few = Int where 1 <= it <= 4
-
-test "each frame is what the rules say" (seed: u64, hold: Few, rest: Few, more: Few, dwell: Few) {
-  release = rest - 1
-  settings = Settings { hold, release, lookahead: hold + release + more - 1, dwell, debounce: 2 }
-  _ = compare_with_rules(random_cartridge(seed), settings, 80, seed)
-}
-
-fn drawn_settings(seed: u64) -> Settings {
-  var rng = random.new(seed)
-  lookahead = [30, 24, 1 + rng.below(30)][rng.below(3)]
-  hold = 1 + rng.below([1, min(3, lookahead), lookahead][rng.below(3)])
-  release = rng.below(min(3, lookahead - hold + 1))
-  Settings { hold, release, lookahead, dwell: 1 + rng.below(3), debounce: 1 }
-}
-
-test "so it is with loops, calls and lingering buttons, at any lookahead" (seed: u64) {
-  set_time_limit(120s)
-  _ = compare_with_rules(drawn_game(seed), drawn_settings(seed), 50, seed)
-}
-
-test "so it is in programs that fault and run out of time" (seed: u64, is_looping: Bool) {
-  set_time_limit(120s)
-  cartridge = if is_looping { looping_cartridge(seed) } else { wild_cartridge(seed) }
-  _ = compare_with_rules(cartridge, drawn_settings(seed), 12, seed)
-}
-
-test "the drawn games have menus, and frames without" {
-  set_time_limit(120s)
-  picks = List.filled_by(16, number => {
-    seed = u64(number)
-    compare_with_rules(drawn_game(seed), drawn_settings(seed), 50, seed).size
-  })
-
-  expect picks.count(count => count == 0) >= 3 and picks.count(count => count >= 2) >= 3
-}
-
-fn settings_with_orders(seed: u64) -> Settings {
-  var rng = random.new(seed)
-  (hold, release) = (1 + rng.below(2), rng.below(2))
-  Settings {
-    hold,
-    release,
-    lookahead: hold + release + rng.below(2),
-    dwell: 1 + rng.below(2),
-    debounce: 1 + rng.below(3),
-    orders: true,
-    pace: rng.below(3),
-  }
-}
-
-test "with orders, each frame is what the rules say" (seed: u64, rarity: Few) {
-  set_time_limit(120s)
-  _ = compare_with_rules(shifting_game(seed), settings_with_orders(seed), 200, seed, 6 * rarity)
-}
-
-test "so it is with orders in games with loops, calls and lingering buttons" (seed: u64) {
-  set_time_limit(120s)
-  settings = Settings { ..drawn_settings(seed), dwell: 1, orders: true, pace: Int(seed % 3) }
-  _ = compare_with_rules(drawn_game(seed), settings, 50, seed, 8)
-}
-
-test "the shifting games have all that can happen to an order" {
-  set_time_limit(120s)
-  events = List.filled_by(30, number => u64(number)).flat_map(seed => {
-    compare_with_rules(shifting_game(seed), settings_with_orders(seed), 200, seed, 12)
-  })
-
-  for event in Event.all { expect events.count(other => other == event) >= 3 }
-}
-
-// From one tick to several rounds.
-fn settings_with_patience(seed: u64) -> Settings {
-  var rng = random.new(~seed)
-  Settings { ..settings_with_orders(seed), patience: 1 + rng.below([4, 40][rng.below(2)]) }
-}
-
-test "with patience, each frame is what the rules say" (seed: u64, rarity: Few) {
-  set_time_limit(120s)
-  _ = compare_with_rules(shifting_game(seed), settings_with_patience(seed), 200, seed, 6 * rarity)
 }
 
 test "left alone, a menu runs out just when it said" (seed: u64) {

@@ -1,5 +1,6 @@
 // Plays an adapter as a host and a player would. Ticks count from 1.
 
+import random
 import ../assembler
 import ../console { Cartridge }
 import ../oneswitch { Action, Adapter, Entry, Frame, Frames, Menu, Settings }
@@ -9,6 +10,36 @@ pub const with_orders = Settings { orders: true }
 
 // For tests that make many picks, and don't look at the time.
 pub const quick = Settings { dwell: 2, debounce: 1 }
+
+// Any lookahead, with orders off.
+pub fn drawn_settings(seed: u64) -> Settings {
+  var rng = random.new(seed)
+  lookahead = [30, 24, 1 + rng.below(30)][rng.below(3)]
+  hold = 1 + rng.below([1, min(3, lookahead), lookahead][rng.below(3)])
+  release = rng.below(min(3, lookahead - hold + 1))
+  Settings { hold, release, lookahead, dwell: 1 + rng.below(3), debounce: 1 }
+}
+
+// Short times, so that a few hundred ticks have many menus.
+pub fn settings_with_orders(seed: u64) -> Settings {
+  var rng = random.new(seed)
+  (hold, release) = (1 + rng.below(2), rng.below(2))
+  Settings {
+    hold,
+    release,
+    lookahead: hold + release + rng.below(2),
+    dwell: 1 + rng.below(2),
+    debounce: 1 + rng.below(3),
+    orders: true,
+    pace: rng.below(3),
+  }
+}
+
+// The same, with a patience from one tick to several rounds.
+pub fn settings_with_patience(seed: u64) -> Settings {
+  var rng = random.new(~seed)
+  Settings { ..settings_with_orders(seed), patience: 1 + rng.below([4, 40][rng.below(2)]) }
+}
 
 pub data Session {
   adapter: Adapter,
