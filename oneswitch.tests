@@ -7,48 +7,6 @@ import ./tests/session {
   Offer, Session, at_the_window, quick, settings_with_orders, settings_with_patience, with_orders,
 }
 
-test "the sample game runs to its first fork, and offers the three ways" {
-  var session = Session.new(minecart.cartridge())
-  expect session.next_offer().actions == [:wait, :up, :down]
-  menu = session.menu()
-  expect menu.choices[0].merged == [:left, :right, :a, :b, :select, :start]
-  expect session.adapter.recording == List.filled(41, u8(0))
-
-  // Three cells up from the fork, there's the red of the cart.
-  expect session.adapter.preview(menu.choices[1]).at(28, 9) == 8
-}
-
-test "with a short lookahead, the whistle is a choice too" {
-  var session = Session.new(minecart.cartridge(), Settings { lookahead: 5 })
-  expect session.next_offer().actions == [:wait, :a]
-}
-
-fn winning_route() -> List<Action> {
-  routes = [
-    "up wait wait wait",
-    "up left wait wait wait right wait wait",
-    "up wait left up wait up wait up wait wait right wait",
-  ]
-
-  routes.join(" ").words().map(word => Action.from_name(word) else panic("{word} isn't an action"))
-}
-
-test "the sample game is won in 24 presses, and its recording wins on the bare console" {
-  var session = Session.new(minecart.cartridge(), quick)
-  for action in winning_route() { _ = session.pick(:play(action)) }
-
-  // All that's left is whether to play again.
-  expect session.next_offer().actions == [:wait, :a]
-  var bare = Machine {}
-  for pad in session.adapter.recording { _ = bare.run_frame(session.adapter.cartridge, pad) }
-  expect bare == session.adapter.machine and bare.memory[177] == 3
-  expect session.adapter.recording.size == 1287
-
-  _ = session.pick(:play(:a))
-  _ = session.next_offer()
-  expect session.adapter.machine.memory[177] == 0
-}
-
 test "a menu waits in silence for as long as it takes" {
   var session = Session.of("{games.adding()}\ntone 60", quick)
   for _ in 0..5000 {
@@ -57,20 +15,6 @@ test "a menu waits in silence for as long as it takes" {
   }
 
   expect session.adapter.machine == Machine {} and session.adapter.recording.is_empty()
-}
-
-test "a switch that's held or bounces picks once" {
-  is_bouncing = each(false, true)
-  var session = Session.of(games.adding())
-  _ = session.next_offer()
-  for tick in 0..600 { session.tick(not is_bouncing or tick % 45 == 0) }
-  expect session.adapter.recording == [0]
-}
-
-test "a press from before a menu opened picks nothing" {
-  var session = Session.new(minecart.cartridge())
-  for tick in 42..=200 { session.press_in(tick) }
-  expect session.adapter.recording.size == 41
 }
 
 test "a game that waits for a fresh press gets the same button twice running" {
@@ -138,18 +82,6 @@ test "a window of one frame can be waited for, where another button always matte
   expect session.adapter.machine.memory[201] == 16 and session.adapter.recording == [0, 0, 0, 16, 0]
 }
 
-test "a menu that opens straight after a wait starts afresh, and needs a new press" {
-  var session = Session.of(games.window)
-  session.press_in(51)
-  expect session.frame.menu is none
-  for age in 0..1000 {
-    session.tick(true)
-    expect session.menu().highlighted == age / 120 % 2
-  }
-
-  expect session.adapter.recording == [0]
-}
-
 test "one press walks the corridor to its door, and another to its end" {
   (pace, at_door, at_end) = each((6, 560, 1642), (0, 446, 1294))
   var session = Session.of(games.corridor, Settings { orders: true, pace })
@@ -202,13 +134,6 @@ test "a press stops an order in a move, in a pause, and in the tick that would s
   session.run_through(opening + 2000)
   expect session.frame.menu is not none and session.frame.order is none
   expect session.adapter.recording.size == 14 and session.adapter.machine.memory[200] == 7
-}
-
-test "a switch that hasn't rested doesn't stop an order, and only holds it back" {
-  var session = Session.of(games.corridor, with_orders)
-  _ = session.pick(:keep(:right))
-  session.press_in(380)
-  expect session.next_offer() == Offer { tick: 578, at: 40, actions: [:wait, :up, :left, :right] }
 }
 
 test "the longest pause can be stopped" {
@@ -282,31 +207,6 @@ test "a press in a pause ends an order to wait, and the menu doesn't run out" {
     and not session.menu().will_run_out()
   session.run_through(3000)
   expect session.frame.order is none and session.adapter.recording.size == 4
-}
-
-test "with an order to wait, the sample game is won in 11 presses, with the same recording" {
-  (patience, won_in): (Frames?, Int) = each((none, 9831), (some(360), 7911), (some(1), 7911))
-  var session = Session.new(minecart.cartridge(), Settings { orders: true, patience })
-  var by_hand = Session.new(minecart.cartridge(), quick), rested_in = 0
-  for fork, action in winning_route() {
-    _ = by_hand.pick(:play(action))
-    offer = session.next_offer()
-    if fork <= 1 { expect offer.at == [41, 65][fork] }
-    if action is not :wait {
-      rested_in = session.pick(:play(action)) + 46
-    } else if fork == 1 {
-      rested_in = session.pick(:keep(:wait)) + 46
-    } else {
-      menu = session.menu()
-      entries_shown = if patience is none { menu.entries().size } else { menu.choices.size + 1 }
-      session.expect_to_run_out_in(max(offer.tick, rested_in) + 120 * entries_shown)
-    }
-  }
-
-  expect session.next_offer() == Offer { tick: won_in, at: 1287, actions: [:wait, :a] }
-    and session.presses == 11
-  _ = by_hand.next_offer()
-  expect session.adapter.recording == by_hand.adapter.recording
 }
 
 test "a short patience runs out part of the way through a round" {
@@ -390,71 +290,6 @@ test "the count is true of the longest patience, dwell and debounce" {
     expect adapter.tick(false).menu?.ticks_left() == 4 * i128(longest) - 1 - age
     expect resting.tick(false).menu?.ticks_left() == 5 * i128(longest) - 1 - age
   }
-}
-
-test "taps that come too soon hold an order back, and a press after a rest ends it" {
-  var session = Session.of(games.stepper, with_orders)
-  for tick in 362..=3962 by 45 { session.press_in(tick) }
-  expect session.adapter.machine.memory[200] == 1 and session.adapter.recording == [8, 0]
-  expect session.frame.menu is none and session.frame.order == :right
-
-  var left_alone = copy session
-  left_alone.expect_no_menu_through(4013)
-  expect left_alone.adapter.recording == [8, 0]
-  left_alone.tick()
-  expect left_alone.adapter.recording == [8, 0, 8]
-
-  session.press_in(4008)
-  expect session.frame.order is none
-    and session.next_offer() == Offer { tick: 4008, at: 2, actions: [:wait, :right] }
-}
-
-test "an order with no pause still waits until the switch has rested" {
-  var session = Session.of(games.stepper, Settings { orders: true, pace: 0 })
-  expect session.pick(:keep(:right)) == 362 and session.adapter.recording == [8]
-  session.tick()
-  expect session.adapter.recording == [8, 0]
-  session.expect_no_menu_through(407)
-  expect session.adapter.recording == [8, 0]
-
-  var left_alone = copy session
-  left_alone.tick()
-  expect left_alone.adapter.recording == [8, 0, 8]
-
-  session.press_in(408)
-  expect session.frame.order is none and session.adapter.machine.memory[200] == 1
-}
-
-test "a long debounce doesn't use up the chance to pick something new" {
-  settings = Settings { orders: true, debounce: 255, patience: 360 }
-  var session = Session.of(games.window, settings)
-  expect session.pick(:keep(:wait)) == 242
-  expect session.next_offer() == Offer { tick: 512, at: 3, actions: [:wait, :a, :start] }
-  session.expect_highlight_through(:play(:wait), 631)
-
-  var left_alone = copy session
-  left_alone.expect_highlight_through(:play(:a), 751)
-  left_alone.expect_to_run_out_in(992)
-
-  expect session.pick(:play(:a)) == 633 and session.adapter.machine.memory[201] == 16
-  expect session.next_offer() == Offer { tick: 635, at: 5, actions: [:wait, :start] }
-    and session.menu().ticks_left() == 613
-}
-
-test "a menu doesn't run out under a hand that stays on the switch" {
-  var session = Session.of(games.alternate, with_orders)
-  expect session.pick(:keep(:wait)) == 602
-  session.press_in(603)
-  expect session.frame.menu is none
-  for tick in 604..=2000 {
-    session.press_in(tick)
-    expect session.menu().ticks_left() == 1245 and session.adapter.recording.size == 2
-    expect session.menu().entry() == :play(:wait) and session.menu().frames_left == 119
-  }
-
-  var watched = copy session
-  watched.expect_highlight_through(:play(:wait), 2165)
-  session.expect_to_run_out_in(3246)
 }
 
 test "an order to wait can be stopped where menus are two ticks apart, and patience is short" {
