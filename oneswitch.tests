@@ -1,9 +1,10 @@
-// When a menu opens, and what a pick plays, with orders off. The adapter's other rules each have a
-// file in tests/, where model.tests checks them all together.
+// When a menu opens, and what a pick plays. The adapter's other rules each have a file in tests/,
+// where model.tests checks them all together.
 
 import ./assembler
+import ./screen
 import ./tests/games
-import ./tests/session { Session, quick }
+import ./tests/session { Offer, Session, quick, with_orders }
 
 test "a menu waits in silence for as long as it takes" {
   var session = Session.of("{games.adding()}\ntone 60", quick)
@@ -20,6 +21,28 @@ test "a game that waits for a fresh press gets the same button twice running" {
   _ = session.pick(:play(:down))
   _ = session.pick(:play(:down))
   expect session.adapter.recording == [2, 0, 2] and session.adapter.machine.memory[1] == 4
+}
+
+test "with no release, a frame in which no button matters comes between two fresh presses" {
+  var session = Session.of(games.fresh_press, Settings { release: 0 })
+  expect session.pick(:play(:down)) == 242
+  session.tick()
+  expect session.frame.menu is none and session.adapter.recording == [2, 0]
+  offer = session.next_offer()
+  expect offer.tick == 244 and offer.at == 2
+
+  expect session.pick(:play(:down)) == 485
+  expect session.adapter.recording == [2, 0, 2] and session.adapter.machine.memory[1] == 4
+}
+
+test "a game that needs two buttons at once never gets a menu" {
+  var session = Session.of("pad r0\njne r0 48 end\nstore r0 200\nend:", with_orders)
+  for tick in 1..=1000 {
+    if tick == 500 { session.press_in(tick) } else { session.run_through(tick) }
+    expect session.frame.menu is none
+  }
+
+  expect session.adapter.recording == List.filled(1000, u8(0))
 }
 
 test "a fault is reported from the real game, and not from a trial" {
@@ -78,6 +101,32 @@ test "a window of one frame can be waited for, where another button always matte
   _ = session.pick(:play(:a))
   _ = session.next_offer()
   expect session.adapter.machine.memory[201] == 16 and session.adapter.recording == [0, 0, 0, 16, 0]
+}
+
+const readme: [u8] = embed "README.md"
+
+// The game that README.md shows.
+fn dot_game() -> Str {
+  text = readme.utf8() else panic("README.md isn't text")
+  from_game = text.cut_text("```asm\n").1 else panic("README.md has no game")
+  from_game.cut_text("```").0
+}
+
+test "right moves the dot in README.md's game" {
+  var session = Session.of(dot_game())
+  expect session.next_offer() == Offer { tick: 1, at: 0, actions: [:wait, :left, :right] }
+  expect session.pick(:play(:right)) == 242
+  offer = session.next_offer()
+  expect offer.tick == 244 and offer.at == 2 and session.adapter.machine.memory[161] == 4
+
+  var dot = List<(Int, Int)>()
+  for y in 0..screen.height {
+    for x in 0..screen.width {
+      if session.frame.picture.at(x, y) == 10 { dot.push((x, y)) }
+    }
+  }
+
+  expect dot.size == 12 and dot.all(((x, y)) => 4 <= x <= 7 and 0 <= y <= 3)
 }
 
 // Gives a new adapter an order with no pick. This is here since it needs the private fields.

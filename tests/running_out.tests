@@ -95,3 +95,10 @@ test "left alone, a menu runs out just when it said" (seed: u64) {
     }
   }
 }
+
+test "with orders off, patience does nothing" {
+  var session = Session.of(games.window, Settings { patience: 1 })
+  session.run_through(5000)
+  expect session.adapter.recording.is_empty() and session.menu().ticks_left() is none
+  expect session.menu().entries() == [:play(:wait), :play(:start)]
+}

@@ -140,3 +140,32 @@ test "stop ends the order, and starts the menu again as a usual one" {
   session.run_through(2663)
   expect session.frame.menu is not none and session.adapter.recording.size == 3
 }
+
+test "a press in a long move ends the order at once, and the move still finishes" {
+  var session = Session.of(games.stepper, Settings { orders: true, hold: 3, release: 2 })
+  expect session.pick(:keep(:right)) == 362
+  session.run_through(413)
+  expect session.adapter.recording.size == 5
+  session.tick()
+  expect session.adapter.recording.size == 6 and session.frame.order == :right
+
+  session.press_in(415)
+  expect session.frame.order is none
+  expect session.next_offer() == Offer { tick: 419, at: 10, actions: [:wait, :right] }
+  expect session.adapter.recording == [8, 8, 8, 0, 0, 8, 8, 8, 0, 0]
+  expect session.adapter.machine.memory[200] == 6
+}
+
+test "an order's frames have their notes and faults, and a fault doesn't end it" {
+  var session = Session.of("{games.stepper}\njeq r0 0 end\ntone 60\nrom r0 0\nend:", with_orders)
+  for tick in 1..=419 {
+    if tick == 362 { session.press_in(tick) } else { session.run_through(tick) }
+    if tick is 362 | 414 {
+      expect session.frame.note == 60 and session.frame.fault == :no_such_page
+    } else {
+      expect session.frame.note is none and session.frame.fault is none
+    }
+  }
+
+  expect session.frame.order == :right and session.adapter.machine.memory[200] == 2
+}

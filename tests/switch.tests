@@ -102,3 +102,29 @@ test "a menu doesn't run out under a hand that stays on the switch" {
   watched.expect_highlight_through(:play(:wait), 2165)
   session.expect_to_run_out_in(3246)
 }
+
+// The alternate game under an order to wait, at a menu that stands still through tick 647.
+fn at_a_still_menu() -> Session {
+  var session = Session.of(games.alternate, with_orders)
+  expect session.pick(:keep(:wait)) == 602
+  offer = session.next_offer()
+  expect offer.tick == 604 and offer.at == 2
+  session.run_through(646)
+  expect session.menu().frames_left == 119 and session.menu().ticks_left() == 1201
+  session
+}
+
+test "a press in the first rested tick picks the first entry of a menu that stood still" {
+  var session = at_a_still_menu()
+  session.press_in(648)
+  expect session.adapter.recording == [0, 0, 0] and session.frame.order == :wait
+  offer = session.next_offer()
+  expect offer.tick == 650 and offer.at == 4 and session.menu().ticks_left() == 1243
+}
+
+test "a press one tick before the switch has rested picks nothing, and raises the count" {
+  var session = at_a_still_menu()
+  session.press_in(647)
+  expect session.adapter.recording == [0, 0] and session.menu().ticks_left() == 1245
+  session.expect_to_run_out_in(1893)
+}
