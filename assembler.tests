@@ -180,7 +180,7 @@ const pieces: List<Text> = [
   "99999999999999999999",
 ]
 
-test "so is any mix of the language's own words" (picks: List<(u8, Bool)>) {
+test "any mix of the language's own words is assembled or refused" (picks: List<(u8, Bool)>) {
   var source = ""
   for (pick, is_spaced) in picks {
     source.add(pieces[pick % pieces.size])
@@ -190,7 +190,7 @@ test "so is any mix of the language's own words" (picks: List<(u8, Bool)>) {
   check_any_text(source)
 }
 
-test "so is a real program with any one word replaced" {
+test "a real program with any one word replaced is assembled or refused" {
   words = every_feature.split(' ').list()
   piece = pieces[each(0..pieces.size)]
   for at in 0..words.size {
