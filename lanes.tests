@@ -3,17 +3,10 @@ import ./assembler
 import ./helpers { drawn_game, looping_cartridge, wild_cartridge }
 import ./minecart
 
-// Runs each lane on the bare console too, with a button down in about one lane of `rarity`.
-fn compare_with_console(cartridge: Cartridge, frames: Int, rarity: Int, seed: u64) {
-  var lanes = Lanes.new(cartridge)
-  var machines = List.filled(lane_count, Machine {})
-  var rng = random.new(seed)
-  for _ in 0..frames {
-    var pads: Row = [0; lane_count]
-    for edit pad in pads {
-      if rng.below(rarity) == 0 { pad = u8(1 << rng.below(8)) }
-    }
-
+// Runs a frame for each row of pads, and runs each lane on the bare console too.
+fn compare_with_console(cartridge: Cartridge, frames: [Row]) {
+  var lanes = Lanes.new(cartridge), machines = List.filled(lane_count, Machine {})
+  for pads in frames {
     report = lanes.run_frame(cartridge, pads, u32.max_value()) else panic("it gave up")
     for lane in 0..lane_count {
       output = machines[lane].run_frame(cartridge, pads[lane])
@@ -27,16 +20,28 @@ fn compare_with_console(cartridge: Cartridge, frames: Int, rarity: Int, seed: u6
   }
 }
 
+// In each frame, a button is down in about one lane of `rarity`.
+fn drawn_pads(frames: Size, rarity: Int, seed: u64) -> List<Row> {
+  var drawn = List<Row>.filled(frames, [0; lane_count]), rng = random.new(seed)
+  for edit pads in drawn {
+    for edit pad in pads {
+      if rng.below(rarity) == 0 { pad = u8(1 << rng.below(8)) }
+    }
+  }
+
+  drawn
+}
+
 test "each lane does what the bare console does, on any program" (seed: u64) {
-  compare_with_console(wild_cartridge(seed), 4, 1 + Int(seed % 9), seed)
+  compare_with_console(wild_cartridge(seed), drawn_pads(4, 1 + Int(seed % 9), seed))
 }
 
 test "each lane does what the bare console does, in loops that may be skipped" (seed: u64) {
-  compare_with_console(looping_cartridge(seed), 6, 1 + Int(seed % 300), seed)
+  compare_with_console(looping_cartridge(seed), drawn_pads(6, 1 + Int(seed % 300), seed))
 }
 
 test "each lane does what the bare console does, where buttons linger in loops" (seed: u64) {
-  compare_with_console(drawn_game(seed), 12, 1 + Int(seed % 300), seed)
+  compare_with_console(drawn_game(seed), drawn_pads(12, 1 + Int(seed % 300), seed))
 }
 
 // Runs `ending` after a first frame in which no lane's pad is read, so that its loop is remembered.
@@ -45,28 +50,17 @@ fn remembered(ending: Str) -> Cartridge {
 }
 
 // Lane 0 has no button down, so the group's own copy of a varying value is what the loop last saw.
-fn compare_beside_idle_lane(cartridge: Cartridge) {
-  var lanes = Lanes.new(cartridge), machines = List.filled(lane_count, Machine {})
-  pads = rows.row_of(lane => u8(lane))
-  for _ in 0..3 {
-    _ = lanes.run_frame(cartridge, pads, u32.max_value()) else panic("it gave up")
-    for lane in 0..lane_count {
-      _ = machines[lane].run_frame(cartridge, pads[lane])
-      expect lanes.machine(lane) == machines[lane]
-    }
-  }
-}
+fn pads_beside_idle_lane() -> List<Row> { List.filled(3, rows.row_of(lane => u8(lane))) }
 
 test "a remembered loop is run again if a byte or a register that it reads is varying" {
   reading = each("load r3 0", "set r3 r0")
-  compare_beside_idle_lane(
-    remembered("store r0 0\nagain:\n{reading}\nadd r4 r3\nadd r7 1\njlt r7 21 again\nstore r4 1")
-  )
+  ending = "store r0 0\nagain:\n{reading}\nadd r4 r3\nadd r7 1\njlt r7 21 again\nstore r4 1"
+  compare_with_console(remembered(ending), pads_beside_idle_lane())
 }
 
 test "what a remembered loop writes stops being varying" {
   // The jump is never taken, but it keeps r3 live, and so varying, as the loop is entered.
-  compare_beside_idle_lane(remembered("""
+  ending = """
     store r0 0
     set r3 r0
     again:
@@ -77,11 +71,13 @@ test "what a remembered loop writes stops being varying" {
     add r7 1
     jlt r7 21 again
     store r3 2
-    """))
+    """
+
+  compare_with_console(remembered(ending), pads_beside_idle_lane())
 }
 
 test "each lane plays the sample game as the bare console does" {
-  compare_with_console(minecart.cartridge(), 120, 4, 1)
+  compare_with_console(minecart.cartridge(), drawn_pads(120, 4, 1))
 }
 
 // Each lane takes a detour as long as its pad, and then counts in memory until its time runs out.
@@ -98,17 +94,20 @@ const detour = """
   """
 
 test "lanes that met after ways of different lengths each run out of time at their own point" {
-  compare_with_console(assembler.assemble(detour), 2, 2, 1)
+  compare_with_console(assembler.assemble(detour), drawn_pads(2, 2, 1))
 }
 
 test "every lane can run out of time in the middle of a step" {
-  compare_with_console(assembler.assemble("set r1 1\nagain:\nadd r0 1\njump again"), 1, 2, 1)
+  compare_with_console(
+    assembler.assemble("set r1 1\nagain:\nadd r0 1\njump again"),
+    drawn_pads(1, 2, 1),
+  )
 }
 
 test "registers are kept even where it takes too long to find which are needed" {
   hops = List.filled_by(40, at => "hop{at + 1}:\njump hop{at}\n").join("")
   source = "pad r0\njeq r0 0 go\nset r1 7\ngo:\njump hop40\nhop0:\nstore r1 0\nret\n{hops}"
-  compare_with_console(assembler.assemble(source), 2, 2, 1)
+  compare_with_console(assembler.assemble(source), drawn_pads(2, 2, 1))
 }
 
 test "a frame gives up when it passes its limit on work" {
