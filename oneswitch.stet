@@ -16,7 +16,7 @@ import ./canvas { Canvas }
 import ./console { Cartridge, Fault, Machine, Output, Pad }
 import ./forecast { Forecast }
 import ./orders { Order }
-import ./scanning { MenuTicks, Switch }
+import ./scanning { Countdown, MenuLength, Switch }
 import ./screen { Picture }
 import ./trials
 
@@ -55,7 +55,8 @@ spec fn Settings.frames_of(self, action: Action) -> Int {
   if action is :wait { 1 } else { @hold + @release }
 }
 
-// How many ticks show a menu that's left to run out, once the switch has rested.
+// How many ticks show a menu that's left to run out, once the switch has rested. The claims check
+// `menu_length` against this, so the two have to stay apart.
 spec fn Settings.ticks_shown(self, menu: Menu) -> Int {
   match @patience {
     none => menu.entry_count() * @dwell
@@ -63,15 +64,15 @@ spec fn Settings.ticks_shown(self, menu: Menu) -> Int {
   }
 }
 
-// How many ticks will show a menu under an order to wait, after the one in which its time starts.
-fn Settings.ticks_left_at_first(self, choices: [Choice]) -> MenuTicks {
+// How many ticks a menu lasts under an order to wait, once the switch has rested.
+fn Settings.menu_length(self, choices: [Choice]) -> MenuLength {
   proved require not choices.is_empty()
 
   every_choice = i128(choices.size) * @dwell
-  patience: i128 = @patience else return 2 * every_choice - 1
+  patience: i128 = @patience else return 2 * every_choice
 
   // "Stop" comes straight after the choices, so only "keep" entries can be cut off.
-  max(patience, every_choice + @dwell) - 1
+  max(patience, every_choice + @dwell)
 }
 
 // What to show and sound for one frame. While there's a menu, the game is paused and silent.
@@ -139,11 +140,8 @@ pub type Adapter {
 
   // Only a menu that will run out waits for the switch, and it does so before its first highlight.
   claim if @phase is :asking(menu) {
-    if menu.rest_needed is some(rest) {
-      menu.will_run_out() and rest == @switch.rest_needed and menu.is_aged(0, @settings.dwell)
-    } else {
-      not menu.will_run_out() or @switch.rest_needed == 0
-    }
+    menu.is_in_step_with(@switch)
+      and (not menu.is_standing_still() or menu.is_aged(0, @settings.dwell))
   }
 
   claim if @order is some(order) { @settings.orders and order.remembers(@offer) }
@@ -270,7 +268,7 @@ pub fn Adapter.tick(edit self, is_switch_down: Bool) -> Frame {
 
   // Until there's a press, it has the same choices. It loses no time by standing still, and then it
   // highlights each entry in turn.
-  claim if old @phase is :asking(menu) and not is_new_press and not menu.is_running_out() {
+  claim if old @phase is :asking(menu) and not is_new_press and not menu.is_out_of_time() {
     result.menu is some(next)
       and next.choices == menu.choices
       and if menu.is_standing_still() {
@@ -395,8 +393,8 @@ pub fn Adapter.tick(edit self, is_switch_down: Bool) -> Frame {
       }
       :stop => @stop(menu.choices)
     }
-    :asking(menu) if menu.is_standing_still() => Output {}
-    :asking(menu) if menu.is_running_out() => @obey()
+    :asking(menu) if menu.will_run_out() and not @switch.is_rested() => Output {}
+    :asking(menu) if menu.is_out_of_time() => @obey()
     :asking(_) => @keep_asking()
     :pausing(pause) if is_press => @stop(pause.choices)
     :pausing(_) => @keep_pausing()
@@ -445,7 +443,7 @@ spec fn Adapter.ticks_to_answer(self, before: Adapter, is_press: Bool) -> Int? {
       if before.has_choice() and order.answers(@offer, before.offer, before.recording.size) =>
         @settings.pace
     :pausing(pause) => pause.ticks_left
-    :asking(menu) if not is_press and menu.is_running_out() => 0
+    :asking(menu) if not is_press and menu.is_out_of_time() => 0
     else => none
   }
 }
@@ -486,19 +484,14 @@ fn Adapter.follow_switch(edit self, is_down: Bool) {
 
   claim @positions == old @positions + [is_down] and @switch.follows(@positions, @settings.debounce)
   claim if old @phase is :asking(before) and before.is_standing_still() {
-    @phase is :asking(menu)
-      and menu.has_stood_still_since(before)
-      and menu.is_standing_still() != (old @switch).is_rested()
+    @phase is :asking(menu) and menu.has_stood_still_since(before) and menu.is_standing_still()
   } else {
     @phase == old @phase
   }
 
-  has_rested = @switch.is_rested()
   @switch.update(is_down, @settings.debounce)
   @positions = proof_only(@positions + [is_down])
-  if edit @phase is :asking(menu) and menu.is_standing_still() {
-    menu.rest_needed = if has_rested { none } else { @switch.rest_needed }
-  }
+  if edit @phase is :asking(menu) { menu.allow_for_rest(@switch) }
 }
 
 // Even when nothing matters for the whole lookahead, this only goes on by one frame, since a button
@@ -568,16 +561,14 @@ fn Adapter.ask(edit self, take choices: List<Choice>) -> Output {
 
   @preview_canvas.show(choices[0].outcome.memory, @cartridge.tiles)
   kind: scanning.Kind = if @order is not none {
-    :timed(@settings.ticks_left_at_first(choices))
+    :timed(Countdown.new(@settings.menu_length(choices), @switch))
   } else if @settings.orders {
     :with_orders
   } else {
     :plain
   }
 
-  var menu = Menu.new(choices, kind, @settings.dwell)
-  if menu.will_run_out() { menu.rest_needed = @switch.rest_needed }
-  @phase = :asking(menu)
+  @phase = :asking(Menu.new(choices, kind, @settings.dwell))
   Output {}
 }
 
@@ -608,8 +599,8 @@ fn Adapter.obey(edit self) -> Output {
 
 fn Adapter.keep_asking(edit self) -> Output {
   proved require @phase is :asking(menu)
-    and not menu.is_standing_still()
-    and not menu.is_running_out()
+    and (not menu.will_run_out() or @switch.is_rested())
+    and not menu.is_out_of_time()
 
   if edit @phase is :asking(menu) {
     was_highlighted = menu.highlighted

@@ -4,21 +4,41 @@ import ./trials { Action, Choice }
 
 pub type Frames = Int where it >= 1
 
-// How many more frames the switch has to be up for. A press counts in the frame after those.
+// How many more ticks the switch has to be up for. A press counts in the tick after those.
 pub type Rest = Int where it >= 0
 
 // A round of entries with the longest `dwell` doesn't fit in an Int.
 pub type TicksLeft = i128 where it >= 0
 
-// A menu's own time, which leaves room to add the switch's rest.
-pub type MenuTicks = i128 where 0 <= it < 1 << 126
+// The bound leaves room to add the switch's rest.
+pub type MenuLength = i128 where 1 <= it < 1 << 126
+
+// The time of a menu that will run out. It stands still until the switch has rested, and then
+// `length` ticks show the menu.
+pub type Countdown {
+  length: MenuLength,
+  // How many ticks will show the menu after the latest one, if the switch stays up.
+  ticks_left: TicksLeft,
+}
+
+// For a menu that opens in the tick whose position the switch is given next. If the switch has
+// rested, that tick is the first of `length`.
+internal fn Countdown.new(length: MenuLength, switch: Switch) -> Countdown {
+  Countdown {
+    length,
+    ticks_left: if switch.is_rested() { length - 1 } else { switch.rest_needed + length },
+  }
+}
+
+// All of its length is still to come.
+fn Countdown.is_standing_still(self) -> Bool { @ticks_left >= @length }
 
 // What a press does: play an action, play it and make it the standing order, or end the order.
 pub type Entry = play(Action) | keep(Action) | stop
 
 // A plain menu only plays its choices. One with orders goes through them again, to keep them.
 // Under an order to wait its time is limited, and "stop" takes the place of "keep wait".
-pub type Kind = plain | with_orders | timed(MenuTicks)
+pub type Kind = plain | with_orders | timed(Countdown)
 
 pub type Menu {
   pub readonly choices: List<Choice>,
@@ -26,10 +46,8 @@ pub type Menu {
   // The place in `choices` of the highlighted entry's choice, and whether that's its second entry.
   pub readonly highlighted: Size,
   is_second: Bool,
-  // How many more frames will show this highlight, once the menu's time is running.
+  // How many more ticks will show this highlight, apart from any in which the menu stands still.
   pub readonly frames_left: Int,
-  // A menu that will run out stands still until the switch has rested. Otherwise this is none.
-  internal rest_needed: Rest? = none,
 } where highlighted < choices.size, frames_left >= 0, not is_second or kind is not :plain
 
 internal fn Menu.new(take choices: List<Choice>, kind: Kind, dwell: Frames) -> Menu {
@@ -40,7 +58,7 @@ internal fn Menu.new(take choices: List<Choice>, kind: Kind, dwell: Frames) -> M
   Menu { choices, kind, highlighted: 0, is_second: false, frames_left: dwell - 1 }
 }
 
-// The menu has been open for `age` frames, in which it has highlighted each entry in turn for
+// The menu has been open for `age` ticks, in which it has highlighted each entry in turn for
 // `dwell`, and then started again from the first.
 pub spec fn Menu.is_aged(self, age: Int, dwell: Frames) -> Bool {
   @highlighted_entry() == age / dwell % @entry_count() and @frames_left == dwell - 1 - age % dwell
@@ -48,12 +66,20 @@ pub spec fn Menu.is_aged(self, age: Int, dwell: Frames) -> Bool {
 
 // Nothing has changed since `before`, apart from the rest that's needed.
 pub spec fn Menu.has_stood_still_since(self, before: Menu) -> Bool {
-  self == Menu { ..before, rest_needed: @rest_needed }
+  self == Menu { ..before, kind: @kind } and @running_ticks() == before.running_ticks()
 }
 
-// If it will run out, how many ticks show it from this one on, apart from any that it stands still.
+// If it will run out, how many ticks show it while its time runs. Unlike `ticks_left`, this counts
+// the latest tick too, and leaves out the switch's rest.
 pub spec fn Menu.running_ticks(self) -> Int? {
-  if @kind is :timed(ticks) { ticks + 1 } else { none }
+  :timed(countdown) = @kind else return none
+  if countdown.is_standing_still() { countdown.length } else { countdown.ticks_left + 1 }
+}
+
+// Its count allows for just the rest that the switch still needs.
+internal spec fn Menu.is_in_step_with(self, switch: Switch) -> Bool {
+  :timed(countdown) = @kind else return true
+  switch.rest_needed == max(countdown.ticks_left - countdown.length, 0)
 }
 
 pub spec fn Menu.entry_count(self) -> Int {
@@ -100,25 +126,50 @@ pub fn Menu.will_run_out(self) -> Bool { @kind is :timed(_) }
 pub fn Menu.ticks_left(self) -> TicksLeft? {
   claim (result is not none) == @will_run_out()
 
-  :timed(ticks) = @kind else return none
-  if @rest_needed is some(rest) { ticks + rest + 1 } else { ticks }
+  if @kind is :timed(countdown) { countdown.ticks_left } else { none }
 }
 
-internal fn Menu.is_standing_still(self) -> Bool { @rest_needed is not none }
+internal fn Menu.is_standing_still(self) -> Bool {
+  @kind is :timed(countdown) and countdown.is_standing_still()
+}
 
-internal fn Menu.is_running_out(self) -> Bool { @ticks_left() == 0 }
+// The latest tick was the last to show it.
+internal fn Menu.is_out_of_time(self) -> Bool { @ticks_left() == 0 }
 
-// Lets one frame go by.
+// If it's standing still, this brings its count up to date with the switch.
+internal fn Menu.allow_for_rest(edit self, switch: Switch) {
+  if edit @kind is :timed(countdown) and countdown.is_standing_still() {
+    countdown.ticks_left = switch.rest_needed + countdown.length
+  }
+}
+
+// Lets one tick go by. For a menu that will run out, the switch has to have rested in that tick.
 internal fn Menu.advance(edit self, dwell: Frames) {
-  proved require not @is_standing_still() and not @is_running_out()
+  proved require not @is_out_of_time()
 
   claim @choices == old @choices
-  claim if old @kind is :timed(ticks) { @ticks_left() == ticks - 1 } else { @kind == old @kind }
-  claim every age: Size {
-    if (old self).is_aged(age, dwell) { @is_aged(age + 1, dwell) }
+  claim if old @kind is :timed(was) {
+    @kind is :timed(countdown)
+      and countdown.length == was.length
+      and countdown.ticks_left == was.ticks_left - 1
+  } else {
+    @kind == old @kind
   }
 
-  if @kind is :timed(ticks) { @kind = :timed(ticks - 1) }
+  claim if (old self).is_standing_still() {
+    @has_stood_still_since(old self)
+  } else {
+    every age: Size {
+      if (old self).is_aged(age, dwell) { @is_aged(age + 1, dwell) }
+    }
+  }
+
+  was_standing_still = @is_standing_still()
+  if edit @kind is :timed(countdown) { countdown.ticks_left -= 1 }
+
+  // The first tick after standing still is also the first of the first entry's `dwell`.
+  if was_standing_still { return }
+
   if @frames_left > 0 {
     @frames_left -= 1
   } else {
@@ -130,20 +181,20 @@ internal fn Menu.advance(edit self, dwell: Frames) {
 
 // Turns the switch's position into presses. It has to rest before it can be pressed again, so a
 // long hold, a bounce and a tremor are each one press.
-pub type Switch { pub readonly rest_needed: Rest = 0 }
+pub type Switch { rest_needed: Rest = 0 }
 
 // After these positions, in which true is down, the switch has been up for the last `debounce`
-// frames, or else for all of them.
+// ticks, or else for all of them.
 pub spec fn has_rested(positions: [Bool], debounce: Int) -> Bool {
   every at in max(positions.size - debounce, 0)..positions.size { not positions[at] }
 }
 
 // It has been given just these positions.
 pub spec fn Switch.follows(self, positions: [Bool], debounce: Int) -> Bool {
-  frames_up = debounce - @rest_needed
-  has_rested(positions, frames_up)
+  ticks_up = debounce - @rest_needed
+  has_rested(positions, ticks_up)
     and (@rest_needed == 0
-      or (0 <= frames_up < positions.size and positions[positions.size - 1 - frames_up]))
+      or (0 <= ticks_up < positions.size and positions[positions.size - 1 - ticks_up]))
 }
 
 pub fn Switch.new() -> Switch {
@@ -152,7 +203,7 @@ pub fn Switch.new() -> Switch {
   Switch {}
 }
 
-// Whether a press would count in the frame that it's given next.
+// Whether a press would count in the tick that it's given next.
 pub fn Switch.is_rested(self) -> Bool {
   claim every positions: [Bool] {
     every debounce: Frames {
@@ -163,7 +214,7 @@ pub fn Switch.is_rested(self) -> Bool {
   @rest_needed == 0
 }
 
-// Takes the switch's position in a frame.
+// Takes the switch's position in a tick.
 pub fn Switch.update(edit self, is_down: Bool, debounce: Frames) {
   claim every positions: [Bool] {
     if (old self).follows(positions, debounce) { @follows(positions + [is_down], debounce) }

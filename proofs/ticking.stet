@@ -45,7 +45,7 @@ spec fn Adapter.has_met(self, before: Adapter) -> Bool {
 
 spec fn Adapter.has_started_count(self) -> Bool {
   @phase is :asking(menu)
-    and menu.is_standing_still()
+    and menu.is_standing_still() != @switch.is_rested()
     and menu.running_ticks() == @settings.ticks_shown(menu)
 }
 
