@@ -29,7 +29,7 @@ const max_tick_work = 72_000
 const most_lane_work = max_tick_work + max_frame_work + lanes.max_overrun
 
 // How many frames are left to plain trials after the lanes have given up.
-const frames_of_rest = 30
+const backoff_frames = 30
 
 // A frame that lane 0 has run.
 data Waited { machine: Machine = Machine {}, output: Output = Output {} }
@@ -246,7 +246,7 @@ simd fn Forecast.choices_from_lanes(
     if work > max_tick_work { return none }
 
     work += @run_ahead(cartridge, hold, proof_only(course)) else {
-      (@started, @plain_frames) = (0, frames_of_rest)
+      (@started, @plain_frames) = (0, backoff_frames)
       return none
     }
   }

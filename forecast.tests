@@ -120,7 +120,7 @@ test "lanes that are too much for a tick go on in the next, and too much for a f
   expect 0 < slowed.started < 14 and slowed.plain_frames == 0
 
   given_up = after_first_frame(lingering(14, parting(240)))
-  expect given_up.started == 0 and given_up.plain_frames == frames_of_rest
+  expect given_up.started == 0 and given_up.plain_frames == backoff_frames
 }
 
 // Has a fork in every seventh frame, and only four ways to be there.

@@ -7,7 +7,7 @@ import masks
 import ./console { Operand, Register, instructions_per_frame, register_count }
 import ./processor { Fuel, Halt, Place, Processor, Returns, Way, shifted_left, shifted_right }
 import ./liveness { Registers, bit }
-import ./program { Program, Step, Window, order }
+import ./program { Program, Step, Window, comparison }
 import ./proofs/columns {
   Scene, are_apart, are_same, byte_in, changes_only_bytes, changes_only_registers, core_in,
   keeps_bytes, keeps_lanes, keeps_registers, leaves_others, parted, register_in, value_in,
@@ -287,7 +287,7 @@ inline fn Group.take_tail(edit self, step: Step, edit rows: Rows, edit work: Siz
     :test => @values(subject, rows)
     :compare => {
       (left, right) = (@values(subject, rows), @values(step.operand, rows))
-      row_of(lane => order(left[lane], right[lane]))
+      row_of(lane => comparison(left[lane], right[lane]))
     }
     :call | :ret | :enter_loop | :nothing => return none
   }

@@ -141,7 +141,7 @@ pub simd fn Lanes.run_frame(edit self, cartridge: Cartridge, pads: Row, max_work
     decreases max_work + 1 - min(work, max_work + 1)
 
     spec before = self
-    (behind, runner_up, stop) = @order()
+    (behind, runner_up, stop) = @furthest_behind()
     place = @groups[behind].processor.place()
     proof groups_are_few(@groups)
     work += regrouping_work + @groups.size / 8
@@ -169,8 +169,8 @@ pub simd fn Lanes.run_frame(edit self, cartridge: Cartridge, pads: Row, max_work
 
 // Returns the group that's furthest behind, the one after it, and that one's place. Of two at the
 // same place, the earlier in the list comes first.
-inline fn Lanes.order(self) -> (Size, Size, Place) {
-  claim @is_order(@groups.size, result.0, result.1, result.2)
+inline fn Lanes.furthest_behind(self) -> (Size, Size, Place) {
+  claim @are_furthest_behind(@groups.size, result.0, result.1, result.2)
 
   var behind: Size = 0
   var runner_up: Size = 0

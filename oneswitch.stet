@@ -29,7 +29,8 @@ pub type Entry = scanning.Entry
 pub type TicksLeft = scanning.TicksLeft
 pub type Pace = Int where it >= 0
 
-// Each number is a count of frames, of which there are 60 in a second.
+// `hold`, `release` and `lookahead` count the game's frames. The other numbers count ticks, of
+// which there are 60 in a second, even while the game is paused.
 pub data Settings {
   // A picked button is held for `hold` frames, and then let go for `release`, so that a game sees
   // two picks as two presses. No menu opens in that time. A wait is always one frame.
@@ -37,7 +38,7 @@ pub data Settings {
   release: Size = 1,
   // How far each action is tried, from its start. It's at most 30.
   lookahead: TrialFrames = 24,
-  // How long each choice is highlighted.
+  // How long each entry of a menu is highlighted.
   dwell: Frames = 120,
   // How long the switch has to be up before another press counts. An order waits for that too.
   debounce: Frames = 45,
@@ -75,13 +76,13 @@ fn Settings.menu_length(self, choices: [Choice]) -> MenuLength {
   max(patience, every_choice + @dwell)
 }
 
-// What to show and sound for one frame. While there's a menu, the game is paused and silent.
+// What to show and sound for one tick. While there's a menu, the game is paused and silent.
 pub data Frame {
   picture: Picture,
   note: u8? = none,
   fault: Fault? = none,
   menu: Menu? = none,
-  // The action of the order that stands after this frame.
+  // The action of the order that stands after this tick.
   order: Action? = none,
 }
 
@@ -210,7 +211,7 @@ pub fn Adapter.new(take cartridge: Cartridge, settings: Settings = Settings {}) 
 }
 
 // Call this once for each frame of the display, with whether the switch is down. A press picks the
-// entry that the previous frame highlighted. If that frame had no menu, it only ends any order.
+// entry that the previous tick highlighted. If that tick had no menu, it only ends any order.
 pub fn Adapter.tick(edit self, is_switch_down: Bool) -> Frame {
   // A paused game doesn't change, whatever was tried, and makes no sound.
   claim if @is_paused() {
@@ -395,9 +396,9 @@ pub fn Adapter.tick(edit self, is_switch_down: Bool) -> Frame {
     }
     :asking(menu) if menu.will_run_out() and not @switch.is_rested() => Output {}
     :asking(menu) if menu.is_out_of_time() => @obey()
-    :asking(_) => @keep_asking()
+    :asking(_) => @advance_menu()
     :pausing(pause) if is_press => @stop(pause.choices)
-    :pausing(_) => @keep_pausing()
+    :pausing(_) => @advance_pause()
     :acting(acting) => @act(acting.action, acting.played)
   }
 
@@ -533,7 +534,7 @@ fn Adapter.meet(edit self, take choices: List<Choice>) -> Output {
   @offer = proof_only(choices)
   if is_answered {
     @phase = :pausing(Pause { choices, ticks_left: @settings.pace })
-    return @keep_pausing()
+    return @advance_pause()
   }
 
   if @order?.action != :wait { @order = none }
@@ -572,7 +573,7 @@ fn Adapter.ask(edit self, take choices: List<Choice>) -> Output {
   Output {}
 }
 
-fn Adapter.keep_pausing(edit self) -> Output {
+fn Adapter.advance_pause(edit self) -> Output {
   proved require @phase is :pausing(_)
 
   claim @has_ticked(old self, result)
@@ -597,7 +598,7 @@ fn Adapter.obey(edit self) -> Output {
   @act(order.action, 0)
 }
 
-fn Adapter.keep_asking(edit self) -> Output {
+fn Adapter.advance_menu(edit self) -> Output {
   proved require @phase is :asking(menu)
     and (not menu.will_run_out() or @switch.is_rested())
     and not menu.is_out_of_time()

@@ -98,7 +98,7 @@ pub data Shared {
   // One list serves every group, since none makes a call while another is in a deeper one.
   returns: Returns = [0; max_call_depth],
   // How many more times to go into a loop without stopping, by the low byte of its address.
-  loop_rests: [u8; 256] = [0; 256],
+  loop_backoffs: [u8; 256] = [0; 256],
   trace: Trace = Trace {},
 }
 
@@ -265,14 +265,14 @@ pub inline fn Processor.run(
         none
       }
       :enter_loop => {
-        edit rest = shared.loop_rests[next % 256]
+        edit backoff = shared.loop_backoffs[next % 256]
         if mode is not :traced {
-          if rest == 0 {
+          if backoff == 0 {
             halt = :at_loop
             break
           }
 
-          rest -= 1
+          backoff -= 1
         }
 
         next += 1
@@ -390,7 +390,7 @@ inline fn Processor.take_step(
       if mode is :traced { trace.writes[operand] = 1 }
     }
     :test => if step.window.has(subject) { next = step.target }
-    :compare => if step.window.has(program.order(subject, operand)) { next = step.target }
+    :compare => if step.window.has(program.comparison(subject, operand)) { next = step.target }
     :call | :ret | :enter_loop | :nothing => {}
   }
 

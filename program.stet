@@ -30,9 +30,9 @@ pub type Head =
   | tone
   | nothing
 
-// What it does next. A test jumps by a register's value, and a comparison by the order of two
-// values.
-// Entering a loop does nothing, but lets runner.stet skip it. That step's target is the loop's end.
+// What it does next. A test jumps by a register's value, and a comparison by how two values
+// compare. Entering a loop does nothing, but lets runner.stet skip it. That step's target is the
+// loop's end.
 pub type Tail = store | test | compare | call | ret | enter_loop | nothing
 
 // The pairs that the processor has code for.
@@ -80,8 +80,8 @@ pub data Window { first: u8 = 0, size: u16 = 0 }
 
 pub inline fn Window.has(self, value: u8) -> Bool { value -% @first < @size }
 
-// The order of two values, as a comparison's window takes it.
-pub inline fn order(left: u8, right: u8) -> u8 { u8(left >= right) + u8(left > right) }
+// This is 0 if `left` is less, 1 if they're equal and 2 if it's greater.
+pub inline fn comparison(left: u8, right: u8) -> u8 { u8(left >= right) + u8(left > right) }
 
 pub data Step {
   kind: Kind,
@@ -270,7 +270,7 @@ fn with_tail(step: Step, head: Head, last: Instruction) -> Step? {
     :ret => (Tail.ret, Window {})
     :jump => (Tail.test, Window { first: 0, size: 256 })
     :jeq | :jne | :jlt | :jge if is_number => (Tail.test, window_of(last.operation, number))
-    :jeq | :jne | :jlt | :jge => (Tail.compare, window_of(last.operation, order(0, 0)))
+    :jeq | :jne | :jlt | :jge => (Tail.compare, window_of(last.operation, comparison(0, 0)))
     else => return none
   }
 

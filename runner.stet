@@ -238,7 +238,7 @@ simd fn Runner.run_loop(edit self, edit processor: Processor, pages: [[u8; 256]]
 inline fn Runner.note_miss(edit self, start: Address, is_short: Bool) {
   edit misses = @misses[start % 256]
   misses = misses.saturating_add(1)
-  @shared.loop_rests[start % 256] = if is_short { misses } else { misses / 8 }
+  @shared.loop_backoffs[start % 256] = if is_short { misses } else { misses / 8 }
 }
 
 inline fn Runner.remember(edit self, start: Address, memo: Memo) {

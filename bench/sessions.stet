@@ -61,18 +61,18 @@ simd fn checksum(picture: Picture) -> u64 {
 
 fn play(take cartridge: Cartridge, settings: Settings, ticks: Int) -> u64 {
   var adapter = Adapter.new(cartridge, settings), rng = random.new(1)
-  var digest: u64 = 0, patience = 180, is_switch_down = false
+  var digest: u64 = 0, ticks_to_press = 180, is_switch_down = false
   for _ in 0..ticks {
     frame = adapter.tick(is_switch_down)
     digest = mixed(digest, checksum(frame.picture) +% (frame.note else 0))
     if frame.menu is some(menu) {
       digest = mixed(digest, checksum(adapter.preview(menu.choice())))
-      patience -= 1
+      ticks_to_press -= 1
     }
 
     // The player presses from one to six seconds into each menu.
-    is_switch_down = patience == 0
-    if is_switch_down { patience = 60 + rng.below(300) }
+    is_switch_down = ticks_to_press == 0
+    if is_switch_down { ticks_to_press = 60 + rng.below(300) }
   }
 
   bare = console.replay(adapter.cartridge, adapter.recording)

@@ -25,17 +25,17 @@ fn Demo.new() -> Demo {
 
 // A menu waits out of sight while the key counts as held, so that any highlight can be picked.
 // The adapter gets no ticks in that time, so a menu can't run out unseen.
-fn Demo.is_resting(self) -> Bool { @frame.menu is not none and @held_frames_left > 0 }
+fn Demo.is_menu_hidden(self) -> Bool { @frame.menu is not none and @held_frames_left > 0 }
 
 fn Demo.shown_menu(self) -> Menu? {
-  if @is_resting() { none } else { @frame.menu }
+  if @is_menu_hidden() { none } else { @frame.menu }
 }
 
 fn Demo.advance(edit self) {
   is_press = @has_key and @held_frames_left == 0
   @held_frames_left = if @has_key { held_frames } else { max(@held_frames_left - 1, 0) }
   @has_key = false
-  if is_press or not @is_resting() { @frame = @adapter.tick(@held_frames_left > 0) }
+  if is_press or not @is_menu_hidden() { @frame = @adapter.tick(@held_frames_left > 0) }
 }
 
 fn view(edit demo: Demo) {
@@ -46,7 +46,7 @@ fn view(edit demo: Demo) {
   ui.canvas(height: :fixed(screen.height / 2), draw: (edit canvas) => draw_game(demo, edit canvas))
   ui.canvas(height: :fixed(2), draw: (edit canvas) => {
     if demo.shown_menu() is some(menu) { draw_menu(menu, demo.adapter.settings.dwell, edit canvas) }
-    if demo.is_resting() { canvas.put(2, 0, "Rest your hand a moment.", tui.Style {}) }
+    if demo.is_menu_hidden() { canvas.put(2, 0, "Rest your hand a moment.", tui.Style {}) }
     if demo.frame.note is not none { canvas.put(0, 0, "♪", tui.Style {}) }
   })
 

@@ -175,7 +175,7 @@ test "the demo's countdown includes the rest that's still needed" {
   var demo = Demo.new(), session = ui.Session.new((64, 24)), statuses = List<Text>()
   _ = pick(:keep(:wait), edit session, edit demo)
   while demo.frame.menu is none { demo.advance() }
-  expect demo.is_resting()
+  expect demo.is_menu_hidden()
 
   while demo.frame.menu is not none {
     statuses.push(demo.status())

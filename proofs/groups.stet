@@ -160,8 +160,8 @@ spec fn has_taken_tail(
     and if step.kind.tail is :test | :compare {
       found is some(parting) and parting.way == :jump(step.target) and every lane in 0..lane_count {
         value = value_in(was, before, lane, subject)
-        ordered = order(value, value_in(was, before, lane, step.operand))
-        answer = if step.kind.tail is :test { value } else { ordered }
+        compared = comparison(value, value_in(was, before, lane, step.operand))
+        answer = if step.kind.tail is :test { value } else { compared }
         parting.lanes.holds(lane) == (lanes.holds(lane) and step.window.has(answer))
       }
     } else {

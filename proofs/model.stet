@@ -61,7 +61,7 @@ pub spec fn Core.jumps(self, step: Step) -> Bool {
   (subject, operand) = (@registers[step.register], value_of(@registers, step.operand))
   match step.kind.tail {
     :test => step.window.has(subject)
-    :compare => step.window.has(program.order(subject, operand))
+    :compare => step.window.has(program.comparison(subject, operand))
     else => false
   }
 }

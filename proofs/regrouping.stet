@@ -119,7 +119,13 @@ proof fn frame_ends(lanes: Lanes, goals: Goals, pages: Pages, pads: Row) {
 
 // Of the first `count` groups, `behind` is the first that's furthest behind, and `runner_up` is the
 // furthest behind of the others, at `stop`.
-spec fn Lanes.is_order(self, count: Int, behind: Int, runner_up: Int, stop: Int) -> Bool {
+spec fn Lanes.are_furthest_behind(
+  self,
+  count: Int,
+  behind: Int,
+  runner_up: Int,
+  stop: Int,
+) -> Bool {
   (0 <= behind < count <= @groups.size and 0 <= runner_up < count)
     and (every at in 0..count { at == behind or @groups[at].processor.place() >= stop })
     and (every at in 0..behind {
