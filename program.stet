@@ -83,6 +83,9 @@ pub inline fn Window.has(self, value: u8) -> Bool { value -% @first < @size }
 // This is 0 if `left` is less, 1 if they're equal and 2 if it's greater.
 pub inline fn comparison(left: u8, right: u8) -> u8 { u8(left >= right) + u8(left > right) }
 
+// The comparison of two equal values.
+const when_equal: u8 = 1
+
 pub data Step {
   kind: Kind,
   // How many instructions it stands for.
@@ -230,57 +233,66 @@ fn first_step(code: [Instruction], page_count: Int) -> Step {
 
   head = head_of(main.operation)
   if head is :nothing {
-    return with_tail(Step { kind: :enter_loop, cost: 0, register: main.register }, head, main)
-      else never
+    (tail, window) = tail_of(main) else never
+    return Step {
+      kind: kind_of(:nothing, tail) else never,
+      cost: 1,
+      register: main.register,
+      operand: main.operand,
+      window,
+      target: main.target,
+    }
   }
 
   kind = kind_of(head, :nothing) else never
   step = Step { kind, cost, register: main.register, left, right: main.operand }
   may_fault = head is :rom and (left.register != zero_register or left.offset >= page_count)
   if not may_fault and code.get(cost) is some(last) {
-    with_tail(step, head, last) else step
+    with_tail(step, last) else step
   } else {
     step
   }
 }
 
-fn with_tail(step: Step, head: Head, last: Instruction) -> Step? {
+// Joins an instruction to a step that has only a head, if the processor has code for the pair.
+fn with_tail(step: Step, last: Instruction) -> Step? {
   require step.cost < 3
 
   claim if result is some(joined) {
-    (joined.kind.head == head and joined.kind.tail is not :nothing | :enter_loop)
+    (joined.kind.head == step.kind.head and joined.kind.tail is not :nothing | :enter_loop)
       and (joined.register, joined.left, joined.right) == (step.register, step.left, step.right)
       and joined.cost == step.cost + 1
       and joined.target == last.target
       and tail_stands_for(joined, last)
   }
 
-  claim if head is :nothing
-      and head_of(last.operation) is :nothing
-      and last.register == step.register {
-    result is not none
-  }
-
   if last.register != step.register and last.operation is not :jump { return none }
-  is_number = last.operand.register == zero_register
-  number = last.operand.offset
-  (tail, window) = match last.operation {
-    :store => (Tail.store, Window {})
-    :call => (Tail.call, Window {})
-    :ret => (Tail.ret, Window {})
-    :jump => (Tail.test, Window { first: 0, size: 256 })
-    :jeq | :jne | :jlt | :jge if is_number => (Tail.test, window_of(last.operation, number))
-    :jeq | :jne | :jlt | :jge => (Tail.compare, window_of(last.operation, comparison(0, 0)))
-    else => return none
-  }
-
+  (tail, window) = try tail_of(last)
   Step {
     ..step,
-    kind: try kind_of(head, tail),
+    kind: try kind_of(step.kind.head, tail),
     cost: step.cost + 1,
     operand: last.operand,
     window,
     target: last.target,
+  }
+}
+
+// An instruction that can't be a head is a tail. The window has the answers for which it jumps.
+fn tail_of(instruction: Instruction) -> (Tail, Window)? {
+  claim (result is not none) == (head_of(instruction.operation) is :nothing)
+
+  Instruction { operation, operand, .. } = instruction
+  match operation {
+    :store => (Tail.store, Window {})
+    :call => (Tail.call, Window {})
+    :ret => (Tail.ret, Window {})
+    :jump => (Tail.test, Window { first: 0, size: 256 })
+    :jeq | :jne | :jlt | :jge if operand.register == zero_register =>
+      (Tail.test, window_of(operation, operand.offset))
+    // Two values compare just as their comparison does with `when_equal`.
+    :jeq | :jne | :jlt | :jge => (Tail.compare, window_of(operation, when_equal))
+    else => none
   }
 }
 
