@@ -157,7 +157,8 @@ pub fn Forecast.find_choices(
 
 // Runs the real game for a frame with no button down.
 pub fn Forecast.wait(edit self, cartridge: Cartridge, edit machine: Machine) -> Output {
-  proved require @quiet_frames < 1 << 56
+  // The count needs room for one more. The adapter has that, since it records each of these frames.
+  proved require @quiet_frames < Size.largest()
 
   claim @quiet_frames == old @quiet_frames + 1 and @lane_work() == (old self).lane_work()
   claim every hold: TrialFrames {

@@ -614,6 +614,7 @@ fn Adapter.advance_menu(edit self) -> Output {
   Output {}
 }
 
+// Plays the frame of an action that comes after `played` others.
 fn Adapter.act(edit self, action: Action, played: Size) -> Output {
   proved require match @phase {
     :watching => false
@@ -624,14 +625,7 @@ fn Adapter.act(edit self, action: Action, played: Size) -> Output {
   claim @has_ticked(old self, result) and @has_played(action, played)
   claim if (old self).is_paused() { @has_started(action, old self) } else { @pick == old @pick }
 
-  @pick = proof_only(
-    if @phase is not :acting(_)
-        and @offer.first_where(each => each.action == action) is some(choice) {
-      Pick { choice, start: @machine, frame: @recording.size }
-    } else {
-      @pick
-    }
-  )
+  @pick = proof_only(@pick_for(action))
 
   is_last = action is :wait or played + 1 >= @settings.hold + @settings.release
   @phase = if is_last { :watching } else { :acting(Acting { action, played: played + 1 }) }

@@ -40,6 +40,10 @@ const memo_count = 16
 // A shorter run is as quick to repeat as to look up.
 const min_cost = 48
 
+// Only a single machine's run reads the pad that it's given. A group's lanes each have their own,
+// and a trace can't cover one, so those runs stop at a `pad` instruction.
+const unread_pad: Pad = 0
+
 pub type Runner {
   pub readonly program: Program,
   shared: Shared = Shared {},
@@ -137,7 +141,7 @@ pub fn Runner.run_group(
     processor.is_halted(result, @program, stop)
   }
 
-  halt = processor.run(:group, @program, pages, 0, edit @shared, stop)
+  halt = processor.run(:group, @program, pages, unread_pad, edit @shared, stop)
   if halt is :at_loop { @run_loop(edit processor, pages, stop) }
 
   if processor.has_ended { :ended } else { halt }
@@ -167,7 +171,7 @@ fn Runner.run_traced(
   proved require stop <= place_at(processor.depth, 0xffff)
 
   @shared.trace = Trace {}
-  processor.run(:traced, @program, pages, 0, edit @shared, stop)
+  processor.run(:traced, @program, pages, unread_pad, edit @shared, stop)
 }
 
 // Gets a processor that's at the start of a loop through it, or at least into it.

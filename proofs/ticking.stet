@@ -43,6 +43,17 @@ spec fn Adapter.has_met(self, before: Adapter) -> Bool {
   }
 }
 
+// The last pick, once a frame of this action is played. `act` has to store it itself, since the
+// claims on Adapter tie it to the recording, and they hold at each call of a helper.
+spec fn Adapter.pick_for(self, action: Action) -> Pick? {
+  if @phase is not :acting(_)
+      and @offer.first_where(each => each.action == action) is some(choice) {
+    Pick { choice, start: @machine, frame: @recording.size }
+  } else {
+    @pick
+  }
+}
+
 spec fn Adapter.has_started_count(self) -> Bool {
   @phase is :asking(menu)
     and menu.is_standing_still() != @switch.is_rested()
