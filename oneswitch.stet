@@ -6,7 +6,7 @@
 
 pub module
 
-part proofs/ticking
+part rules, proofs/ticking
 
 must not panic
 must terminate
@@ -213,173 +213,53 @@ pub fn Adapter.new(take cartridge: Cartridge, settings: Settings = Settings {}) 
 // Call this once for each frame of the display, with whether the switch is down. A press picks the
 // entry that the previous tick highlighted. If that tick had no menu, it only ends any order.
 pub fn Adapter.tick(edit self, is_switch_down: Bool) -> Frame {
-  // A paused game doesn't change, whatever was tried, and makes no sound.
-  claim if @is_paused() {
-    @machine == old @machine
-      and @recording == old @recording
-      and result.note is none
-      and result.fault is none
-  }
+  // rules.stet spells out each of these rules.
+  spec tick = Tick { before: old self, is_switch_down }
 
-  // Otherwise one frame is recorded, and all that's heard is what the bare console gives out for
-  // it.
-  claim if not @is_paused() {
-    @recording.last() is some(pad) and @recording == old @recording + [pad]
-  }
-
-  claim if not @is_paused() {
-    @recording.last() is some(pad)
-      and (old @machine).after_frame(@cartridge, pad)
-        == (@machine, Output { note: result.note, fault: result.fault })
-  }
-
-  // A press counts if the switch has been up for long enough, whatever was showing in that time. It
-  // picks the highlighted entry, or else stops the order.
-  spec has_rested = scanning.has_rested(old @positions, old @settings.debounce)
-  spec is_new_press = is_switch_down and has_rested
-  claim @positions == old @positions + [is_switch_down]
-
-  spec picked = (old self).entry_picked(is_new_press)
-  spec standing = (old self).order_left(is_new_press)
-
-  // Outside an action that was picked, the game goes on exactly when there's nothing to choose.
-  // Otherwise a menu comes up, which is either shown or answered by the order.
-  spec has_choice = (old self).has_choice()
-  spec comes_up = old @phase is :watching and has_choice
-  claim if old @phase is :watching and not has_choice {
-    @phase is :watching and not @is_paused() and @recording.last() == 0
-  }
-
-  claim if comes_up { (old self).is_offered_here(@offer) } else { @offer == old @offer }
-
-  // The menu that's shown is the one that the next tick answers. It starts from its first entry,
-  // also where the player has just stopped an order.
-  claim result.menu == if @phase is :asking(menu) { some(menu) } else { none }
-  claim @shown == if result.menu is some(menu) { menu.choices } else { old @shown }
-  claim if (comes_up and @ticks_to_answer(old self, is_new_press) is none)
-      or picked == :stop
-      or (old @phase is :pausing(_) and is_new_press) {
-    result.menu is some(menu) and menu.is_aged(0, @settings.dwell)
-  }
-
-  // A menu stands still just while it's one that will run out, and the switch hasn't rested.
-  claim if result.menu is some(menu) {
-    menu.is_standing_still() == (menu.will_run_out() and not has_rested)
-  }
-
-  // Until there's a press, it has the same choices. It loses no time by standing still, and then it
-  // highlights each entry in turn.
-  claim if old @phase is :asking(menu) and not is_new_press and not menu.is_out_of_time() {
-    result.menu is some(next)
-      and next.choices == menu.choices
-      and if menu.is_standing_still() {
-        next.has_stood_still_since(menu)
-      } else {
-        every age: Size {
-          if menu.is_aged(age, @settings.dwell) { next.is_aged(age + 1, @settings.dwell) }
-        }
-      }
-  }
-
-  // A menu that will run out starts its own count, in the tick in which it opens.
-  claim if comes_up and result.menu is some(menu) and menu.will_run_out() {
-    menu.running_ticks() == @settings.ticks_shown(menu)
-  }
-
-  // Whatever the settings are, it offers "stop", and only a "keep" entry can miss its full `dwell`.
-  claim if comes_up and result.menu is some(menu) and menu.running_ticks() is some(ticks) {
-    menu.entries()[menu.choices.size] == :stop and every at, entry in menu.entries() {
-      entry is :keep(_) or (at + 1) * @settings.dwell <= ticks
-    }
-  }
-
-  // The count is true. Left alone, it goes down by one in each tick, and the tick after 0 waits.
-  claim if old @phase is :asking(menu) and not is_switch_down and menu.ticks_left() is some(ticks) {
-    if ticks > 0 {
-      result.menu is some(next) and next.ticks_left() == ticks - 1
-    } else {
-      result.menu is none and @recording == old @recording + [0]
-    }
-  }
-
-  // Without an order to wait, only a press closes a menu, and it has no count.
-  claim if old @phase is :asking(_) and old @order?.action != :wait and not is_switch_down {
-    result.menu is not none
-  }
-
-  claim if result.menu is some(menu) { (menu.ticks_left() is none) == (result.order != :wait) }
-
-  // Before it answers, an order pauses until the switch has rested, and then for `pace` ticks.
-  claim if @ticks_to_answer(old self, is_new_press) is some(ticks)
-      and (ticks > 0 or not has_rested) {
-    @phase is :pausing(pause) and pause.ticks_left == if has_rested { ticks - 1 } else { ticks }
-  }
-
-  // An action starts in the same way whether the player picks it, the order answers with it or a
-  // menu runs out. Nothing else starts one.
-  claim if picked is some(:play(action) | :keep(action)) {
-    @has_started(action, old self)
-  } else if has_rested and @ticks_to_answer(old self, is_new_press) == 0 {
-    standing is some(order) and @has_started(order.action, old self)
-  } else {
-    @pick == old @pick
-  }
-
-  claim if old @phase is :acting(acting) { @has_played(acting.action, acting.played) }
-
-  // Only "keep" gives an order. It stands until it's stopped or replaced, or if it's for a button,
-  // until a menu is shown.
-  claim result.order == @order?.action
-  claim if picked is some(:keep(action)) {
-    @order is some(order) and order.action == action and order.played_at == old @recording.size
-  } else if standing is some(was) and (was.action is :wait or result.menu is none) {
-    is_obeyed = has_rested and @ticks_to_answer(old self, is_new_press) == 0
-    @order is some(order)
-      and order.action == was.action
-      and order.played_at == if is_obeyed { old @recording.size } else { was.played_at }
-  } else {
-    @order is none
-  }
-
-  // No real choice is skipped. A frame is only played if the player has just answered a menu, if
-  // it's part of a button's move that was picked, or if there's nothing to choose. The exception is
-  // an order that they haven't stopped, at a menu with nothing that they weren't shown.
-  claim if not @is_paused() {
-    (old @phase is :asking(_) and is_switch_down)
-      or (old @pick is some(pick)
-        and pick.choice.action is not :wait
-        and old @recording.size < pick.frame + @settings.hold + @settings.release)
-      or not has_choice
-      or (old @order is some(order)
-        and not is_new_press
-        and @recording.last() == order.action.pad
-        and orders.has_nothing_new(@offer, old @shown, order.action))
-  }
-
-  // Nothing gets past a player whose press wouldn't count. No action starts, the game stands still
-  // wherever there's a choice, and a menu that will run out still has all its highlights to come.
-  claim if not has_rested {
-    @pick == old @pick and (@is_paused() or old @phase is :acting(_) or not has_choice)
-  }
-
-  claim if not has_rested and result.menu is some(menu) and menu.will_run_out() {
-    menu.is_aged(0, @settings.dwell)
-  }
-
-  // With orders off, there's no order, and no pause without a menu.
-  claim @settings.orders or (result.order is none and @is_paused() == (result.menu is not none))
-
+  // The game
+  claim tick.is_still_if_paused(self, result)
+  claim tick.plays_one_frame_unless_paused(self, result)
   claim result.picture == @machine.picture(@cartridge)
   claim @cartridge == old @cartridge and @settings == old @settings
 
-  // Whatever the game does, a tick's work is limited: nine trials of 30 frames and the real one,
+  // The menus
+  claim tick.goes_on_without_a_choice(self)
+  claim tick.offers_each_choice(self)
+  claim tick.shows_the_open_menu(self, result)
+  claim tick.opens_at_the_first_entry(self, result)
+  claim tick.highlights_in_turn(result)
+
+  // Running out
+  claim tick.has_a_count_just_under_an_order_to_wait(result)
+  claim tick.stands_still_until_rested(result)
+  claim tick.starts_a_full_count(result)
+  claim tick.counts_down_truly(self, result)
+
+  // The switch
+  claim @positions == old @positions + [is_switch_down]
+  claim tick.starts_just_what_is_chosen(self)
+  claim tick.goes_on_with_a_move(self)
+
+  // Orders
+  claim tick.pauses_before_an_answer(self)
+  claim tick.gives_and_ends_orders(self, result)
+  claim result.order == @order?.action
+  claim tick.has_no_order_if_off(self, result)
+
+  // Harm that never comes to the player
+  claim tick.skips_no_choice(self)
+  claim tick.never_hurries_unless_told(result)
+  claim tick.cuts_off_no_choice(result)
+  claim tick.lets_nothing_past_a_resting_hand(self, result)
+
+  // The work is limited, whatever the game does: nine trials of 30 frames and the real one,
   // after about a fifth as many instructions in the lanes.
   claim Machine.run_frame.calls.size <= 271
   claim @forecast.lane_work() <= (old @forecast).lane_work() + 115_000
   claim never panics
   claim terminates
 
-  prove @switch.is_rested() == has_rested
+  prove @switch.is_rested() == tick.has_rested()
   is_press = is_switch_down and @switch.is_rested()
   if is_press and @phase is :watching | :acting(_) { @order = none }
   output = match @phase {
@@ -387,6 +267,9 @@ pub fn Adapter.tick(edit self, is_switch_down: Bool) -> Frame {
     :asking(menu) if is_press => match menu.entry() {
       :play(action) => @act(action, 0)
       :keep(action) => {
+        // The order is made first, since `act` closes the menu and adds to the recording. It's
+        // stored afterward, since Adapter's claims hold at that call, and they don't let a new
+        // order stand while this menu is open.
         order = Order.new(action, menu.choices, @recording.size)
         first_output = @act(action, 0)
         @order = order
@@ -419,53 +302,6 @@ pub fn Adapter.tick(edit self, is_switch_down: Bool) -> Frame {
     menu: if @phase is :asking(menu) { menu } else { none },
     order: @order?.action,
   }
-}
-
-// What a press picks.
-spec fn Adapter.entry_picked(self, is_press: Bool) -> Entry? {
-  if is_press and @phase is :asking(menu) { menu.entry() } else { none }
-}
-
-// The order, unless a press stops it: either one that picks "stop", or one with no menu showing.
-spec fn Adapter.order_left(self, is_press: Bool) -> Order? {
-  if is_press and @entry_picked(is_press) is none | some(:stop) { none } else { @order }
-}
-
-spec fn Adapter.has_choice(self) -> Bool {
-  not trials.is_all_the_same(@cartridge, @machine, @settings.hold, @settings.lookahead)
-}
-
-// If the order is answering a menu in the tick since `before`, this is how many ticks later it
-// starts its action, apart from any that it waits for the switch to rest.
-spec fn Adapter.ticks_to_answer(self, before: Adapter, is_press: Bool) -> Int? {
-  order = try before.order_left(is_press)
-  match before.phase {
-    :watching
-      if before.has_choice() and order.answers(@offer, before.offer, before.recording.size) =>
-        @settings.pace
-    :pausing(pause) => pause.ticks_left
-    :asking(menu) if not is_press and menu.is_out_of_time() => 0
-    else => none
-  }
-}
-
-// The last frame was the first of an action, which is one of the last menu's choices.
-spec fn Adapter.has_started(self, action: Action, before: Adapter) -> Bool {
-  @has_played(action, 0)
-    and @pick is some(pick)
-    and (pick.choice.action == action and @offer.has(pick.choice))
-    and (pick.start == before.machine and pick.frame == before.recording.size)
-}
-
-// The last frame was this one of an action. Any button is down for the first `hold` of its frames,
-// and after the last of them the adapter looks ahead again.
-spec fn Adapter.has_played(self, action: Action, frame: Int) -> Bool {
-  @recording.last() == (if frame < @settings.hold { action.pad } else { 0 })
-    and if frame + 1 < @settings.frames_of(action) {
-      @phase is :acting(acting) and acting.action == action and acting.played == frame + 1
-    } else {
-      @phase is :watching
-    }
 }
 
 // The picture at the end of a choice's trial.
