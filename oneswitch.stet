@@ -162,16 +162,14 @@ pub type Adapter {
   }
 
   // That's because it does just what the choice's trial did.
+  claim @is_following_trial()
   claim if @pick is some(pick) {
-    (hold, pad, played) = (@settings.hold, pick.choice.action.pad, @recording.size - pick.frame)
-    @machine == trials.outcome(@cartridge, pick.start, pad, hold, played)
-      and pick.choice.outcome
-        == trials.outcome(@cartridge, pick.start, pad, hold, @settings.lookahead)
-      and if @phase is :acting(acting) {
-        acting.action == pick.choice.action and acting.played == played
-      } else {
-        played >= @settings.frames_of(pick.choice.action)
-      }
+    played = @recording.size - pick.frame
+    if @phase is :acting(acting) {
+      acting.action == pick.choice.action and acting.played == played
+    } else {
+      played >= @settings.frames_of(pick.choice.action)
+    }
   }
 
   claim @switch.follows(@positions, @settings.debounce)
@@ -190,6 +188,14 @@ spec fn Adapter.is_paused(self) -> Bool { @phase is :asking(_) | :pausing(_) }
 spec fn Adapter.has_hidden_nothing(self) -> Bool {
   order = @order else return true
   orders.has_nothing_new(@offer, @shown, order.action)
+}
+
+spec fn Adapter.is_following_trial(self) -> Bool {
+  pick = @pick else return true
+  (hold, pad, played) = (@settings.hold, pick.choice.action.pad, @recording.size - pick.frame)
+  @machine == trials.outcome(@cartridge, pick.start, pad, hold, played)
+    and pick.choice.outcome
+      == trials.outcome(@cartridge, pick.start, pad, hold, @settings.lookahead)
 }
 
 spec fn Adapter.is_offered_here(self, choices: [Choice]) -> Bool {
@@ -286,14 +292,11 @@ pub fn Adapter.tick(edit self, is_switch_down: Bool) -> Frame {
   }
 
   @follow_switch(is_switch_down)
-  prove if @pick is some(pick) {
-    played = @recording.size - pick.frame
-    @machine
-        == trials.outcome(@cartridge, pick.start, pick.choice.action.pad, @settings.hold, played)
-      and pick.choice.outcome == trials.outcome(
-        @cartridge, pick.start, pick.choice.action.pad, @settings.hold, @settings.lookahead,
-      )
-  }
+
+  // These repeat two claims on Adapter, which the prover doesn't get to in time unless they're
+  // stated here. It needs the second to show that the game reaches the picked outcome.
+  prove @switch.follows(@positions, @settings.debounce)
+  prove @is_following_trial()
 
   Frame {
     picture: @canvas.picture,
@@ -315,9 +318,9 @@ pub fn Adapter.preview(self, choice: Choice) -> Picture {
 
 // This ends a tick, so that until then the switch says whether a press would count in that tick.
 fn Adapter.follow_switch(edit self, is_down: Bool) {
-  proved require if @phase is :asking(menu) and menu.will_run_out() {
-    not (is_down and @switch.is_rested())
-  }
+  // A press never leaves open a menu that will run out, so no running count has to allow for a
+  // rest.
+  proved require if is_down and @switch.is_rested() and @phase is :asking(_) { @order is none }
 
   claim @positions == old @positions + [is_down] and @switch.follows(@positions, @settings.debounce)
   claim if old @phase is :asking(before) and before.is_standing_still() {
@@ -344,6 +347,10 @@ fn Adapter.look_ahead(edit self) -> Output {
       and (@order == old @order and @offer == old @offer and @shown == old @shown)
   }
 
+  // With these, the proof of `tick` needn't look inside this function for its limits on work.
+  claim Machine.run_frame.calls.size <= 271
+  claim @forecast.lane_work() <= (old @forecast).lane_work() + 115_000
+
   choices = @forecast.find_choices(@cartridge, @machine, @settings.hold, @settings.lookahead)
   if not choices.is_empty() {
     proof trials.the_offer_is_fair(
@@ -364,6 +371,7 @@ fn Adapter.meet(edit self, take choices: List<Choice>) -> Output {
 
   claim @has_ticked(old self, result) and @offer == choices
   claim @has_met(old self) and @has_hidden_nothing()
+  claim Machine.run_frame.calls.size <= 1
 
   is_answered = edit @order is some(order) and order.meet(choices, @recording.size)
   prove is_answered == (old @order is some(was) and was.answers(choices, @offer, @recording.size))
