@@ -293,8 +293,8 @@ pub fn Adapter.tick(edit self, is_switch_down: Bool) -> Frame {
 
   @follow_switch(is_switch_down)
 
-  // These repeat two claims on Adapter, which the prover doesn't get to in time unless they're
-  // stated here. It needs the second to show that the game reaches the picked outcome.
+  // These repeat two claims on Adapter. The first only steadies a proof that harmless edits have
+  // lost. The prover needs the second in hand to show that the game reaches the picked outcome.
   prove @switch.follows(@positions, @settings.debounce)
   prove @is_following_trial()
 

@@ -14,7 +14,7 @@ pub type TicksLeft = i128 where it >= 0
 pub type MenuLength = i128 where 1 <= it < 1 << 126
 
 // The time of a menu that will run out. It stands still until the switch has rested, and then
-// `length` ticks show the menu.
+// `length` ticks show the menu. So while it stands still, its count is that rest plus `length`.
 pub type Countdown {
   length: MenuLength,
   // How many ticks will show the menu after the latest one, if the switch stays up.
