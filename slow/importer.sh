@@ -12,8 +12,5 @@ cd "$program/user"
 stet add "$package" local/oneswitch > "$program/report" 2>&1 || { cat "$program/report"; exit 1; }
 if grep -E 'of `panic`|may not terminate|unproved guard' "$program/report"; then exit 1; fi
 
-sed -n '/^```stet$/,/^```$/p' "$package/README.md" | sed '/^```/d' > src/main.stet
-printed=$(stet run src/main.stet)
-expected='[wait, up, down]
-true'
-[ "$printed" = "$expected" ] || { echo "the example printed: $printed"; exit 1; }
+cd "$package"
+sh test/readme.sh "$program/user"
